@@ -1,0 +1,3 @@
+# fleet
+
+A durable placement store for several schedulers that share one fleet of hosts.

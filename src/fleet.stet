@@ -1,0 +1,199 @@
+// The hosts and the machines that run on them. A Fleet that breaks a capacity or a separation rule
+// can't be built, whatever its callers ask for.
+import ./model { Batch, Host, Placement, Resource, Resources }
+
+// A rack has room for one machine with each separation label.
+pub data Seat { rack: Text, label: Text }
+
+// The change would have broken one of the fleet's rules.
+pub data Unfit {}
+
+pub type HostRefusal = other_rack | below_load
+
+pub type Fleet {
+  pub readonly hosts: Map<Text, Host> = Map(),
+  pub readonly machines: Map<Text, Placement> = Map(),
+
+  // These are indexes of `machines`. The first two have an entry for each host.
+  pub readonly loads: Map<Text, Resources> = Map(),
+  residents: Map<Text, Set<Text>> = Map(),
+  pub readonly seats: Map<Seat, Text> = Map(),
+}
+  // Every machine is on a known host.
+  claim every _, placed in @machines { @hosts.has(placed.host) }
+
+  // A host's load is what its machines need, and that's within its capacity.
+  claim every name, host in @hosts {
+    @loads.get(name) is some(load)
+      and load.memory == committed(@machines, name, :memory)
+      and load.cpus == committed(@machines, name, :cpus)
+      and load.memory <= host.capacity.memory
+      and load.cpus <= host.capacity.cpus
+  }
+
+  // A machine holds the seat for each of its labels, so no other in its rack has that label.
+  claim every name, placed in @machines {
+    every label in placed.machine.apart {
+      @seats.get(Seat { rack: @hosts[placed.host].rack, label }) == name
+    }
+  }
+
+  // No seat is held for any other reason.
+  claim every seat, name in @seats {
+    @machines.get(name) is some(placed)
+      and @hosts[placed.host].rack == seat.rack
+      and placed.machine.apart.has(seat.label)
+  }
+
+// How much of a resource the machines on a host need.
+pub spec fn committed(machines: Map<Text, Placement>, host: Str, resource: Resource) -> Int {
+  machines.values().sum(placed => {
+    if placed.host == host { placed.machine.size.of(resource) } else { 0 }
+  })
+}
+
+pub fn Fleet.new() -> Fleet { Fleet {} }
+
+// How much of a known host's resource no machine is using.
+pub fn Fleet.free(self, host: Str, resource: Resource) -> Int {
+  @hosts[host].capacity.of(resource) - @loads[host].of(resource)
+}
+
+// The names of the machines on a known host, in no particular order.
+pub fn Fleet.machines_on(self, host: Str) -> read Set<Text> { @residents[host] }
+
+// Adds a host, or gives one a new capacity.
+pub fn Fleet.set_host(edit self, name: Str, host: Host) {
+  claim identical(@machines, old @machines)
+  claim if succeeds { @hosts.get(name) == host } else { identical(self, old self) }
+
+  if @hosts.get(name) is some(known) {
+    if known.rack != host.rack { fail HostRefusal.other_rack }
+    if not holds(host.capacity, @loads[name]) { fail HostRefusal.below_load }
+  } else {
+    @loads[name] = Resources { memory: 0, cpus: 0 }
+    @residents[name] = Set()
+  }
+
+  @hosts[name] = host
+}
+
+// Every machine of the batch leaves before any arrives, so two can trade places on full hosts. A
+// failure leaves the batch partly applied, so the caller has to discard the fleet.
+pub fn Fleet.apply(edit self, batch: Batch) {
+  claim identical(@hosts, old @hosts)
+  claim if succeeds {
+    every name: Text {
+      @machines.get(name)
+        == if batch.get(name) is some(fate) { fate.placement() } else { (old @machines).get(name) }
+    }
+  }
+
+  for name, _ in batch {
+    invariant every other: Text {
+      if batch.has(other) and not _rest.has(other) {
+        not @machines.has(other)
+      } else {
+        @machines.get(other) == (old @machines).get(other)
+      }
+    }
+
+    @lift(name)
+  }
+
+  for name, fate in batch {
+    invariant every other: Text {
+      if not batch.has(other) {
+        @machines.get(other) == (old @machines).get(other)
+      } else if _rest.has(other) {
+        not @machines.has(other)
+      } else {
+        @machines.get(other) == batch[other].placement()
+      }
+    }
+
+    if fate is :runs(placement) { @settle(name, placement) }
+  }
+}
+
+// Takes a machine off its host, if it has one.
+fn Fleet.lift(edit self, name: Str) {
+  claim identical(@hosts, old @hosts)
+  claim not @machines.has(name)
+  claim every other: Text {
+    other == name or @machines.get(other) == (old @machines).get(other)
+  }
+
+  Placement { host, machine } = @machines.swap_remove(name) else return
+  edit load = @loads[host]
+  load.memory -= machine.size.memory
+  load.cpus -= machine.size.cpus
+  @residents[host].swap_remove(name)
+  release_seats(edit @seats, @hosts[host].rack, machine.apart)
+}
+
+// Puts a machine that has no host on one.
+fn Fleet.settle(edit self, name: Str, placement: Placement) {
+  claim identical(@hosts, old @hosts)
+  claim if succeeds { @machines.get(name) == placement }
+  claim every other: Text {
+    other == name or @machines.get(other) == (old @machines).get(other)
+  }
+
+  Placement { host, machine } = placement
+  Host { rack, .. } = @hosts.get(host) else fail Unfit {}
+  if @machines.has(name)
+      or machine.size.memory > @free(host, :memory)
+      or machine.size.cpus > @free(host, :cpus)
+      or machine.apart.any(label => @seats.has(Seat { rack, label })) {
+    fail Unfit {}
+  }
+
+  @machines[name] = placement
+  edit load = @loads[host]
+  load.memory += machine.size.memory
+  load.cpus += machine.size.cpus
+  @residents[host].add(name)
+  take_seats(edit @seats, rack, machine.apart, name)
+}
+
+fn take_seats(edit seats: Map<Seat, Text>, rack: Str, labels: [Text], holder: Str) {
+  claim every seat: Seat {
+    if seat.rack == rack and labels.has(seat.label) {
+      seats.get(seat) == holder
+    } else {
+      seats.get(seat) == (old seats).get(seat)
+    }
+  }
+
+  for label in labels { seats[Seat { rack, label }] = holder }
+}
+
+fn release_seats(edit seats: Map<Seat, Text>, rack: Str, labels: [Text]) {
+  claim every seat: Seat {
+    if seat.rack == rack and labels.has(seat.label) {
+      not seats.has(seat)
+    } else {
+      seats.get(seat) == (old seats).get(seat)
+    }
+  }
+
+  for label in labels { seats.swap_remove(Seat { rack, label }) }
+}
+
+fn holds(capacity: Resources, load: Resources) -> Bool {
+  load.memory <= capacity.memory and load.cpus <= capacity.cpus
+}
+
+// No host is ever committed beyond its capacity.
+pub proof fn no_host_is_overcommitted(fleet: Fleet, host: Text, resource: Resource) {
+  require fleet.hosts.has(host)
+  claim committed(fleet.machines, host, resource) <= fleet.hosts[host].capacity.of(resource)
+}
+
+// Two machines that share a label never share a rack.
+pub proof fn labels_keep_machines_apart(fleet: Fleet, a: Text, b: Text, label: Text) {
+  require a != b and fleet.machines.has(a) and fleet.machines.has(b)
+  require fleet.machines[a].machine.apart.has(label) and fleet.machines[b].machine.apart.has(label)
+  claim fleet.hosts[fleet.machines[a].host].rack != fleet.hosts[fleet.machines[b].host].rack
+}

@@ -1,0 +1,2 @@
+// The command that will drive the placement store.
+fn main() {}

@@ -1,0 +1,42 @@
+// The plain values that describe a fleet. Hosts, racks and machines are known by their names.
+
+pub type Amount = Int where it >= 0
+
+// What a host has, or what a machine needs.
+pub data Resources { memory: Amount, cpus: Amount }
+
+pub table Resource | unit: Str {
+  memory           | "memory"
+  cpus             | "cpus"
+}
+
+pub fn Resources.of(self, resource: Resource) -> Amount {
+  match resource {
+    :memory => @memory
+    :cpus => @cpus
+  }
+}
+
+pub data Host { rack: Text, capacity: Resources }
+
+pub data Machine {
+  size: Resources,
+  priority: Int = 0,
+  is_protected: Bool = false,  // It's never evicted.
+  apart: List<Text> = [],      // Machines that share one of these labels can't share a rack.
+}
+
+pub data Placement { host: Text, machine: Machine }
+
+// What a change does with one machine.
+pub type Fate = runs(Placement) | removed | evicted
+
+// Changes to several machines, by name, that take effect at the same instant.
+pub type Batch = Map<Text, Fate>
+
+pub fn Fate.placement(self) -> read Placement? {
+  match self {
+    :runs(placement) => placement
+    :removed | :evicted => none
+  }
+}
