@@ -62,6 +62,11 @@ pub fn Fleet.free(self, host: Str, resource: Resource) -> Int {
 // The names of the machines on a known host, in no particular order.
 pub fn Fleet.machines_on(self, host: Str) -> read Set<Text> { @residents[host] }
 
+// How much of a resource these machines use, all of which are on one host.
+pub fn Fleet.needs_of(self, names: [Text], resource: Resource) -> Int {
+  names.sum(name => @machines[name].machine.size.of(resource))
+}
+
 // Adds a host, or gives one a new capacity.
 pub fn Fleet.set_host(edit self, name: Str, host: Host) {
   claim identical(@machines, old @machines)

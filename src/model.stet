@@ -40,3 +40,12 @@ pub fn Fate.placement(self) -> read Placement? {
     :removed | :evicted => none
   }
 }
+
+// What a scheduler asks for one machine. A move names the new host.
+pub type Proposal = place(Placement) | move(Text) | remove
+
+// The unit that's accepted or rejected: a group, or an independent proposal by itself.
+pub data Part {
+  proposals: Map<Text, Proposal>,  // by the machine's name
+  group: Text? = none,
+}

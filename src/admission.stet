@@ -1,0 +1,129 @@
+// Decides whether a part of a plan fits the fleet as it is now. It changes nothing, and isn't told
+// about the scheduler's snapshot, so a change that left enough room can't count against a part.
+import ./fleet { Fleet, Seat }
+import ./model { Batch, Fate, Part, Placement, Proposal, Resource }
+
+pub type Verdict = accepted(Batch) | rejected(List<Obstacle>)
+
+pub type Obstacle =
+  | name_taken(machine: Text)
+  | no_machine(machine: Text)
+  | no_host(host: Text)
+  | no_room(Shortage)
+  | shared_rack(Clash)
+
+// The part needs more of a host's resource than is left by `blockers`, the machines that stay.
+pub data Shortage {
+  host: Text,
+  resource: Resource,
+  needed: i128,
+  available: Int,
+  blockers: List<Text>,
+}
+
+// The machine would be in the same rack as a rival with the same label.
+pub data Clash { machine: Text, rival: Text, seat: Seat }
+
+// A machine that the part places or moves, and where it goes.
+data Arrival { name: Text, placement: Placement }
+
+// What a part's arrivals need of one host. Their total may not fit in an Int.
+data Demand { memory: i128 = 0, cpus: i128 = 0 }
+
+fn Demand.of(self, resource: Resource) -> i128 {
+  match resource {
+    :memory => @memory
+    :cpus => @cpus
+  }
+}
+
+// A part is judged by the state that it would leave, so the order of its proposals doesn't matter.
+pub fn decide(fleet: Fleet, part: Part) -> Verdict {
+  var batch = Batch(), arrivals = List<Arrival>(), obstacles = List<Obstacle>()
+  for name, proposal in part.proposals {
+    fate = resolve(fleet, name, proposal) catch obstacle {
+      obstacles.push(obstacle)
+      continue
+    }
+
+    if fate is :runs(placement) { arrivals.push(Arrival { name, placement }) }
+    batch[name] = fate
+  }
+
+  // Room and racks can't be judged until it's known where every machine would go.
+  if not obstacles.is_empty() { return :rejected(obstacles) }
+
+  obstacles.append(check_racks(fleet, arrivals, batch))
+  for host, demand in demands(arrivals) { obstacles.append(check_room(fleet, host, demand, batch)) }
+
+  if obstacles.is_empty() { :accepted(batch) } else { :rejected(obstacles) }
+}
+
+// Returns what a proposal would do with its machine, or fails with an Obstacle.
+fn resolve(fleet: Fleet, name: Str, proposal: Proposal) -> Fate {
+  placement = match proposal {
+    :place(placement) => {
+      if fleet.machines.has(name) { fail Obstacle.name_taken(name) }
+      placement
+    }
+    :move(host) => {
+      current = fleet.machines.get(name) else fail Obstacle.no_machine(name)
+      Placement { host, machine: current.machine }
+    }
+    :remove => {
+      if not fleet.machines.has(name) { fail Obstacle.no_machine(name) }
+      return :removed
+    }
+  }
+
+  if not fleet.hosts.has(placement.host) { fail Obstacle.no_host(placement.host) }
+  :runs(placement)
+}
+
+fn check_racks(fleet: Fleet, arrivals: [Arrival], batch: Batch) -> List<Obstacle> {
+  var taken = Map<Seat, Text>(), obstacles = List<Obstacle>()
+  for Arrival { name, placement } in arrivals {
+    for label in placement.machine.apart {
+      seat = Seat { rack: fleet.hosts[placement.host].rack, label }
+      if taken.get(seat) is some(rival) and rival != name {
+        obstacles.push(:shared_rack(Clash { machine: name, rival, seat }))
+      } else if fleet.seats.get(seat) is some(rival) and not batch.has(rival) {
+        obstacles.push(:shared_rack(Clash { machine: name, rival, seat }))
+      }
+
+      taken[seat] = name
+    }
+  }
+
+  obstacles
+}
+
+fn demands(arrivals: [Arrival]) -> Map<Text, Demand> {
+  var by_host = Map<Text, Demand>()
+  for Arrival { placement, .. } in arrivals {
+    edit demand = by_host.get_or_insert(placement.host, Demand {})
+    demand.memory += placement.machine.size.memory
+    demand.cpus += placement.machine.size.cpus
+  }
+
+  by_host
+}
+
+fn check_room(fleet: Fleet, host: Str, demand: Demand, batch: Batch) -> List<Obstacle> {
+  // This is the usual case, and needs no look at the host's machines.
+  if demand.memory <= fleet.free(host, :memory) and demand.cpus <= fleet.free(host, :cpus) {
+    return []
+  }
+
+  blockers = fleet.machines_on(host).keys().filter(name => not batch.has(name))
+  var obstacles = List<Obstacle>()
+  for resource in Resource.all {
+    needed = demand.of(resource)
+    available = fleet.hosts[host].capacity.of(resource) - fleet.needs_of(blockers, resource)
+    if needed > available {
+      obstacles.push(:no_room(Shortage { host, resource, needed, available, blockers }))
+    }
+  }
+
+  obstacles
+}

@@ -1,0 +1,93 @@
+// Small worlds for generated tests, in which proposals often meet, and a slow check of the rules.
+import ./fleet { Fleet }
+import ./model { Host, Machine, Part, Placement, Proposal, Resources }
+
+pub type MachineName = a | b | c | d | e | f
+pub type Small = Int where 0 <= it <= 3
+
+pub table HostName | rack: Str {
+  h1               | "r1"
+  h2               | "r1"
+  h3               | "r2"
+}
+
+pub table Labels | apart: Str {
+  plain          | ""
+  also_plain     | ""
+  db             | "db"
+  both           | "db web"
+  web            | "web"
+}
+
+pub data Shape { memory: Small, cpus: Small, priority: Small, protection: Small, labels: Labels }
+pub type Wish = place(HostName, Shape) | move(HostName) | remove
+pub type Wishes = List<(MachineName, Wish)> where it.size <= 3
+
+pub fn host(rack: Str, memory: Int, cpus: Int) -> Host {
+  Host { rack, capacity: Resources { memory, cpus } }
+}
+
+pub fn on(host: Str, memory: Int, cpus: Int, priority: Int = 0, apart: Str = "") -> Placement {
+  labels = apart.words().map(word => Text(word))
+  Placement { host, machine: Machine { size: Resources { memory, cpus }, priority, apart: labels } }
+}
+
+pub fn Shape.on(self, host: HostName) -> Placement {
+  var placement = on(host.name, @memory, @cpus, @priority, @labels.apart)
+  placement.machine.is_protected = @protection == 3
+  placement
+}
+
+pub fn part_of(wishes: [(MachineName, Wish)]) -> Part {
+  var proposals = Map<Text, Proposal>()
+  for (machine, wish) in wishes {
+    proposals[machine.name] = match wish {
+      :place(host, shape) => :place(shape.on(host))
+      :move(host) => :move(host.name)
+      :remove => :remove
+    }
+  }
+
+  Part { proposals }
+}
+
+// Three hosts with 4 of each resource, and these machines.
+pub fn fleet_with(machines: [(Str, Placement)]) -> Fleet {
+  var fleet = Fleet.new()
+  for name in HostName.all { fleet.set_host(name.name, host(name.rack, 4, 4)) }
+  for (name, placement) in machines { fleet.apply(Map.of_pairs([(Text(name), :runs(placement))])) }
+  fleet
+}
+
+// The spec's rules, worked out with no index or running total.
+pub fn is_legal(hosts: Map<Text, Host>, machines: Map<Text, Placement>) -> Bool {
+  if machines.any((_, placed) => not hosts.has(placed.host)) { return false }
+  for name, host in hosts {
+    sizes = machines.values().filter(placed => placed.host == name).map(p => p.machine.size)
+    if sizes.sum(size => size.memory) > host.capacity.memory { return false }
+    if sizes.sum(size => size.cpus) > host.capacity.cpus { return false }
+  }
+
+  machines.all((name, one) => machines.all((other_name, other) => {
+    name == other_name
+      or hosts[one.host].rack != hosts[other.host].rack
+      or not one.machine.apart.any(label => other.machine.apart.has(label))
+  }))
+}
+
+// The machines once every proposal is carried out, or none if one of them makes no sense.
+pub fn carried_out(machines: Map<Text, Placement>, part: Part) -> Map<Text, Placement>? {
+  var after = copy machines
+  for name, proposal in part.proposals {
+    match proposal {
+      :place(placement) => if after.put(name, placement) is not none { return none }
+      :move(host) => {
+        edit placed = try after.get(name)
+        placed.host = host
+      }
+      :remove => _ = try after.swap_remove(name)
+    }
+  }
+
+  after
+}
