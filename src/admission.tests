@@ -1,11 +1,13 @@
-import ./samples { Wishes, carried_out, fleet_with, host, is_legal, on, part_of }
+import ./samples {
+  MachineName, Wishes, carried_out, evictable, fleet_with, host, is_legal, on, part_of, without,
+}
 
 fn part(proposals: [(Str, Proposal)]) -> Part {
   Part { proposals: Map.of(proposals, ((name, proposal)) => (Text(name), proposal)) }
 }
 
 fn obstacles(fleet: Fleet, proposals: [(Str, Proposal)]) -> List<Obstacle> {
-  match decide(fleet, part(proposals)) {
+  match decide(fleet, part(proposals), Set()) {
     :accepted(_) => []
     :rejected(found) => found
   }
@@ -49,20 +51,80 @@ test "a group can swap machines between full hosts" {
   expect obstacles(fleet, [("a", :move("h3")), ("b", :move("h1"))]).is_empty()
 }
 
-test "a part is accepted exactly when the state that it leaves is legal" (steps: List<Wishes>) {
-  var fleet = fleet_with([])
-  for wishes in steps {
-    proposed = part_of(wishes)
-    wanted = carried_out(fleet.machines, proposed)
-    match decide(fleet, proposed) {
-      :accepted(batch) => {
-        fleet.apply(batch)
-        expect fleet.machines == wanted and is_legal(fleet.hosts, fleet.machines)
-      }
-      :rejected(found) => {
-        expect not found.is_empty()
-        if wanted is some(machines) { expect not is_legal(fleet.hosts, machines) }
-      }
-    }
+// Returns none if the part is rejected.
+fn victims(fleet: Fleet, proposals: [(Str, Proposal)]) -> List<Text>? {
+  :accepted(batch) =
+    decide(fleet, Part { ..part(proposals), may_evict: true }, Set()) else return none
+  batch.keys().filter(name => batch[name] is :evicted).sorted()
+}
+
+test "the lowest priority goes first, and then the last name" {
+  fleet = fleet_with([
+    ("b", on("h1", 1, 1, priority: 1)),
+    ("c", on("h1", 1, 1, priority: 1)),
+    ("a", on("h1", 1, 1, priority: Int.min_value())),
+    ("d", on("h1", 1, 1, priority: 5)),
+  ])
+  expect victims(fleet, [("x", :place(on("h1", 1, 1, priority: 5)))]) == ["a"]
+  expect victims(fleet, [("x", :place(on("h1", 1, 2, priority: 5)))]) == ["a", "c"]
+  expect victims(fleet, [("x", :place(on("h1", 4, 1, priority: 5)))]) is none
+}
+
+test "a small machine stays if a large one has to go anyway" {
+  fleet = fleet_with([("a", on("h1", 1, 1, priority: 0)), ("b", on("h1", 3, 1, priority: 1))])
+  expect victims(fleet, [("x", :place(on("h1", 2, 1, priority: 2)))]) == ["b"]
+}
+
+test "a rival is evicted from anywhere in the rack, and the room that it leaves counts" {
+  fleet = fleet_with([("a", on("h1", 2, 1, priority: 1, apart: "db")), ("b", on("h1", 2, 1))])
+  expect victims(fleet, [("x", :place(on(each("h1", "h2"), 2, 1, priority: 2, apart: "db")))])
+    == ["a"]
+}
+
+test "a group evicts only below its lowest priority" {
+  fleet = fleet_with([("a", on("h1", 4, 1, priority: 3))])
+  high = ("x", Proposal.place(on("h1", 1, 1, priority: 9)))
+  expect victims(fleet, [high, ("y", :place(on("h2", 1, 1, priority: 4)))]) == ["a"]
+  expect victims(fleet, [high, ("y", :place(on("h2", 1, 1, priority: 3)))]) is none
+}
+
+// Decides a part, checks the verdict against the slow rules, and applies it.
+fn check_part(edit fleet: Fleet, proposed: Part, spared: Set<Text>) {
+  verdict = decide(fleet, proposed, spared)
+  wanted = carried_out(fleet.machines, proposed) else {
+    expect verdict is :rejected([_, ..])
+    return
+  }
+
+  permitted = evictable(wanted, proposed, spared)
+  if not is_legal(fleet.hosts, without(wanted, permitted)) {
+    expect verdict is :rejected([_, ..])
+    return
+  }
+
+  :accepted(batch) = verdict else panic("a part that fits was rejected")
+  evicted = batch.keys().filter(name => batch[name] is :evicted)
+  fleet.apply(batch)
+  expect fleet.machines == without(wanted, evicted) and is_legal(fleet.hosts, fleet.machines)
+  for victim in evicted {
+    expect permitted.has(victim)
+    expect not is_legal(fleet.hosts, without(wanted, evicted.filter(other => other != victim)))
+  }
+}
+
+test "a part is accepted exactly when it can be, and evicts no more than it must" (
+  steps: List<(Wishes, Bool)>,
+  spared: MachineName,
+) {
+  // Starting with busy hosts makes evictions common.
+  var fleet = fleet_with([
+    ("a", on("h1", 2, 1, priority: 0, apart: "db")),
+    ("p", on("h1", 1, 2, priority: 1)),
+    ("q", on("h2", 3, 1, priority: 0, apart: "web")),
+    ("r", on("h3", 1, 1, priority: 1, apart: "db")),
+    ("s", on("h3", 2, 3, priority: 0)),
+  ])
+  for (wishes, may_evict) in steps {
+    check_part(edit fleet, part_of(wishes, may_evict), Set.of<Text>([spared.name]))
   }
 }

@@ -48,4 +48,5 @@ pub type Proposal = place(Placement) | move(Text) | remove
 pub data Part {
   proposals: Map<Text, Proposal>,  // by the machine's name
   group: Text? = none,
+  may_evict: Bool = false,
 }

@@ -38,7 +38,7 @@ pub fn Shape.on(self, host: HostName) -> Placement {
   placement
 }
 
-pub fn part_of(wishes: [(MachineName, Wish)]) -> Part {
+pub fn part_of(wishes: [(MachineName, Wish)], may_evict: Bool) -> Part {
   var proposals = Map<Text, Proposal>()
   for (machine, wish) in wishes {
     proposals[machine.name] = match wish {
@@ -48,7 +48,7 @@ pub fn part_of(wishes: [(MachineName, Wish)]) -> Part {
     }
   }
 
-  Part { proposals }
+  Part { proposals, may_evict }
 }
 
 // Three hosts with 4 of each resource, and these machines.
@@ -90,4 +90,21 @@ pub fn carried_out(machines: Map<Text, Placement>, part: Part) -> Map<Text, Plac
   }
 
   after
+}
+
+// The machines that a part may evict: those outside it that all of its arrivals outrank.
+pub fn evictable(after: Map<Text, Placement>, part: Part, spared: Set<Text>) -> List<Text> {
+  arrivals = after.filter((name, _) => part.proposals.has(name))
+  after.keys().filter(name => {
+    machine = after[name].machine
+    part.may_evict
+      and not arrivals.is_empty()
+      and arrivals.all((_, arrival) => arrival.machine.priority > machine.priority)
+      and not machine.is_protected
+      and not spared.has(name)
+  })
+}
+
+pub fn without(machines: Map<Text, Placement>, names: [Text]) -> Map<Text, Placement> {
+  machines.filter((name, _) => not names.has(name))
 }
