@@ -50,3 +50,9 @@ pub data Part {
   group: Text? = none,
   may_evict: Bool = false,
 }
+
+// The number of changes that have been made so far, and so also the number of the latest one.
+pub type Version = Int where it >= 0
+
+// The whole fleet at one version.
+pub data Inventory { version: Version, hosts: Map<Text, Host>, machines: Map<Text, Placement> }

@@ -1,0 +1,93 @@
+// The recent changes to the fleet. A snapshot is only a version, since undoing the changes after it
+// gives back what the scheduler saw.
+import ./model { Fate, Host, Inventory, Placement, Version }
+
+pub data HostChange { name: Text, before: Host?, after: Host }
+pub data MachineChange { name: Text, scheduler: Text, before: Placement?, fate: Fate }
+pub type Change = host(HostChange) | machine(MachineChange)
+pub data Entry { version: Version, change: Change }
+
+pub type Subject = host(Text) | machine(Text)
+
+// `previous` is the version of the change before this one to the same subject, or 0 if none was
+// kept.
+data Link { change: Change, previous: Version }
+
+pub type History {
+  pub readonly version: Version,
+  links: Deque<Link>,  // The last one is for `version`.
+  latest: Map<Subject, Version>,
+}
+
+pub fn History.new(version: Version) -> History {
+  History { version, links: Deque(), latest: Map() }
+}
+
+fn Change.subject(self) -> Subject {
+  match self {
+    :host(change) => :host(change.name)
+    :machine(change) => :machine(change.name)
+  }
+}
+
+// The earliest version that can still be brought back.
+pub fn History.oldest(self) -> Version { @version - @links.size }
+
+fn History.link(self, version: Version) -> read Link { @links[version - @oldest() - 1] }
+
+pub fn History.add(edit self, take change: Change) {
+  @version += 1
+  previous = @latest.put(change.subject(), @version) else 0
+  @links.push_back(Link { change, previous })
+}
+
+// Forgets the changes up to and including this version.
+pub fn History.forget_through(edit self, version: Version) {
+  while @oldest() < version {
+    link = @links.pop_front() else panic("a version is never in the future")
+    subject = link.change.subject()
+    if @latest[subject] == @oldest() { @latest.swap_remove(subject) }
+  }
+}
+
+// The version of the subject's last change, or 0 if that's been forgotten.
+pub fn History.last_change(self, subject: Subject) -> Version { @latest.get(subject) else 0 }
+
+// Every change after a version that can still be brought back, oldest first.
+pub fn History.since(self, version: Version) -> List<Entry> {
+  List.filled_by(@version - version, i => {
+    Entry { version: version + i + 1, change: @link(version + i + 1).change }
+  })
+}
+
+// The same, for one subject.
+pub fn History.changes_to(self, subject: Subject, since: Version) -> List<Entry> {
+  var entries = List<Entry>(), version = @last_change(subject)
+  while version > since {
+    link = @link(version)
+    entries.push(Entry { version, change: link.change })
+    version = link.previous
+  }
+
+  entries.reverse()
+  entries
+}
+
+// Takes the current inventory back to an earlier version.
+pub fn History.rewind(self, edit inventory: Inventory, to: Version) {
+  while inventory.version > to {
+    match @link(inventory.version).change {
+      :host(change) => restore(edit inventory.hosts, change.name, change.before)
+      :machine(change) => restore(edit inventory.machines, change.name, change.before)
+    }
+
+    inventory.version -= 1
+  }
+}
+
+fn restore<V>(edit map: Map<Text, V>, name: Str, take before: V?) {
+  match take before {
+    some(value) => map[name] = value
+    none => _ = map.swap_remove(name)
+  }
+}

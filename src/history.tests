@@ -1,0 +1,49 @@
+import ./samples { HostName, MachineName, Small, host, on }
+
+type Step =
+  | set_host(HostName, Small)
+  | run(MachineName, HostName)
+  | remove(MachineName)
+  | forget(Small)
+
+test "any version that's kept can be brought back, with its subjects' changes" (steps: List<Step>) {
+  var history = History.new(0), now = Inventory { version: 0, hosts: Map(), machines: Map() }
+  var past: List<Inventory> = [now], all = List<Entry>()
+  for step in steps {
+    change: Change = match step {
+      :forget(kept) => {
+        history.forget_through(max(now.version - kept, 0))
+        expect history.links.size <= kept and history.latest.size <= kept
+        continue
+      }
+      :set_host(name, size) => {
+        after = host(name.rack, size, size)
+        :host(HostChange { name: name.name, before: now.hosts.put(name.name, after), after })
+      }
+      :run(name, target) => {
+        placement = on(target.name, 1, 1)
+        before = now.machines.put(name.name, placement)
+        :machine(MachineChange { name: name.name, scheduler: "s", before, fate: :runs(placement) })
+      }
+      :remove(name) => {
+        before = now.machines.swap_remove(name.name)
+        :machine(MachineChange { name: name.name, scheduler: "s", before, fate: :removed })
+      }
+    }
+
+    history.add(change)
+    now.version += 1
+    past.push(now)
+    all.push(Entry { version: now.version, change })
+  }
+
+  for version in history.oldest()..=now.version {
+    var seen = copy now
+    history.rewind(edit seen, version)
+    expect seen == past[version] and history.since(version) == all[version..]
+    for subject in [Subject.machine("a"), :machine("b"), :host("h1")] {
+      expect history.changes_to(subject, version)
+        == all[version..].filter(entry => entry.change.subject() == subject)
+    }
+  }
+}
