@@ -8,6 +8,7 @@ pub type Verdict = accepted(Batch) | rejected(List<Obstacle>)
 pub type Obstacle =
   | name_taken(machine: Text)
   | no_machine(machine: Text)
+  | machine_changed(machine: Text)  // Only the ledger finds this one, since it needs the snapshot.
   | no_host(host: Text)
   | no_room(Shortage)
   | shared_rack(Clash)

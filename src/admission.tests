@@ -1,9 +1,6 @@
 import ./samples {
-  MachineName, Wishes, carried_out, evictable, fleet_with, host, is_legal, on, part_of, without,
-}
-
-fn part(proposals: [(Str, Proposal)]) -> Part {
-  Part { proposals: Map.of(proposals, ((name, proposal)) => (Text(name), proposal)) }
+  MachineName, Wishes, carried_out, evictable, fleet_with, host, is_legal, on, part, part_of,
+  without,
 }
 
 fn obstacles(fleet: Fleet, proposals: [(Str, Proposal)]) -> List<Obstacle> {

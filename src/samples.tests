@@ -108,3 +108,7 @@ pub fn evictable(after: Map<Text, Placement>, part: Part, spared: Set<Text>) -> 
 pub fn without(machines: Map<Text, Placement>, names: [Text]) -> Map<Text, Placement> {
   machines.filter((name, _) => not names.has(name))
 }
+
+pub fn part(proposals: [(Str, Proposal)]) -> Part {
+  Part { proposals: Map.of(proposals, ((name, proposal)) => (Text(name), proposal)) }
+}

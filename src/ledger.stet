@@ -1,0 +1,123 @@
+// The engine's state in memory: the fleet, the schedulers' snapshots, and the changes since those.
+import ./admission { Obstacle }
+import ./fleet { Fleet }
+import ./history { Entry, History, HostChange, MachineChange }
+import ./model { Batch, Host, Inventory, Part, Version }
+
+// What became of one part of a plan.
+pub type Outcome = accepted(List<Entry>) | rejected(List<Obstacle>)
+
+pub data NoSnapshot { scheduler: Text }
+
+pub type Ledger {
+  pub readonly fleet: Fleet,
+  pub readonly history: History,  // It reaches back to the oldest snapshot.
+  pub readonly snapshots: Map<Text, Version>,
+}
+
+// A commit that's under way.
+data Transaction {
+  scheduler: Text,
+  snapshot: Version,
+  start: Version,  // The changes after this one are the transaction's own.
+
+  // The machines of its accepted parts. Evicting one would leave a group half placed.
+  spared: Set<Text> = Set(),
+}
+
+pub fn Ledger.new() -> Ledger {
+  Ledger { fleet: Fleet.new(), history: History.new(0), snapshots: Map() }
+}
+
+// Adds a host, or gives one a new capacity.
+pub fn Ledger.set_host(edit self, name: Str, host: Host) {
+  before = copy @fleet.hosts.get(name)
+  if before == host { return }
+
+  @fleet.set_host(name, host)
+  @history.add(:host(HostChange { name, before, after: host }))
+  @trim_history()
+}
+
+// Gives the scheduler a snapshot of the fleet as it is now, in place of any that it had.
+pub fn Ledger.take_snapshot(edit self, scheduler: Str) -> Version {
+  @snapshots[scheduler] = @history.version
+  @trim_history()
+  @history.version
+}
+
+pub fn Ledger.drop_snapshot(edit self, scheduler: Str) {
+  _ = @snapshots.swap_remove(scheduler) else fail NoSnapshot { scheduler }
+  @trim_history()
+}
+
+// The fleet as it is now.
+pub fn Ledger.inventory(self) -> Inventory {
+  Inventory { version: @history.version, hosts: @fleet.hosts, machines: @fleet.machines }
+}
+
+// The fleet as it was when the scheduler took its snapshot.
+pub fn Ledger.view(self, scheduler: Str) -> Inventory {
+  snapshot = @snapshots.get(scheduler) else fail NoSnapshot { scheduler }
+  var inventory = @inventory()
+  @history.rewind(edit inventory, snapshot)
+  inventory
+}
+
+// Tries each part in turn, and returns an outcome for each. This uses up the scheduler's snapshot,
+// so a commit that's sent twice isn't made twice.
+pub fn Ledger.commit(edit self, scheduler: Str, plan: [Part]) -> List<Outcome> {
+  snapshot = @snapshots.get(scheduler) else fail NoSnapshot { scheduler }
+  var transaction = Transaction { scheduler, snapshot, start: @history.version }
+  var outcomes = List<Outcome>()
+  for part in plan { outcomes.push(@commit_part(edit transaction, part)) }
+
+  @drop_snapshot(scheduler)
+  outcomes
+}
+
+fn Ledger.commit_part(edit self, edit transaction: Transaction, part: Part) -> Outcome {
+  stale = stale_proposals(@history, transaction, part)
+  if not stale.is_empty() { return :rejected(stale) }
+
+  match admission.decide(@fleet, part, transaction.spared) {
+    :rejected(obstacles) => :rejected(obstacles)
+    :accepted(batch) => {
+      start = @history.version
+      @apply_batch(transaction.scheduler, batch) catch _ { panic("an accepted batch fits") }
+      for name, _ in part.proposals { transaction.spared.add(name) }
+      :accepted(@history.since(start))
+    }
+  }
+}
+
+// Finds the moves and removals of machines that another commit has changed since the snapshot.
+// By now, such a name may even belong to a different machine.
+fn stale_proposals(history: History, transaction: Transaction, part: Part) -> List<Obstacle> {
+  part.proposals.filter_map((name, proposal) => {
+    if proposal is :place(_) { return none }
+    changed = history.last_change(:machine(name))
+    if transaction.snapshot < changed <= transaction.start {
+      Obstacle.machine_changed(name)
+    } else {
+      none
+    }
+  })
+}
+
+fn Ledger.apply_batch(edit self, scheduler: Str, batch: Batch) {
+  for name, fate in batch {
+    before = @fleet.machines.get(name)
+
+    // A move to the machine's own host is no change, and shouldn't spoil anyone's plan.
+    if before != fate.placement() {
+      @history.add(:machine(MachineChange { name, scheduler, before, fate }))
+    }
+  }
+
+  @fleet.apply(batch)
+}
+
+fn Ledger.trim_history(edit self) {
+  @history.forget_through(@snapshots.values().min() else @history.version)
+}
