@@ -1,11 +1,15 @@
 // The engine's state in memory: the fleet, the schedulers' snapshots, and the changes since those.
 import ./admission { Obstacle }
+import ./blame { Hindsight }
 import ./fleet { Fleet }
 import ./history { Entry, History, HostChange, MachineChange }
 import ./model { Batch, Host, Inventory, Part, Version }
 
 // What became of one part of a plan.
-pub type Outcome = accepted(List<Entry>) | rejected(List<Obstacle>)
+pub type Outcome = accepted(List<Entry>) | rejected(List<Rejection>)
+
+// One reason for rejecting a part, and the changes since the snapshot that brought it about.
+pub data Rejection { obstacle: Obstacle, spoilers: List<Entry> }
 
 pub data NoSnapshot { scheduler: Text }
 
@@ -78,10 +82,10 @@ pub fn Ledger.commit(edit self, scheduler: Str, plan: [Part]) -> List<Outcome> {
 
 fn Ledger.commit_part(edit self, edit transaction: Transaction, part: Part) -> Outcome {
   stale = stale_proposals(@history, transaction, part)
-  if not stale.is_empty() { return :rejected(stale) }
+  if not stale.is_empty() { return @rejected(transaction, part, stale) }
 
   match admission.decide(@fleet, part, transaction.spared) {
-    :rejected(obstacles) => :rejected(obstacles)
+    :rejected(obstacles) => @rejected(transaction, part, obstacles)
     :accepted(batch) => {
       start = @history.version
       @apply_batch(transaction.scheduler, batch) catch _ { panic("an accepted batch fits") }
@@ -89,6 +93,14 @@ fn Ledger.commit_part(edit self, edit transaction: Transaction, part: Part) -> O
       :accepted(@history.since(start))
     }
   }
+}
+
+fn Ledger.rejected(self, transaction: Transaction, part: Part, obstacles: [Obstacle]) -> Outcome {
+  hindsight = Hindsight { fleet: @fleet, history: @history, snapshot: transaction.snapshot }
+  :rejected(obstacles.map(obstacle => Rejection {
+    obstacle,
+    spoilers: hindsight.spoilers(part, obstacle),
+  }))
 }
 
 // Finds the moves and removals of machines that another commit has changed since the snapshot.

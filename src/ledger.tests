@@ -1,5 +1,7 @@
 import ./model { Placement }
-import ./samples { HostName, host, on, part }
+import ./samples {
+  HostName, Small, Wishes, carried_out, evictable, host, is_legal, on, part, part_of, without,
+}
 
 // Three hosts with 4 of each resource, and a snapshot for the scheduler "me".
 fn sample(machines: [(Str, Placement)] = []) -> Ledger {
@@ -87,4 +89,123 @@ test "a snapshot stays as it was, and holds the history until it's used up" {
   _ = ledger.commit("me", [])
   expect ledger.history.oldest() == ledger.history.version
   expect ledger.commit("me", []) fails NoSnapshot { scheduler: "me" }
+}
+
+// Commits a part that has to be rejected, and returns the names of what its spoilers changed.
+fn Ledger.blamed(edit self, proposed: Part) -> List<Text> {
+  [:rejected(rejections)] = @commit("me", [proposed]) else panic("the part was accepted")
+  rejections.flat_map(rejection => rejection.spoilers.map(entry => match entry.change {
+    :host(change) => "v{entry.version} {change.name}"
+    :machine(change) => "v{entry.version} {change.name}"
+  }))
+}
+
+test "a shortage blames only the arrivals that still take what's short" {
+  var ledger = sample([("old", on("h1", 1, 0))])
+  ledger.other_commits([
+    place("guilty", on("h1", 1, 0, priority: 5)),
+    place("gone", on("h1", 1, 0, priority: 5)),
+    remove("gone"),
+    place("cpus_only", on("h1", 0, 1, priority: 5)),
+    place("evictable", on("h1", 1, 0, priority: -1)),
+    place("elsewhere", on("h2", 1, 1, priority: 5)),
+    move("old", "h2"),
+    move("old", "h1"),
+  ])
+  expect ledger.blamed(place("a", on("h1", 3, 1), may_evict: true)) == ["v5 guilty"]
+}
+
+test "nothing is blamed for a part that never fitted" {
+  var ledger = sample([("old", on("h1", 2, 1, apart: "db"))])
+  ledger.other_commits([place("x", on("h1", 1, 1)), move("old", "h2"), move("old", "h1")])
+  hopeless = each(
+    place("a", on("h1", 3, 1)),
+    place("a", on("h2", 1, 1, apart: "db")),
+    place("old", on("h3", 1, 1)),
+    move("nobody", "h1"),
+    Part {
+      proposals: Map.of_pairs([
+        ("a", :place(on("h3", 1, 1, apart: "web"))),
+        ("b", :place(on("h3", 1, 1, apart: "web"))),
+      ]),
+    },
+  )
+  expect ledger.blamed(hopeless) == []
+}
+
+test "a host that shrank is blamed, unless it grew back" {
+  var ledger = sample()
+  ledger.set_host("h1", host("r1", 3, 4))
+  ledger.other_commits([place("x", on("h1", 1, 1))])
+  var regrown = copy ledger
+  regrown.set_host("h1", host("r1", 4, 4))
+  expect ledger.blamed(place("a", on("h1", 4, 1))) == ["v4 h1", "v5 x"]
+  expect regrown.blamed(place("a", on("h1", 4, 1))) == ["v5 x"]
+}
+
+test "a clash blames the change that brought the rival into the rack" {
+  var ledger = sample([("x", on("h3", 1, 1, apart: "db"))])
+  ledger.other_commits([move("x", "h1"), move("x", "h2")])
+  expect ledger.blamed(place("a", on("h1", 1, 1, apart: "db"))) == ["v5 x"]
+}
+
+test "a taken name blames the placement that took it" {
+  var ledger = sample()
+  ledger.other_commits([place("a", on("h1", 1, 1)), move("a", "h2")])
+  expect ledger.blamed(place("a", on("h3", 1, 1))) == ["v4 a"]
+}
+
+type Scheduler = ann | bob | cy
+type Step = commit(Scheduler, Wishes, Bool) | resize(HostName, Small, Small)
+
+fn could_accept(inventory: Inventory, proposed: Part) -> Bool {
+  wanted = carried_out(inventory.machines, proposed) else return false
+  is_legal(inventory.hosts, without(wanted, evictable(wanted, proposed, Set())))
+}
+
+// Each scheduler takes its next snapshot as it commits, so the others make that stale.
+test "competing schedulers get what still fits, and are told what spoiled the rest" (
+  steps: List<Step>,
+) {
+  var ledger = sample([("a", on("h1", 2, 1, apart: "db")), ("b", on("h3", 1, 2, priority: 1))])
+  ledger.drop_snapshot("me")
+  var seen = Map<Scheduler, Inventory>(), touched = Map<Scheduler, Set<Text>>()
+  for scheduler in Scheduler.all {
+    _ = ledger.take_snapshot(scheduler.name)
+    (seen[scheduler], touched[scheduler]) = (ledger.inventory(), Set())
+  }
+
+  for step in steps {
+    if step is :resize(name, memory, cpus) {
+      ledger.set_host(name.name, host(name.rack, memory + 2, cpus + 2)) catch :below_load {}
+    }
+
+    :commit(scheduler, wishes, may_evict) = step else continue
+    (proposed, before) = (part_of(wishes, may_evict), ledger.inventory())
+    is_stale = proposed.proposals.any((name, proposal) => {
+      proposal is not :place(_) and touched[scheduler].has(name)
+    })
+
+    expect ledger.view(scheduler.name) == seen[scheduler]
+
+    [outcome] = ledger.commit(scheduler.name, [proposed]) else panic("one part has one outcome")
+    after = ledger.inventory()
+    expect (outcome is :accepted(_)) == (could_accept(before, proposed) and not is_stale)
+    expect is_legal(after.hosts, after.machines)
+    if outcome is :rejected(rejections) {
+      expect after == before
+      for Rejection { spoilers, .. } in rejections {
+        if could_accept(seen[scheduler], proposed) { expect not spoilers.is_empty() }
+        expect spoilers.all(entry => seen[scheduler].version < entry.version <= before.version)
+      }
+    }
+
+    for name in before.machines.keys() + after.machines.keys() {
+      if before.machines.get(name) == after.machines.get(name) { continue }
+      for other in Scheduler.all { touched[other].add(name) }
+    }
+
+    _ = ledger.take_snapshot(scheduler.name)
+    (seen[scheduler], touched[scheduler]) = (after, Set())
+  }
 }
