@@ -1,0 +1,204 @@
+// Reads the scripts that schedulers send. README.md describes the language.
+import ./model { Amount, Host, Machine, Part, Placement, Proposal, Resources }
+
+pub type Action =
+  | set_host(name: Text, host: Host)
+  | snapshot(scheduler: Text)
+  | commit(scheduler: Text, plan: List<Part>)
+  | abort(scheduler: Text)
+  | show(scheduler: Text?)
+
+pub data Statement { line: Int, action: Action }
+
+pub data ScriptError { line: Int, message: Text }
+
+// What's wrong with the line that was read last.
+data Mistake { message: Text }
+
+type Reader { lines: List<Str>, number: Size = 0 }
+
+pub fn parse(source: [u8]) -> List<Statement> {
+  var reader = Reader { lines: decode(source).lines() }, statements = List<Statement>()
+  while reader.next() is some(words) {
+    line = reader.number
+    action = reader.action(words) catch Mistake(mistake) {
+      fail ScriptError { line: reader.number, message: mistake.message }
+    }
+
+    statements.push(Statement { line, action })
+  }
+
+  statements
+}
+
+fn decode(source: [u8]) -> Str {
+  text = source.utf8() else {
+    valid_lines = source.split('\n').list().find_where(line => line.utf8() is none)
+    fail ScriptError {
+      line: (valid_lines else panic("some line is invalid")) + 1,
+      message: "the line isn't UTF-8",
+    }
+  }
+
+  text.trim_prefix("\u{feff}")
+}
+
+// Returns the words of the next line that has any, leaving out its comment.
+fn Reader.next(edit self) -> List<Text>? {
+  while @lines.get(@number) is some(line) {
+    @number += 1
+    words = line.cut('#').0.words().map(word => Text(word))
+    if not words.is_empty() { return words }
+  }
+
+  none
+}
+
+// The same inside a block, where it returns none at the block's `end`.
+fn Reader.next_in_block(edit self, opened_at: Int) -> List<Text>? {
+  words = @next() else fail ScriptError { line: opened_at, message: "this has no `end`" }
+  if words is ["end"] { none } else { words }
+}
+
+fn Reader.action(edit self, words: [Text]) -> Action {
+  match words {
+    ["host", name, ..] => :set_host(parse_name(name), parse_host(words[2..]))
+    ["snapshot", scheduler] => :snapshot(parse_name(scheduler))
+    ["commit", scheduler] => :commit(parse_name(scheduler), @plan())
+    ["abort", scheduler] => :abort(parse_name(scheduler))
+    ["show", scheduler] => :show(parse_name(scheduler))
+    ["show"] => :show(none)
+    else => fail Mistake {
+      message: "expected `host NAME`, `snapshot NAME`, `commit NAME`, `abort NAME` or `show`",
+    }
+  }
+}
+
+fn Reader.plan(edit self) -> List<Part> {
+  opened_at = @number
+  var plan = List<Part>()
+  while @next_in_block(opened_at) is some(words) {
+    if words is ["group", name, ..] {
+      plan.push(@group(parse_name(name), Options.of(words[2..])))
+    } else {
+      (name, proposal, may_evict) = parse_proposal(words)
+      plan.push(Part { proposals: Map.of_pairs([(name, proposal)]), may_evict })
+    }
+  }
+
+  plan
+}
+
+fn Reader.group(edit self, group: Str, take options: Options) -> Part {
+  may_evict = options.flag("evict")
+  options.finish()
+
+  opened_at = @number
+  var proposals = Map<Text, Proposal>()
+  while @next_in_block(opened_at) is some(words) {
+    if words is ["group", ..] { fail Mistake { message: "a group can't be inside another" } }
+    (name, proposal, asks_to_evict) = parse_proposal(words)
+    if asks_to_evict {
+      fail Mistake { message: "`evict` goes on the group's own line" }
+    }
+
+    if proposals.put(name, proposal) is not none {
+      fail Mistake { message: "{name} is in this group twice" }
+    }
+  }
+
+  Part { proposals, group, may_evict }
+}
+
+// Returns the machine's name, what's proposed for it, and whether the line says `evict`.
+fn parse_proposal(words: [Text]) -> (Text, Proposal, Bool) {
+  if words is ["remove", name] { return (parse_name(name), :remove, false) }
+
+  (["place", name, "on", host, ..] | ["move", name, "to", host, ..]) = words else fail Mistake {
+    message: "expected `place NAME on HOST`, `move NAME to HOST`, `remove NAME`, `group NAME` or `end`",
+  }
+
+  var options = Options.of(words[4..])
+  may_evict = options.flag("evict")
+  proposal: Proposal = if words[0] == "place" {
+    :place(Placement { host: parse_name(host), machine: options.machine() })
+  } else {
+    :move(parse_name(host))
+  }
+
+  options.finish()
+  (parse_name(name), proposal, may_evict)
+}
+
+fn parse_host(words: [Text]) -> Host {
+  var options = Options.of(words)
+  host = Host { rack: parse_name(options.required("rack")), capacity: options.resources() }
+  options.finish()
+  host
+}
+
+// A name can't hold anything that would make a report ambiguous, or upset a terminal.
+fn parse_name(word: Str) -> Text {
+  if word.is_empty() or word.chars.any(c => c is '=' | ',' or c.is_unsafe_to_print()) {
+    fail Mistake { message: "a name can't be empty, or hold `=`, `,` or a control character" }
+  }
+
+  word
+}
+
+// The `key=value` words and the flags at the end of a line. Each is removed as it's used.
+type Options { unused: Map<Text, Text?> }
+
+fn Options.of(words: [Text]) -> Options {
+  var unused = Map<Text, Text?>()
+  for word in words {
+    (key, value) = word.cut('=')
+    if unused.put(key, value) is not none { fail Mistake { message: "`{key}` is given twice" } }
+  }
+
+  Options { unused }
+}
+
+fn Options.flag(edit self, key: Str) -> Bool {
+  value = @unused.swap_remove(key) else return false
+  if value is not none { fail Mistake { message: "`{key}` takes no value" } }
+  true
+}
+
+fn Options.optional(edit self, key: Str) -> Text? {
+  value = try @unused.swap_remove(key)
+  if value is none { fail Mistake { message: "`{key}` needs a value" } }
+  value
+}
+
+fn Options.required(edit self, key: Str) -> Text {
+  @optional(key) else fail Mistake { message: "`{key}=` is missing" }
+}
+
+fn Options.amount(edit self, key: Str) -> Amount {
+  if @required(key).to_int() is some(number) and Amount.of(number) is some(amount) { return amount }
+  fail Mistake { message: "`{key}` has to be a whole number from 0 to {Int.max_value()}" }
+}
+
+fn Options.resources(edit self) -> Resources {
+  Resources { memory: @amount("memory"), cpus: @amount("cpus") }
+}
+
+fn Options.machine(edit self) -> Machine {
+  var machine = Machine { size: @resources(), is_protected: @flag("protected") }
+  if @optional("priority") is some(digits) {
+    machine.priority = digits.to_int()
+      else fail Mistake { message: "`priority` has to be a whole number that fits in 64 bits" }
+  }
+
+  if @optional("apart") is some(labels) {
+    machine.apart = labels.split(',').map(label => parse_name(label)).sorted()
+    machine.apart.dedup()
+  }
+
+  machine
+}
+
+fn Options.finish(self) {
+  if @unused.keys().first() is some(key) { fail Mistake { message: "`{key}` doesn't belong here" } }
+}

@@ -1,0 +1,85 @@
+import ./samples { host, on, part }
+
+fn mistake(source: [u8]) -> Text {
+  _ = parse(source) catch e { return "{e.line}: {e.message}" }
+  "none"
+}
+
+fn mistake_in_plan(lines: Str) -> Text { mistake("commit s\n{lines}\nend") }
+
+const every_statement = """
+  # A comment
+  host h1 cpus=4 memory=8 rack=r1
+
+  snapshot s  # and another
+  commit s
+    place a on h1 memory=2 cpus=1 priority=-3 apart=web,db,web evict
+    group g evict
+      move b to h1
+      remove c
+    end
+  end
+  abort s
+  show
+  show s
+  """
+
+test "every statement is read, whatever its line ending" {
+  plan = [
+    Part { ..part([("a", :place(on("h1", 2, 1, -3, "db web")))]), may_evict: true },
+    Part { ..part([("b", :move("h1")), ("c", :remove)]), group: "g", may_evict: true },
+  ]
+  expect parse(every_statement.replace("\n", each("\n", "\r\n"))) == [
+    Statement { line: 2, action: :set_host("h1", host("r1", 8, 4)) },
+    Statement { line: 4, action: :snapshot("s") },
+    Statement { line: 5, action: :commit("s", plan) },
+    Statement { line: 12, action: :abort("s") },
+    Statement { line: 13, action: :show(none) },
+    Statement { line: 14, action: :show("s") },
+  ]
+}
+
+test "a script that was cut short inside a commit is refused" {
+  expect mistake("show\ncommit s\nremove a") == "2: this has no `end`"
+  expect mistake("commit s\ngroup g\nremove a") == "2: this has no `end`"
+  expect mistake("commit s\ngroup g\nremove a\nend") == "1: this has no `end`"
+}
+
+test "a group is flat, names a machine once, and evicts as a whole" {
+  expect mistake_in_plan("group g\ngroup h") == "3: a group can't be inside another"
+  expect mistake_in_plan("group g\nremove a\nmove a to h\nend") == "4: a is in this group twice"
+  expect mistake_in_plan("group g\nmove a to h evict\nend")
+    == "3: `evict` goes on the group's own line"
+}
+
+test "options are checked" {
+  expect mistake("host h rack=r memory=1") == "1: `cpus=` is missing"
+  expect mistake("host h rack memory=1 cpus=1") == "1: `rack` needs a value"
+  expect mistake("host h rack=r memory=1 memory=2") == "1: `memory` is given twice"
+  expect mistake("host h rack=r cpus=1 memory={each("-1", "1G", "", "9223372036854775808")}")
+    == "1: `memory` has to be a whole number from 0 to 9223372036854775807"
+  expect mistake_in_plan("move a to h evict=no") == "2: `evict` takes no value"
+  expect mistake_in_plan("move a to h memory=1") == "2: `memory` doesn't belong here"
+  expect mistake_in_plan("group g protected\nend") == "2: `protected` doesn't belong here"
+  expect mistake_in_plan("place a on h memory=1 cpus=1 priority=high")
+    == "2: `priority` has to be a whole number that fits in 64 bits"
+}
+
+test "names are checked" {
+  line =
+    each("remove a,b", "move a to h=1", "remove \u{1b}", "place a on h memory=1 cpus=1 apart=db,")
+  expect mistake_in_plan(line)
+    == "2: a name can't be empty, or hold `=`, `,` or a control character"
+}
+
+expect mistake(concat(["show\n", [u8(0xff)]])) == "2: the line isn't UTF-8"
+expect mistake("\u{feff}show") == "none"
+expect mistake("end").starts_with("1: expected `host NAME`")
+expect mistake_in_plan("place a h1").starts_with("2: expected `place NAME on HOST`")
+
+test "a damaged script is read, or refused at one of its lines" (position: u16, new_byte: u8?) {
+  var source = copy every_statement.bytes
+  index = Int(position) % source.size
+  if new_byte is some(byte) { source[index] = byte } else { source.truncate(index) }
+  _ = parse(source) catch e { expect 1 <= e.line <= 15 }
+}
