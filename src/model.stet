@@ -5,10 +5,7 @@ pub type Amount = Int where it >= 0
 // What a host has, or what a machine needs.
 pub data Resources { memory: Amount, cpus: Amount }
 
-pub table Resource | unit: Str {
-  memory           | "memory"
-  cpus             | "cpus"
-}
+pub type Resource = memory | cpus
 
 pub fn Resources.of(self, resource: Resource) -> Amount {
   match resource {

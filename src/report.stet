@@ -1,0 +1,105 @@
+// Words the engine's answers.
+import ./admission { Obstacle }
+import ./history { Entry, MachineChange }
+import ./ledger { Outcome }
+import ./model { Inventory, Machine, Part, Proposal, Version }
+
+pub fn snapshot(scheduler: Str, version: Version) -> Text { "snapshot {scheduler} at v{version}\n" }
+
+// The outcomes are those of the plan's parts, in order.
+pub fn commit(scheduler: Str, plan: [Part], outcomes: [Outcome]) -> Text {
+  accepted = outcomes.count(outcome => outcome is :accepted(_))
+  var out = "commit {scheduler}: {accepted} accepted, {outcomes.size - accepted} rejected\n"
+  for at, outcome in outcomes {
+    match outcome {
+      :accepted(entries) => {
+        out.add("  accepted {part_text(plan[at])}\n")
+        for entry in entries { out.add("    {entry_text(entry)}\n") }
+      }
+      :rejected(rejections) => {
+        out.add("  rejected {part_text(plan[at])}\n")
+        for rejection in rejections {
+          out.add("    {obstacle_text(rejection.obstacle)}\n")
+          if rejection.spoilers.is_empty() {
+            out.add("      no change since the snapshot is to blame\n")
+          }
+
+          for entry in rejection.spoilers { out.add("      spoiled by {entry_text(entry)}\n") }
+        }
+      }
+    }
+  }
+
+  out
+}
+
+// Lists the hosts, each with its machines, in order of their names.
+pub fn inventory(inventory: Inventory) -> Text {
+  machines = inventory.machines
+  residents = machines.keys().sorted().group_by(name => copy machines[name].host)
+  var out = "fleet at v{inventory.version}\n"
+  for name in inventory.hosts.keys().sorted() {
+    host = inventory.hosts[name]
+    names = residents.get(name) else []
+    memory = names.sum(machine => machines[machine].machine.size.memory)
+    cpus = names.sum(machine => machines[machine].machine.size.cpus)
+    out.add("  host {name} rack={host.rack} ")
+    out.add("memory={memory}/{host.capacity.memory} cpus={cpus}/{host.capacity.cpus}\n")
+    for machine in names {
+      out.add("    machine {machine} {machine_text(machines[machine].machine)}\n")
+    }
+  }
+
+  out
+}
+
+fn machine_text(machine: Machine) -> Text {
+  var out = "memory={machine.size.memory} cpus={machine.size.cpus} priority={machine.priority}"
+  if not machine.apart.is_empty() { out.add(" apart={machine.apart.join(",")}") }
+  if machine.is_protected { out.add(" protected") }
+  out
+}
+
+fn part_text(part: Part) -> Text {
+  if part.group is some(group) { return "group {group}" }
+  part.proposals.map((name, proposal) => proposal_text(name, proposal)).join(", ")
+}
+
+fn proposal_text(name: Str, proposal: Proposal) -> Text {
+  match proposal {
+    :place(placement) => "place {name} on {placement.host}"
+    :move(host) => "move {name} to {host}"
+    :remove => "remove {name}"
+  }
+}
+
+fn obstacle_text(obstacle: Obstacle) -> Text {
+  match obstacle {
+    :name_taken(name) => "there's already a machine {name}"
+    :no_machine(name) => "there's no machine {name}"
+    :machine_changed(name) => "machine {name} has changed since the snapshot"
+    :no_host(name) => "there's no host {name}"
+    :no_room(short) => "{short.host} is short of {short.resource.name}: {short.needed} needed, {short.available} available"
+    :shared_rack(clash) => "{clash.machine} would share rack {clash.seat.rack} with {clash.rival}, and both are apart={clash.seat.label}"
+  }
+}
+
+fn entry_text(entry: Entry) -> Text {
+  match entry.change {
+    :host(change) => {
+      capacity = change.after.capacity
+      "v{entry.version} host {change.name} was set to memory={capacity.memory} cpus={capacity.cpus}"
+    }
+    :machine(change) => "v{entry.version} {change.scheduler} {machine_change_text(change)}"
+  }
+}
+
+fn machine_change_text(change: MachineChange) -> Text {
+  match (change.before, change.fate) {
+    (none, :runs(after)) => "placed {change.name} on {after.host}"
+    (some(before), :runs(after)) => "moved {change.name} from {before.host} to {after.host}"
+    (some(before), :removed) => "removed {change.name} from {before.host}"
+    (some(before), :evicted) => "evicted {change.name} from {before.host}"
+    (none, :removed | :evicted) => panic("only a machine that exists can leave")
+  }
+}
