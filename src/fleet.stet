@@ -138,7 +138,7 @@ fn Fleet.lift(edit self, name: Str) {
 }
 
 // Puts a machine that has no host on one.
-fn Fleet.settle(edit self, name: Str, placement: Placement) {
+pub fn Fleet.settle(edit self, name: Str, placement: Placement) {
   claim identical(@hosts, old @hosts)
   claim if succeeds { @machines.get(name) == placement }
   claim every other: Text {

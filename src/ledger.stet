@@ -2,7 +2,7 @@
 import ./admission { Obstacle }
 import ./blame { Hindsight }
 import ./fleet { Fleet }
-import ./history { Entry, History, HostChange, MachineChange }
+import ./history { Change, Entry, History, HostChange, MachineChange }
 import ./model { Batch, Host, Inventory, Part, Version }
 
 // What became of one part of a plan.
@@ -13,10 +13,25 @@ pub data Rejection { obstacle: Obstacle, spoilers: List<Entry> }
 
 pub data NoSnapshot { scheduler: Text }
 
+// Every change to a ledger is one of these. They hold what was decided and not what was asked, so
+// they replay to the same state even if a later release would decide differently.
+pub type Event =
+  | host_set(name: Text, host: Host)
+  | snapshot_taken(scheduler: Text)
+  | snapshot_dropped(scheduler: Text)
+  | part_accepted(scheduler: Text, batch: Batch)
+
+// All that's needed to rebuild a ledger.
+pub data Checkpoint { inventory: Inventory, changes: List<Change>, snapshots: Map<Text, Version> }
+
+// A checkpoint's snapshots and changes don't agree with its version.
+pub data Inconsistent {}
+
 pub type Ledger {
   pub readonly fleet: Fleet,
   pub readonly history: History,  // It reaches back to the oldest snapshot.
   pub readonly snapshots: Map<Text, Version>,
+  unsaved: List<Event> = [],
 }
 
 // A commit that's under way.
@@ -35,24 +50,21 @@ pub fn Ledger.new() -> Ledger {
 
 // Adds a host, or gives one a new capacity.
 pub fn Ledger.set_host(edit self, name: Str, host: Host) {
-  before = copy @fleet.hosts.get(name)
-  if before == host { return }
-
-  @fleet.set_host(name, host)
-  @history.add(:host(HostChange { name, before, after: host }))
-  @trim_history()
+  if @fleet.hosts.get(name) == host { return }
+  @apply_host(name, host)
+  @unsaved.push(:host_set(name, host))
 }
 
 // Gives the scheduler a snapshot of the fleet as it is now, in place of any that it had.
 pub fn Ledger.take_snapshot(edit self, scheduler: Str) -> Version {
-  @snapshots[scheduler] = @history.version
-  @trim_history()
+  @apply_snapshot(scheduler)
+  @unsaved.push(:snapshot_taken(scheduler))
   @history.version
 }
 
 pub fn Ledger.drop_snapshot(edit self, scheduler: Str) {
-  _ = @snapshots.swap_remove(scheduler) else fail NoSnapshot { scheduler }
-  @trim_history()
+  @apply_drop(scheduler)
+  @unsaved.push(:snapshot_dropped(scheduler))
 }
 
 // The fleet as it is now.
@@ -89,6 +101,7 @@ fn Ledger.commit_part(edit self, edit transaction: Transaction, part: Part) -> O
     :accepted(batch) => {
       start = @history.version
       @apply_batch(transaction.scheduler, batch) catch _ { panic("an accepted batch fits") }
+      @unsaved.push(:part_accepted(transaction.scheduler, batch))
       for name, _ in part.proposals { transaction.spared.add(name) }
       :accepted(@history.since(start))
     }
@@ -115,6 +128,55 @@ fn stale_proposals(history: History, transaction: Transaction, part: Part) -> Li
       none
     }
   })
+}
+
+// Hands over the events since the last call, for the store to save.
+pub fn Ledger.take_unsaved(edit self) -> List<Event> { replace(edit @unsaved, []) }
+
+// Repeats a saved event. If that fails, the ledger has to be discarded.
+pub fn Ledger.replay(edit self, event: Event) {
+  match event {
+    :host_set(name, host) => @apply_host(name, host)
+    :snapshot_taken(scheduler) => @apply_snapshot(scheduler)
+    :snapshot_dropped(scheduler) => @apply_drop(scheduler)
+    :part_accepted(scheduler, batch) => @apply_batch(scheduler, batch)
+  }
+}
+
+pub fn Ledger.checkpoint(self) -> Checkpoint {
+  changes = @history.since(@history.oldest()).map(entry => entry.change)
+  Checkpoint { inventory: @inventory(), changes, snapshots: @snapshots }
+}
+
+pub fn Ledger.restore(take checkpoint: Checkpoint) -> Ledger {
+  Checkpoint { inventory, changes, snapshots } = take checkpoint
+  oldest = Version.of(inventory.version - changes.size) else fail Inconsistent {}
+  if snapshots.any((_, version) => not oldest <= version <= inventory.version) {
+    fail Inconsistent {}
+  }
+
+  var fleet = Fleet.new(), history = History.new(oldest)
+  for name, host in inventory.hosts { fleet.set_host(name, host) }
+  for name, placement in inventory.machines { fleet.settle(name, placement) }
+  for change in take changes { history.add(change) }
+  Ledger { fleet, history, snapshots }
+}
+
+fn Ledger.apply_host(edit self, name: Str, host: Host) {
+  before = copy @fleet.hosts.get(name)
+  @fleet.set_host(name, host)
+  @history.add(:host(HostChange { name, before, after: host }))
+  @trim_history()
+}
+
+fn Ledger.apply_snapshot(edit self, scheduler: Str) {
+  @snapshots[scheduler] = @history.version
+  @trim_history()
+}
+
+fn Ledger.apply_drop(edit self, scheduler: Str) {
+  _ = @snapshots.swap_remove(scheduler) else fail NoSnapshot { scheduler }
+  @trim_history()
 }
 
 fn Ledger.apply_batch(edit self, scheduler: Str, batch: Batch) {

@@ -1,6 +1,8 @@
+import ./fleet { Unfit }
 import ./model { Placement }
 import ./samples {
-  HostName, Small, Wishes, carried_out, evictable, host, is_legal, on, part, part_of, without,
+  HostName, MachineName, Small, Wishes, carried_out, evictable, host, is_legal, on, part, part_of,
+  without,
 }
 
 // Three hosts with 4 of each resource, and a snapshot for the scheduler "me".
@@ -208,4 +210,57 @@ test "competing schedulers get what still fits, and are told what spoiled the re
     _ = ledger.take_snapshot(scheduler.name)
     (seen[scheduler], touched[scheduler]) = (after, Set())
   }
+}
+
+fn Ledger.take_step(edit self, step: Step) -> List<Outcome> {
+  match step {
+    :resize(name, memory, cpus) => {
+      @set_host(name.name, host(name.rack, memory + 2, cpus + 2)) catch :below_load {}
+      []
+    }
+    :commit(scheduler, wishes, may_evict) => {
+      if @snapshots.has(scheduler.name) {
+        return @commit(scheduler.name, [part_of(wishes, may_evict)])
+      }
+
+      _ = @take_snapshot(scheduler.name)
+      []
+    }
+  }
+}
+
+test "a checkpoint and the events after it rebuild the ledger" (
+  early: List<Step>,
+  late: List<Step>,
+) {
+  var ledger = sample([("a", on("h1", 2, 1, apart: "db"))]), replayed = Ledger.new()
+  if each(true, false) { ledger.drop_snapshot("me") }
+  for step in early { _ = ledger.take_step(step) }
+  var restored = Ledger.restore(ledger.checkpoint())
+  for event in ledger.take_unsaved() { replayed.replay(event) }
+
+  for step in late { _ = ledger.take_step(step) }
+  for event in ledger.take_unsaved() {
+    replayed.replay(event)
+    restored.replay(event)
+  }
+
+  for rebuilt in [replayed, restored] {
+    expect rebuilt.fleet == ledger.fleet and rebuilt.checkpoint() == ledger.checkpoint()
+    for name in MachineName.all {
+      expect rebuilt.history.last_change(:machine(name.name))
+        == ledger.history.last_change(:machine(name.name))
+    }
+  }
+}
+
+test "a checkpoint that breaks a rule is refused" {
+  good = sample([("a", on("h1", 4, 4))]).checkpoint()
+  var overfull = copy good
+  overfull.inventory.machines["b"] = on("h1", 1, 1)
+  expect Ledger.restore(overfull) fails Unfit {}
+  expect Ledger.restore(Checkpoint {
+    ..good,
+    snapshots: Map.of_pairs([("me", each(3, 5))]),
+  }) fails Inconsistent {}
 }
