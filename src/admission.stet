@@ -182,10 +182,10 @@ fn make_room(
   []
 }
 
-// Lets each candidate stay if it fits in the spare room, from the highest priority down and then by
+// Lets each candidate stay if it fits in the room, from the highest priority down and then by
 // name, and returns the others. So no victim could have stayed.
-fn choose_victims(fleet: Fleet, candidates: [Text], take spare: Resources) -> List<Text> {
-  var victims = List<Text>()
+fn choose_victims(fleet: Fleet, candidates: [Text], room: Resources) -> List<Text> {
+  var spare = room, victims = List<Text>()
   for name in candidates.sorted_by(
     name => (-i128(fleet.machines[name].machine.priority), name[..])
   ) {

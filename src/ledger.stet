@@ -181,7 +181,7 @@ fn Ledger.apply_drop(edit self, scheduler: Str) {
 
 fn Ledger.apply_batch(edit self, scheduler: Str, batch: Batch) {
   for name, fate in batch {
-    before = @fleet.machines.get(name)
+    before = copy @fleet.machines.get(name)
 
     // A move to the machine's own host is no change, and shouldn't spoil anyone's plan.
     if before != fate.placement() {
