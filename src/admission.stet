@@ -1,7 +1,8 @@
 // Decides whether a part of a plan fits the fleet as it is now. It changes nothing, and isn't told
 // about the scheduler's snapshot, so a change that left enough room can't count against a part.
-import ./fleet { Fleet, Seat }
+import ./fleet { Fleet, Seat, committed }
 import ./model { Batch, Fate, Machine, Part, Placement, Proposal, Resource, Resources }
+import ./rules { collide, fits, is_carried_out, may_evict, places_new_machines, requested }
 
 pub type Verdict = accepted(Batch) | rejected(List<Obstacle>)
 
@@ -48,13 +49,117 @@ fn Permit.covers(self, name: Str, machine: Machine) -> Bool {
     and not @spared.has(name)
 }
 
+// Whether `after` is `before` with nothing added but evictions that the permit covers.
+spec fn only_evicts(fleet: Fleet, permit: Permit, before: Batch, after: Batch) -> Bool {
+  every name: Text {
+    after.get(name) == before.get(name)
+      or (not before.has(name)
+        and after.get(name) == Fate.evicted
+        and fleet.machines.get(name) is some(victim)
+        and permit.covers(name, victim.machine))
+  }
+}
+
 // A part is judged by the state that it would leave, so the order of its proposals doesn't matter.
 // An accepted batch carries out every proposal, and evicts what's in their way, but none of
 // `spared`.
 pub fn decide(fleet: Fleet, part: Part, spared: Set<Text>) -> Verdict {
-  var batch = Batch(), arrivals = List<Arrival>(), obstacles = List<Obstacle>()
-  for name, proposal in part.proposals {
-    fate = resolve(fleet, name, proposal) catch obstacle {
+  claim if result is :accepted(batch) {
+    every name, proposal in part.proposals {
+      batch.get(name) is some(fate)
+        and is_carried_out(proposal, fleet.machines.get(name), fate.placement())
+    }
+  }
+
+  claim if result is :accepted(batch) {
+    every name, fate in batch {
+      part.proposals.has(name)
+        or (fate is :evicted and may_evict(fleet.machines, part, name) and not spared.has(name))
+    }
+  }
+
+  claim if fits(fleet, part) { result is :accepted(_) }
+
+  var batch = Batch(), arrivals = List<Arrival>()
+  unresolved = resolve_all(fleet, part, edit batch, edit arrivals)
+
+  // Room and racks can't be judged until it's known where every machine would go.
+  if not unresolved.is_empty() { return :rejected(unresolved) }
+
+  permit = Permit { below: if part.may_evict { lowest_priority(arrivals) } else { none }, spared }
+
+  // Rivals go first, since the room that they leave may save another machine from eviction.
+  clashes = clear_racks(fleet, arrivals, permit, edit batch)
+  shortages = clear_hosts(fleet, arrivals, permit, edit batch)
+
+  if clashes.is_empty() and shortages.is_empty() {
+    :accepted(batch)
+  } else {
+    :rejected(clashes + shortages)
+  }
+}
+
+// Fills in what the proposals would do, and returns an obstacle for each that makes no sense.
+fn resolve_all(
+  fleet: Fleet,
+  part: Part,
+  edit batch: Batch,
+  edit arrivals: List<Arrival>,
+) -> List<Obstacle> {
+  require batch.is_empty() and arrivals.is_empty()
+  claim if places_new_machines(fleet, part) { result.is_empty() }
+  claim every name, _ in batch { part.proposals.has(name) }
+  claim if result.is_empty() {
+    every name, proposal in part.proposals {
+      batch.get(name) is some(fate)
+        and is_carried_out(proposal, fleet.machines.get(name), fate.placement())
+    }
+  }
+
+  claim every _, fate in batch {
+    if fate is :runs(placement) {
+      any arrival in arrivals { arrival.placement == placement }
+    }
+  }
+
+  claim every arrival in arrivals { batch.get(arrival.name) == Fate.runs(arrival.placement) }
+  claim if places_new_machines(fleet, part) {
+    every host: Text {
+      arriving(arrivals, host, :memory) == requested(part.proposals.values(), host, :memory)
+        and arriving(arrivals, host, :cpus) == requested(part.proposals.values(), host, :cpus)
+    }
+  }
+
+  var obstacles = List<Obstacle>()
+  for at in 0..part.proposals.size {
+    invariant if places_new_machines(fleet, part) { obstacles.is_empty() }
+    invariant every done, _ in batch { part.proposals.position(done) is some(i) and i < at }
+    invariant if obstacles.is_empty() {
+      every done, asked in part.proposals {
+        if part.proposals.position(done) is some(i) and i < at {
+          batch.get(done) is some(fate)
+            and is_carried_out(asked, fleet.machines.get(done), fate.placement())
+        }
+      }
+    }
+
+    invariant every _, fate in batch {
+      if fate is :runs(placement) {
+        any arrival in arrivals { arrival.placement == placement }
+      }
+    }
+
+    invariant every arrival in arrivals { batch.get(arrival.name) == Fate.runs(arrival.placement) }
+    invariant if places_new_machines(fleet, part) {
+      every host: Text {
+        arriving(arrivals, host, :memory) == requested(part.proposals.values()[..at], host, :memory)
+          and arriving(arrivals, host, :cpus)
+            == requested(part.proposals.values()[..at], host, :cpus)
+      }
+    }
+
+    name = part.proposals.key_at(at)
+    fate = resolve(fleet, name, part.proposals.value_at(at)) catch obstacle {
       obstacles.push(obstacle)
       continue
     }
@@ -63,19 +168,24 @@ pub fn decide(fleet: Fleet, part: Part, spared: Set<Text>) -> Verdict {
     batch[name] = fate
   }
 
-  // Room and racks can't be judged until it's known where every machine would go.
-  if not obstacles.is_empty() { return :rejected(obstacles) }
+  obstacles
+}
 
-  lowest = arrivals.map(arrival => arrival.placement.machine.priority).min()
-  permit = Permit { below: if part.may_evict { lowest } else { none }, spared }
+// How much of a host's resource the arrivals need.
+spec fn arriving(arrivals: [Arrival], host: Str, resource: Resource) -> Int {
+  arrivals.sum(arrival => if arrival.placement.host == host {
+    arrival.placement.machine.size.of(resource)
+  } else {
+    0
+  })
+}
 
-  // Rivals go first, since the room that they leave may save another machine from eviction.
-  obstacles.append(clear_racks(fleet, arrivals, permit, edit batch))
-  for host, demand in demands(arrivals) {
-    obstacles.append(make_room(fleet, host, demand, permit, edit batch))
+fn lowest_priority(arrivals: [Arrival]) -> Int? {
+  claim if result is some(lowest) {
+    every arrival in arrivals { lowest <= arrival.placement.machine.priority }
   }
 
-  if obstacles.is_empty() { :accepted(batch) } else { :rejected(obstacles) }
+  arrivals.map(arrival => arrival.placement.machine.priority).min()
 }
 
 // Returns what a proposal would do with its machine, or fails with an Obstacle.
@@ -99,6 +209,26 @@ fn resolve(fleet: Fleet, name: Str, proposal: Proposal) -> Fate {
   :runs(placement)
 }
 
+spec fn are_apart(fleet: Fleet, arrivals: [Arrival]) -> Bool {
+  every arrival in arrivals {
+    (every _, placed in fleet.machines { not collide(fleet, arrival.placement, placed) })
+      and every other in arrivals {
+        other.name == arrival.name or not collide(fleet, arrival.placement, other.placement)
+      }
+  }
+}
+
+// Whether each of these seats is held for an arrival that needs it.
+spec fn are_wanted(fleet: Fleet, arrivals: [Arrival], seats: Map<Seat, Text>) -> Bool {
+  every seat, holder in seats {
+    any arrival in arrivals {
+      arrival.name == holder
+        and fleet.hosts.get(arrival.placement.host)?.rack == seat.rack
+        and arrival.placement.machine.apart.has(seat.label)
+    }
+  }
+}
+
 // Adds the arrivals' rivals to the batch as evictions, and returns the clashes that remain.
 fn clear_racks(
   fleet: Fleet,
@@ -106,9 +236,18 @@ fn clear_racks(
   permit: Permit,
   edit batch: Batch,
 ) -> List<Obstacle> {
+  claim only_evicts(fleet, permit, old batch, batch)
+  claim if are_apart(fleet, arrivals) { result.is_empty() }
+
   var taken = Map<Seat, Text>(), obstacles = List<Obstacle>()
   for Arrival { name, placement } in arrivals {
+    invariant if are_apart(fleet, arrivals) { obstacles.is_empty() }
+    invariant are_wanted(fleet, arrivals, taken)
+
     for label in placement.machine.apart {
+      invariant if are_apart(fleet, arrivals) { obstacles.is_empty() }
+      invariant are_wanted(fleet, arrivals, taken)
+
       seat = Seat { rack: fleet.hosts[placement.host].rack, label }
       if taken.get(seat) is some(rival) and rival != name {
         obstacles.push(:shared_rack(Clash { machine: name, rival, seat }))
@@ -127,7 +266,40 @@ fn clear_racks(
   obstacles
 }
 
+// Adds the evictions that make room for the arrivals to the batch, and returns the shortages that
+// remain.
+fn clear_hosts(
+  fleet: Fleet,
+  arrivals: [Arrival],
+  permit: Permit,
+  edit batch: Batch,
+) -> List<Obstacle> {
+  claim only_evicts(fleet, permit, old batch, batch)
+  claim if have_room(fleet, arrivals) { result.is_empty() }
+
+  var shortages = List<Obstacle>()
+  for host, demand in demands(arrivals) {
+    shortages.append(make_room(fleet, host, demand, permit, edit batch))
+  }
+
+  shortages
+}
+
+spec fn have_room(fleet: Fleet, arrivals: [Arrival]) -> Bool {
+  every name, host in fleet.hosts {
+    committed(fleet.machines, name, :memory) + arriving(arrivals, name, :memory)
+        <= host.capacity.memory
+      and committed(fleet.machines, name, :cpus) + arriving(arrivals, name, :cpus)
+        <= host.capacity.cpus
+  }
+}
+
 fn demands(arrivals: [Arrival]) -> Map<Text, Demand> {
+  claim every host: Text {
+    (result.get(host)?.memory else 0) == arriving(arrivals, host, :memory)
+      and (result.get(host)?.cpus else 0) == arriving(arrivals, host, :cpus)
+  }
+
   var by_host = Map<Text, Demand>()
   for Arrival { placement, .. } in arrivals {
     edit demand = by_host.get_or_insert(placement.host, Demand {})
@@ -146,6 +318,16 @@ fn make_room(
   permit: Permit,
   edit batch: Batch,
 ) -> List<Obstacle> {
+  claim only_evicts(fleet, permit, old batch, batch)
+  claim if fleet.hosts.get(host) is some(known) {
+    if committed(fleet.machines, host, :memory) + demand.memory <= known.capacity.memory
+        and committed(fleet.machines, host, :cpus) + demand.cpus <= known.capacity.cpus {
+      result.is_empty()
+    }
+  }
+
+  claim fleet.hosts.has(host)
+
   // This is the usual case, and needs no look at the host's machines.
   if demand.memory <= fleet.free(host, :memory) and demand.cpus <= fleet.free(host, :cpus) {
     return []
@@ -153,6 +335,12 @@ fn make_room(
 
   var blockers = List<Text>(), candidates = List<Text>()
   for name in fleet.machines_on(host) {
+    invariant every candidate in candidates {
+      not batch.has(candidate)
+        and fleet.machines.get(candidate) is some(placed)
+        and permit.covers(candidate, placed.machine)
+    }
+
     if batch.has(name) { continue }
     if permit.covers(name, fleet.machines[name].machine) {
       candidates.push(name)
@@ -178,13 +366,20 @@ fn make_room(
   if not obstacles.is_empty() { return obstacles }
 
   spare = Resources { memory: Int(room.memory - demand.memory), cpus: Int(room.cpus - demand.cpus) }
-  for victim in choose_victims(fleet, candidates, spare) { batch[victim] = :evicted }
+  for victim in choose_victims(fleet, candidates, spare) {
+    invariant only_evicts(fleet, permit, old batch, batch)
+
+    batch[victim] = :evicted
+  }
+
   []
 }
 
 // Lets each candidate stay if it fits in the room, from the highest priority down and then by
 // name, and returns the others. So no victim could have stayed.
 fn choose_victims(fleet: Fleet, candidates: [Text], room: Resources) -> List<Text> {
+  claim every victim in result { candidates.has(victim) }
+
   var spare = room, victims = List<Text>()
   for name in candidates.sorted_by(
     name => (-i128(fleet.machines[name].machine.priority), name[..])

@@ -4,6 +4,7 @@ import ./blame { Hindsight }
 import ./fleet { Fleet }
 import ./history { Change, Entry, History, HostChange, MachineChange }
 import ./model { Batch, Host, Inventory, Part, Version }
+import ./rules { fits, is_carried_out, may_evict }
 
 // What became of one part of a plan.
 pub type Outcome = accepted(List<Entry>) | rejected(List<Rejection>)
@@ -93,6 +94,31 @@ pub fn Ledger.commit(edit self, scheduler: Str, plan: [Part]) -> List<Outcome> {
 }
 
 fn Ledger.commit_part(edit self, edit transaction: Transaction, part: Part) -> Outcome {
+  // Placements that fit now are accepted, whatever has changed since the snapshot.
+  claim if fits(old @fleet, part) { result is :accepted(_) }
+
+  // A rejected part places nothing and evicts nothing.
+  claim if result is :rejected(_) { identical(self, old self) }
+
+  // An accepted part is carried out entirely, and later parts can't evict its machines.
+  claim if result is :accepted(_) {
+    every name, proposal in part.proposals {
+      is_carried_out(proposal, (old @fleet).machines.get(name), @fleet.machines.get(name))
+        and transaction.spared.has(name)
+    }
+  }
+
+  claim every name in old transaction.spared { transaction.spared.has(name) }
+
+  // Any other machine is left alone, or evicted with permission.
+  claim every name: Text {
+    part.proposals.has(name)
+      or @fleet.machines.get(name) == (old @fleet).machines.get(name)
+      or (not @fleet.machines.has(name)
+        and may_evict((old @fleet).machines, part, name)
+        and not (old transaction.spared).has(name))
+  }
+
   stale = stale_proposals(@history, transaction, part)
   if not stale.is_empty() { return @rejected(transaction, part, stale) }
 
