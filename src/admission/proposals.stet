@@ -1,0 +1,110 @@
+// Works out where a part's proposals would put their machines.
+part of admission
+
+// Fills in what the proposals would do, and returns an obstacle for each that makes no sense.
+fn resolve_all(
+  fleet: Fleet,
+  part: Part,
+  edit batch: Batch,
+  edit arrivals: List<Arrival>,
+) -> List<Obstacle> {
+  require batch.is_empty() and arrivals.is_empty()
+  claim if places_new_machines(fleet, part) { result.is_empty() }
+
+  claim every name, _ in batch { part.proposals.has(name) }
+
+  claim if result.is_empty() {
+    every name, proposal in part.proposals {
+      batch.get(name) is some(fate)
+        and is_carried_out(proposal, fleet.machines.get(name), fate.placement())
+    }
+  }
+
+  claim every _, fate in batch {
+    if fate is :runs(placement) {
+      any arrival in arrivals { arrival.placement == placement }
+    }
+  }
+
+  claim every arrival in arrivals { batch.get(arrival.name) == Fate.runs(arrival.placement) }
+
+  claim if places_new_machines(fleet, part) {
+    every host: Text {
+      arriving(arrivals, host, :memory) == requested(part.proposals.values(), host, :memory)
+        and arriving(arrivals, host, :cpus) == requested(part.proposals.values(), host, :cpus)
+    }
+  }
+
+  var obstacles = List<Obstacle>()
+  for at in 0..part.proposals.size {
+    invariant if places_new_machines(fleet, part) { obstacles.is_empty() }
+
+    invariant every done, _ in batch { part.proposals.position(done) is some(i) and i < at }
+
+    invariant if obstacles.is_empty() {
+      every done, asked in part.proposals {
+        if part.proposals.position(done) is some(i) and i < at {
+          batch.get(done) is some(fate)
+            and is_carried_out(asked, fleet.machines.get(done), fate.placement())
+        }
+      }
+    }
+
+    invariant every _, fate in batch {
+      if fate is :runs(placement) {
+        any arrival in arrivals { arrival.placement == placement }
+      }
+    }
+
+    invariant every arrival in arrivals { batch.get(arrival.name) == Fate.runs(arrival.placement) }
+
+    invariant if places_new_machines(fleet, part) {
+      every host: Text {
+        arriving(arrivals, host, :memory) == requested(part.proposals.values()[..at], host, :memory)
+          and arriving(arrivals, host, :cpus)
+            == requested(part.proposals.values()[..at], host, :cpus)
+      }
+    }
+
+    name = part.proposals.key_at(at)
+    fate = resolve(fleet, name, part.proposals.value_at(at)) catch obstacle {
+      obstacles.push(obstacle)
+      continue
+    }
+
+    if fate is :runs(placement) { arrivals.push(Arrival { name, placement }) }
+    batch[name] = fate
+  }
+
+  obstacles
+}
+
+// How much of a host's resource the arrivals need.
+spec fn arriving(arrivals: [Arrival], host: Str, resource: Resource) -> Int {
+  arrivals.sum(arrival => if arrival.placement.host == host {
+    arrival.placement.machine.size.of(resource)
+  } else {
+    0
+  })
+}
+
+// Returns what a proposal would do with its machine, or fails with an Obstacle.
+fn resolve(fleet: Fleet, name: Str, proposal: Proposal) -> Fate {
+  placement = match proposal {
+    :place(placement) => {
+      if fleet.machines.has(name) { fail Obstacle.name_taken(name) }
+      placement
+    }
+    :move(host) => {
+      current = fleet.machines.get(name) else fail Obstacle.no_machine(name)
+      Placement { host, machine: current.machine }
+    }
+    :remove => {
+      if not fleet.machines.has(name) { fail Obstacle.no_machine(name) }
+      return :removed
+    }
+  }
+
+  if not fleet.hosts.has(placement.host) { fail Obstacle.no_host(placement.host) }
+  :runs(placement)
+}
