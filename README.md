@@ -1,3 +1,107 @@
 # fleet
 
-A durable placement store for several schedulers that share one fleet of hosts.
+A durable placement store for several schedulers that share one fleet of hosts. Each scheduler plans from a private snapshot. When it commits, the store rechecks memory, processors and rack separation against the fleet as it is now, and evicts lower-priority machines where the plan permits. It stores the parts that still fit, and returns the others with the changes that spoiled them.
+
+    stet build                          # writes tmp/main
+    tmp/main run STORE [SCRIPT]         # runs a script, or standard input
+    tmp/main show STORE [SCHEDULER]     # prints the fleet, or a scheduler's snapshot of it
+
+STORE is a folder, which the first `run` creates.
+
+## An example
+Two schedulers plan from the same snapshot, and `batch` commits first.
+
+```sh
+tmp/main run tmp/demo <<'END'
+host h1 rack=r1 memory=16 cpus=8
+host h2 rack=r2 memory=16 cpus=8
+snapshot web
+snapshot batch
+
+commit batch
+  place index on h1 memory=10 cpus=2 protected
+  place crunch on h2 memory=12 cpus=4
+end
+
+commit web
+  group db evict
+    place db1 on h1 memory=8 cpus=2 priority=10 apart=db
+    place db2 on h2 memory=8 cpus=2 priority=10 apart=db
+  end
+  place cache on h1 memory=4 cpus=1
+  place api on h2 memory=6 cpus=2 priority=5 evict
+end
+END
+```
+
+```text
+snapshot web at v2
+snapshot batch at v2
+commit batch: 2 accepted, 0 rejected
+  accepted place index on h1
+    v3 batch placed index on h1
+  accepted place crunch on h2
+    v4 batch placed crunch on h2
+commit web: 2 accepted, 1 rejected
+  rejected group db
+    h1 is short of memory: 8 needed, 6 available
+      spoiled by v3 batch placed index on h1
+  accepted place cache on h1
+    v5 web placed cache on h1
+  accepted place api on h2
+    v6 web placed api on h2
+    v7 web evicted crunch from h2
+```
+
+The group no longer fits on h1, so it places nothing and leaves `crunch` alone. `cache` is accepted though h1 has changed, and `api` evicts `crunch`. Snapshots are stored too, so each statement could have come from its own run of the command. Runs on one store wait their turn.
+
+## Scripts
+A line holds one statement. `#` starts a comment, and indentation means nothing.
+
+| Statement | What it does |
+|-|-|
+| `host NAME rack=R memory=N cpus=N` | Adds a host, or changes its capacity. It can't shrink below its load, or change its rack. |
+| `snapshot SCHEDULER` | Gives the scheduler a snapshot of the fleet, in place of any that it had. |
+| `show [SCHEDULER]` | Prints the fleet and the open snapshots, or what that scheduler's snapshot holds. |
+| `commit SCHEDULER` … `end` | Tries each part of the plan in order, and uses up the snapshot. |
+| `abort SCHEDULER` | Drops the snapshot. |
+
+Each part of a plan is one of these:
+
+| Part | What it proposes |
+|-|-|
+| `place NAME on HOST memory=N cpus=N [priority=N] [apart=LABEL,…] [protected] [evict]` | A new machine. Its priority is 0 unless it's given. Machines that share a label never share a rack. |
+| `move NAME to HOST [evict]` | A new host for a machine. |
+| `remove NAME` | The end of a machine. |
+| `group NAME [evict]` … `end` | Several of the above, which succeed together. It's judged by the state that it leaves, so it can swap machines between full hosts. |
+
+A part with `evict` may evict machines that are in its way, if they aren't `protected` and have a lower priority than all that it places or moves.
+
+| Exit code | Meaning |
+|-|-|
+| 0 | Everything was accepted, and is on the disk. |
+| 1 | Some parts were rejected. The rest is on the disk. |
+| 2 | The command line or the script has a mistake. None of the script was stored. |
+| 3 | The store couldn't be read or written. None of the script was stored. |
+| 4 | The report was lost, or the disk failed in a way that leaves the outcome unknown. `show` tells which state the store is in. |
+
+## How it's stored
+The folder holds a checksummed write-ahead log, which a checkpoint replaces as it grows. A script's changes are one record, which is synced before anything is printed. Changes are kept back to the oldest open snapshot, so abort a snapshot that won't be used.
+
+Each run loads the whole fleet. That takes up to about 0.5 s and 200 MB for 100,000 machines, and 7 s and 2 GB for a million, so at that size put many commits in one script.
+
+## What's proved, and what's tested
+Proved for every input, of the engine in memory:
+- No host is committed beyond its memory or processors, and no two machines that share a label share a rack. These two rules are checked on every placement, including those loaded from the disk, and it's proved that nothing gets past that check.
+- A part that only places new machines is never rejected if they fit beside what's there now, whatever has changed since the snapshot.
+- A rejected part changes nothing, so it evicts nothing. An accepted part has every one of its proposals carried out.
+- A part changes no other machine, except to evict an unprotected one of lower priority, when it asked to evict.
+
+Only tested:
+- That moves, removals and parts that need evictions are accepted whenever they can be, that no machine is evicted needlessly, and that the engine never accepts a part that the check above would stop (it would panic, and store nothing). These are compared with a slow model, on generated plans.
+- That a plan doesn't evict what it has just placed, which changes are blamed, and what a snapshot shows.
+- Reading scripts, and the wording of reports.
+- That a script is stored whole or not at all, and stays stored. The tests kill the command, cut the power and fail the disk at its file operations, and race commands against each other.
+
+## The code
+In src/, `fleet` holds the state and its two rules, and `admission` decides one part. `ledger` runs commits and snapshots, with `history` and `blame`. `store` keeps the ledger on disk. `script`, `session`, `report` and `main` make up the command. `rules` has the terms that the claims use, and NOTES.md has the decisions that the spec left open.
