@@ -125,3 +125,29 @@ test "a part is accepted exactly when it can be, and evicts no more than it must
     check_part(edit fleet, part_of(wishes, may_evict), Set.of<Text>([spared.name]))
   }
 }
+
+// Generated plans seldom hit one guarded machine with a part that needs it gone, so this tries them
+// all.
+test "every pair of residents, against every arrival that asks to evict" {
+  var residents = List<Placement>()
+  for priority in 0..2 {
+    for (memory, cpus, apart) in [(1, 2, ""), (2, 1, ""), (2, 2, "db")] {
+      var resident = on("h1", memory, cpus, priority, apart)
+      residents.push(resident)
+      resident.machine.is_protected = true
+      residents.push(resident)
+    }
+  }
+
+  arrival = on(each("h1", "h2"), each(1, 3), each(1, 3), each(1, 2), each("", "db"))
+  proposed = Part { ..part([("x", :place(arrival))]), may_evict: true }
+  for a in residents {
+    for b in residents {
+      if a.machine.apart.has("db") and b.machine.apart.has("db") { continue }
+      for spared in ["a", "neither"] {
+        var fleet = fleet_with([("a", a), ("b", b)])
+        check_part(edit fleet, proposed, Set.of<Text>([spared]))
+      }
+    }
+  }
+}

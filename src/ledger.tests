@@ -157,6 +157,19 @@ test "a taken name blames the placement that took it" {
   expect ledger.blamed(place("a", on("h3", 1, 1))) == ["v4 a"]
 }
 
+test "a clash blames a rival that replaced a harmless machine of the same name" {
+  var ledger = sample([("x", on("h1", 1, 1))])
+  ledger.other_commits([remove("x"), place("x", on("h1", 1, 1, apart: "db"))])
+  expect ledger.blamed(place("a", on("h2", 1, 1, apart: "db"))) == ["v6 x"]
+}
+
+test "a move of a machine that the plan has evicted blames that eviction" {
+  var ledger = sample([("x", on("h1", 4, 4))])
+  outcomes = ledger.commit("me", [place("a", on("h1", 1, 1, priority: 1), true), move("x", "h2")])
+  [:accepted([_, eviction]), :rejected(rejections)] = outcomes else panic("x wasn't evicted")
+  expect rejections == [Rejection { obstacle: :no_machine("x"), spoilers: [eviction] }]
+}
+
 type Scheduler = ann | bob | cy
 type Step = commit(Scheduler, Wishes, Bool) | resize(HostName, Small, Small)
 
