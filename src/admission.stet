@@ -93,6 +93,7 @@ pub fn decide(fleet: Fleet, part: Part, spared: Set<Text>) -> Verdict {
 }
 
 fn lowest_priority(arrivals: [Arrival]) -> Int? {
+  claim (result is none) == arrivals.is_empty()
   claim if result is some(lowest) {
     every arrival in arrivals { lowest <= arrival.placement.machine.priority }
   }

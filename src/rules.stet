@@ -13,11 +13,13 @@ pub spec fn is_carried_out(proposal: Proposal, before: Placement?, after: Placem
   }
 }
 
-// Whether the part asked to evict, and everything that it places or moves outranks this machine.
+// Whether the part asked to evict, places or moves something, and all of that outranks this
+// machine.
 pub spec fn may_evict(machines: Map<Text, Placement>, part: Part, name: Str) -> Bool {
   part.may_evict
     and machines.get(name) is some(victim)
     and not victim.machine.is_protected
+    and (any _, proposal in part.proposals { proposal is not :remove })
     and every other, proposal in part.proposals {
       match proposal {
         :place(placement) => placement.machine.priority > victim.machine.priority
