@@ -33,8 +33,6 @@ fn clear_racks(
 
   var taken = Map<Seat, Text>(), obstacles = List<Obstacle>()
   for Arrival { name, placement } in arrivals {
-    invariant are_wanted(fleet, arrivals, taken)
-
     for label in placement.machine.apart {
       invariant if are_apart(fleet, arrivals) { obstacles.is_empty() }
       invariant are_wanted(fleet, arrivals, taken)
