@@ -13,7 +13,8 @@
 4. My group is placed entirely or not at all, and if it's rejected, it evicts nothing.
 5. My machine is evicted only for higher-priority work that asked to evict, only if that's needed, and never if it's protected.
 6. A rejection tells me which changes spoiled my plan, and blames no others.
-7. What I was told is accepted survives a crash or a power cut, and a commit is never half stored.
+7. If my part is rejected because an earlier part didn't place, move or remove a machine, it points me to that part, and to no unrelated one.
+8. What I was told is accepted survives a crash or a power cut, and a commit is never half stored.
 
 ## Other rules that a user would notice
 - To make room, candidates are kept from the highest priority down, and then in order of name, as long as they fit. The rest are evicted. So a small machine may stay where a larger one of higher priority goes.
@@ -21,7 +22,7 @@
 - A commit never evicts a machine that it has itself placed or moved.
 - Any scheduler may move or remove any machine, even a protected one.
 - A plan is checked against the fleet as it is now, so it can use room that its snapshot didn't have.
-- A shortage blames each machine that has arrived since the snapshot, still takes that resource and can't be evicted, and each cut in the host's capacity if it's smaller than it was. That may include the plan's own earlier parts. If the part wouldn't fit without all of those either, nothing is blamed.
+- A shortage blames each machine that has arrived since the snapshot, still takes that resource and can't be evicted, and each cut in the host's capacity if it's smaller than it was. That may include the plan's own earlier parts. README.md says when those are listed.
 - A part that moves or removes a changed machine is rejected for that alone. One with an unknown or taken name isn't checked for room or racks.
 - A group names each machine once, and can't hold another group. An empty group is accepted.
 - A move to the machine's own host, or a `host` line that changes nothing, succeeds and isn't a change.

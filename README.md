@@ -85,6 +85,29 @@ A part with `evict` may evict machines that are in its way, if they aren't `prot
 | 3 | The store couldn't be read or written. None of the script was stored. |
 | 4 | The report was lost, or the disk failed in a way that leaves the outcome unknown. `show` tells which state the store is in. |
 
+## Why a part was rejected
+Each reason lists the changes since the snapshot that spoiled the part, and then the earlier rejected parts of the commit that it follows from, once each and in plan order. Parts count from 1, accepted ones included. A reason that lists nothing says `no change since the snapshot is to blame`.
+
+```text
+  rejected move old to h2
+    h2 is short of memory: 10 needed, 4 available
+      spoiled by v4 batch placed crunch on h2
+  rejected place big on h1
+    h1 is short of memory: 12 needed, 6 available
+      follows from rejected part 1: move old to h2
+```
+
+| Reason | It follows from a part that would have |
+|-|-|
+| A shortage | removed or moved off that host a machine that takes the resource and can't be evicted |
+| A shared rack | removed the rival or moved it out of that rack, unless the rival is in the part being judged |
+| A taken name | removed that machine |
+| A missing machine | placed it |
+
+An unknown host counts as elsewhere, and why the earlier part was rejected doesn't matter. For each machine the latest such part is listed, or none if an accepted part has named the machine since. A shortage lists its changes and parts only if it would vanish without all of the blamed arrivals, the cuts in capacity and these machines together, counting each machine once.
+
+Evictions that an earlier part might have made aren't traced. So a part that counted on one may be told that nothing is to blame.
+
 ## How it's stored
 The folder holds a checksummed write-ahead log, which a checkpoint replaces as it grows. A script's changes are one record, which is synced before anything is printed. Changes are kept back to the oldest open snapshot, so abort a snapshot that won't be used.
 
@@ -100,8 +123,9 @@ Proved for every input, of the engine in memory:
 Only tested:
 - That moves, removals and parts that need evictions are accepted whenever they can be, that no machine is evicted needlessly, and that the engine never accepts a part that the check above would stop (it would panic, and store nothing). These are compared with a slow model, on generated plans.
 - That a plan doesn't evict what it has just placed, which changes are blamed, and what a snapshot shows.
+- Which earlier parts a reason follows from. The reports of generated plans are compared with a slow model.
 - Reading scripts, and the wording of reports.
 - That a script is stored whole or not at all, and stays stored. The tests kill the command, cut the power and fail the disk at its file operations, and race commands against each other.
 
 ## The code
-In src/, `fleet` holds the state and its two rules, and `admission` decides one part. `ledger` runs commits and snapshots, with `history` and `blame`. `store` keeps the ledger on disk. `script`, `session`, `report` and `main` make up the command. `rules` has the terms that the claims use, and NOTES.md has the decisions that the spec left open.
+In src/, `fleet` holds the state and its two rules, and `admission` decides one part. `ledger` runs commits and snapshots, with `history`, `blame` and `forgone`, which remembers what a commit's rejected parts would have done. `store` keeps the ledger on disk. `script`, `session`, `report` and `main` make up the command. `rules` has the terms that the claims use, and NOTES.md has the decisions that the spec left open.

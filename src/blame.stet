@@ -1,30 +1,51 @@
-// Finds the changes since a snapshot that put an obstacle in a part's way.
+// Finds what put an obstacle in a part's way: changes since the snapshot, and earlier parts of its
+// own plan that were rejected.
 import ./admission { Clash, Obstacle, Shortage }
 import ./fleet { Fleet }
+import ./forgone { Forgone, PartIndex }
 import ./history { Entry, History }
 import ./model { Part, Placement, Version }
 
-// What has happened since a scheduler took its snapshot.
-pub data Hindsight { fleet: read Fleet, history: read History, snapshot: Version }
+// What brought an obstacle about. Both lists are empty if it would be there without them.
+pub data Blame {
+  spoilers: List<Entry> = [],          // oldest first
+  follows_from: List<PartIndex> = [],  // in plan order
+}
 
-// Returns the changes, oldest first. There are none if the obstacle would be there without them.
-pub fn Hindsight.spoilers(self, part: Part, obstacle: Obstacle) -> List<Entry> {
+// What has happened since a scheduler took its snapshot, and what its plan has failed to do.
+pub data Hindsight {
+  fleet: read Fleet,
+  history: read History,
+  snapshot: Version,
+  forgone: read Forgone,
+}
+
+pub fn Hindsight.blame(self, part: Part, obstacle: Obstacle) -> Blame {
   match obstacle {
-    :name_taken(name) => listed(@cause(name, placement => placement is not none))
-    :no_machine(name) => listed(@cause(name, placement => placement is none))
-    :machine_changed(name) => @history.changes_to(:machine(name), @snapshot)
-    :no_host(_) => []  // Hosts are never removed.
-    :no_room(shortage) => @shortage_spoilers(shortage)
+    :name_taken(name) => Blame {
+      spoilers: listed(@cause(name, placement => placement is not none)),
+      follows_from: listed(@forgone.effects_on(name).removed),
+    }
+    :no_machine(name) => Blame {
+      spoilers: listed(@cause(name, placement => placement is none)),
+      follows_from: listed(@forgone.effects_on(name).placed),
+    }
+    :machine_changed(name) => Blame { spoilers: @history.changes_to(:machine(name), @snapshot) }
+    :no_host(_) => Blame {}  // Hosts are never removed.
+    :no_room(shortage) => @shortage_blame(shortage)
     :shared_rack(clash) => if part.proposals.has(clash.rival) {
-      []
+      Blame {}
     } else {
-      listed(@clash_cause(clash))
+      Blame {
+        spoilers: listed(@clash_cause(clash)),
+        follows_from: listed(@forgone.effects_on(clash.rival).left_rack),
+      }
     }
   }
 }
 
-fn listed(take entry: Entry?) -> List<Entry> {
-  match take entry {
+fn listed<T>(take item: T?) -> List<T> {
+  match take item {
     some(found) => [found]
     none => []
   }
@@ -51,22 +72,29 @@ fn Hindsight.clash_cause(self, clash: Clash) -> Entry? {
   })
 }
 
-// Blames the blockers that have arrived, and the changes that shrank the host, provided that the
-// part would have enough of the resource without them all.
-fn Hindsight.shortage_spoilers(self, shortage: Shortage) -> List<Entry> {
+// Blames the blockers that have arrived, the changes that shrank the host, and the rejected parts
+// that would have taken blockers away, provided that the part would have enough of the resource
+// without all of those cuts and blockers.
+fn Hindsight.shortage_blame(self, shortage: Shortage) -> Blame {
   var (spoilers, lost) = @shrinkage(shortage)
+  var follows_from = List<PartIndex>()
   for name in shortage.blockers {
     current = @fleet.machines[name]
     taken = current.machine.size.of(shortage.resource)
-    if taken > 0 and @cause(name, placement => placement == current) is some(entry) {
-      spoilers.push(entry)
-      lost += taken
-    }
+    if taken == 0 { continue }
+
+    arrival = @cause(name, placement => placement == current)
+    departure = @forgone.effects_on(name).left_host
+    if arrival is not none or departure is not none { lost += taken }
+    if take arrival is some(entry) { spoilers.push(entry) }
+    if departure is some(at) { follows_from.push(at) }
   }
 
-  if shortage.needed > shortage.available + lost { return [] }
+  if shortage.needed > shortage.available + lost { return Blame {} }
   spoilers.sort_by_int(entry => entry.version)
-  spoilers
+  follows_from.sort()
+  follows_from.dedup()
+  Blame { spoilers, follows_from }
 }
 
 // If the host has less of the resource than it had, returns the changes that cut it, and the net

@@ -1,7 +1,8 @@
 // The engine's state in memory: the fleet, the schedulers' snapshots, and the changes since those.
 import ./admission { Obstacle }
-import ./blame { Hindsight }
+import ./blame { Blame, Hindsight }
 import ./fleet { Fleet }
+import ./forgone { Forgone }
 import ./history { Change, Entry, History, HostChange, MachineChange }
 import ./model { Batch, Host, Inventory, Part, Version }
 import ./rules { fits, is_carried_out, may_evict }
@@ -9,8 +10,8 @@ import ./rules { fits, is_carried_out, may_evict }
 // What became of one part of a plan.
 pub type Outcome = accepted(List<Entry>) | rejected(List<Rejection>)
 
-// One reason for rejecting a part, and the changes since the snapshot that brought it about.
-pub data Rejection { obstacle: Obstacle, spoilers: List<Entry> }
+// One reason for rejecting a part, and what brought it about.
+pub data Rejection { obstacle: Obstacle, blame: Blame }
 
 pub data NoSnapshot { scheduler: Text }
 
@@ -43,6 +44,7 @@ data Transaction {
 
   // The machines of its accepted parts. Evicting one would leave a group half placed.
   spared: Set<Text> = Set(),
+  forgone: Forgone = Forgone.new(),
 }
 
 pub fn Ledger.new() -> Ledger {
@@ -87,7 +89,15 @@ pub fn Ledger.commit(edit self, scheduler: Str, plan: [Part]) -> List<Outcome> {
   snapshot = @snapshots.get(scheduler) else fail NoSnapshot { scheduler }
   var transaction = Transaction { scheduler, snapshot, start: @history.version }
   var outcomes = List<Outcome>()
-  for part in plan { outcomes.push(@commit_part(edit transaction, part)) }
+  for at, part in plan {
+    outcome = @commit_part(edit transaction, part)
+    match outcome {
+      :accepted(_) => transaction.forgone.note_accepted(part)
+      :rejected(_) => transaction.forgone.note_rejected(@fleet, at, part)
+    }
+
+    outcomes.push(outcome)
+  }
 
   @drop_snapshot(scheduler)
   outcomes
@@ -135,10 +145,16 @@ fn Ledger.commit_part(edit self, edit transaction: Transaction, part: Part) -> O
 }
 
 fn Ledger.rejected(self, transaction: Transaction, part: Part, obstacles: [Obstacle]) -> Outcome {
-  hindsight = Hindsight { fleet: @fleet, history: @history, snapshot: transaction.snapshot }
+  hindsight = Hindsight {
+    fleet: @fleet,
+    history: @history,
+    snapshot: transaction.snapshot,
+    forgone: transaction.forgone,
+  }
+
   :rejected(obstacles.map(obstacle => Rejection {
     obstacle,
-    spoilers: hindsight.spoilers(part, obstacle),
+    blame: hindsight.blame(part, obstacle),
   }))
 }
 

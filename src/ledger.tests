@@ -96,7 +96,7 @@ test "a snapshot stays as it was, and holds the history until it's used up" {
 // Commits a part that has to be rejected, and returns the names of what its spoilers changed.
 fn Ledger.blamed(edit self, proposed: Part) -> List<Text> {
   [:rejected(rejections)] = @commit("me", [proposed]) else panic("the part was accepted")
-  rejections.flat_map(rejection => rejection.spoilers.map(entry => match entry.change {
+  rejections.flat_map(rejection => rejection.blame.spoilers.map(entry => match entry.change {
     :host(change) => "v{entry.version} {change.name}"
     :machine(change) => "v{entry.version} {change.name}"
   }))
@@ -167,7 +167,8 @@ test "a move of a machine that the plan has evicted blames that eviction" {
   var ledger = sample([("x", on("h1", 4, 4))])
   outcomes = ledger.commit("me", [place("a", on("h1", 1, 1, priority: 1), true), move("x", "h2")])
   [:accepted([_, eviction]), :rejected(rejections)] = outcomes else panic("x wasn't evicted")
-  expect rejections == [Rejection { obstacle: :no_machine("x"), spoilers: [eviction] }]
+  expect rejections
+    == [Rejection { obstacle: :no_machine("x"), blame: Blame { spoilers: [eviction] } }]
 }
 
 type Scheduler = ann | bob | cy
@@ -209,7 +210,8 @@ test "competing schedulers get what still fits, and are told what spoiled the re
     expect is_legal(after.hosts, after.machines)
     if outcome is :rejected(rejections) {
       expect after == before
-      for Rejection { spoilers, .. } in rejections {
+      for rejection in rejections {
+        spoilers = rejection.blame.spoilers
         if could_accept(seen[scheduler], proposed) { expect not spoilers.is_empty() }
         expect spoilers.all(entry => seen[scheduler].version < entry.version <= before.version)
       }

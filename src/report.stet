@@ -1,5 +1,6 @@
 // Words the engine's answers.
 import ./admission { Obstacle }
+import ./blame { Blame }
 import ./history { Entry, MachineChange }
 import ./ledger { Outcome }
 import ./model { Inventory, Machine, Part, Proposal, Version }
@@ -20,17 +21,24 @@ pub fn commit(scheduler: Str, plan: [Part], outcomes: [Outcome]) -> Text {
         out.add("  rejected {part_text(plan[at])}\n")
         for rejection in rejections {
           out.add("    {obstacle_text(rejection.obstacle)}\n")
-          if rejection.spoilers.is_empty() {
-            out.add("      no change since the snapshot is to blame\n")
-          }
-
-          for entry in rejection.spoilers { out.add("      spoiled by {entry_text(entry)}\n") }
+          add_blame(edit out, plan, rejection.blame)
         }
       }
     }
   }
 
   out
+}
+
+fn add_blame(edit out: Text, plan: [Part], blame: Blame) {
+  if blame.spoilers.is_empty() and blame.follows_from.is_empty() {
+    out.add("      no change since the snapshot is to blame\n")
+  }
+
+  for entry in blame.spoilers { out.add("      spoiled by {entry_text(entry)}\n") }
+  for at in blame.follows_from {
+    out.add("      follows from rejected part {at + 1}: {part_text(plan[at])}\n")
+  }
 }
 
 // Lists the hosts, each with its machines, in order of their names.
