@@ -118,3 +118,96 @@ test "a statement that can't be run stops the script" {
     "snapshot s\ncommit s\nplace a on h1 memory=2 cpus=2\nend\nhost h1 rack=r1 memory=1 cpus=4"
   ) fails ScriptError { line: 7, message: "the host's machines need more than that" }
 }
+
+// Commits `placed`, and then `plan` from a snapshot that `rival` has made stale. Returns the lines
+// under the reasons of the last part that was rejected.
+fn last_blame(placed: Str, plan: Str, rival: Str = "") -> List<Text> {
+  source = """
+    snapshot me
+    commit me
+      {placed}
+    end
+    snapshot me
+    snapshot rival
+    commit rival
+      {rival}
+    end
+    commit me
+      {plan}
+    end
+    """
+  text = transcript(source).text
+  lines = text.lines()
+  last =
+    lines.find_last_where(line => line.starts_with("  rejected")) else panic("nothing was rejected")
+  lines[last..].filter(line => line.starts_with("      ")).map(line => Text(line.trim()))
+}
+
+const nothing = "no change since the snapshot is to blame"
+
+test "each part is listed once, in plan order, and an unknown host is elsewhere" {
+  placed = """
+    place a on h1 memory=2 cpus=1
+    place b on h1 memory=2 cpus=1
+    place c on h1 memory=2 cpus=1
+    """
+  plan = """
+    move c to h8
+    move c to h9
+    group g
+      remove a
+      move b to h9
+    end
+    place big on h1 memory=8 cpus=1
+    """
+  expect last_blame(placed, plan)
+    == ["follows from rejected part 2: move c to h9", "follows from rejected part 3: group g"]
+}
+
+test "a machine that has arrived, and would have left, counts once" {
+  (placed, rival) = ("place a on h1 memory=2 cpus=1", "place b on h1 memory=3 cpus=1")
+  expect last_blame(placed, "remove b\nplace big on h1 memory=6 cpus=1", rival)
+    == ["spoiled by v4 rival placed b on h1", "follows from rejected part 1: remove b"]
+  expect last_blame(placed, "remove b\nplace big on h1 memory=7 cpus=1", rival) == [nothing]
+}
+
+test "a machine that the part may evict, or names itself, isn't followed" {
+  placed = "place a on h1 memory=4 cpus=1"
+  last = each(
+    "place big on h1 memory=9 cpus=1 priority=1 evict",
+    "group g\nmove a to h1\nplace big on h1 memory=8 cpus=1\nend",
+  )
+  expect last_blame(placed, "move a to h9\n{last}") == [nothing]
+}
+
+test "an eviction that an earlier part might have made isn't traced" {
+  plan = """
+    place high on h1 memory=4 cpus=1 priority=1 evict
+    place small on h1 memory=4 cpus=0
+    """
+  (placed, rival) = ("place low on h1 memory=8 cpus=0", "place x on h1 memory=0 cpus=4 protected")
+  expect last_blame(placed, plan, rival) == [nothing]
+}
+
+test "a changed machine is blamed on its changes alone" {
+  plan = "place a on h9 memory=1 cpus=1\nmove a to h2"
+  expect last_blame("place a on h1 memory=1 cpus=1", plan, "remove a")
+    == ["spoiled by v4 rival removed a from h1"]
+}
+
+test "a moved machine's own size isn't traced to its failed replacement" {
+  placed = "place a on h1 memory=8 cpus=1\nplace b on h2 memory=4 cpus=1"
+  plan = """
+    group g
+      remove a
+      place x on h9 memory=1 cpus=1
+    end
+    place a on h1 memory=1 cpus=1
+    move a to h2
+    """
+  expect last_blame(placed, plan) == [nothing]
+}
+
+test "a reason doesn't follow from a part of an earlier commit" {
+  expect last_blame("place a on h9 memory=1 cpus=1", "remove a") == [nothing]
+}
