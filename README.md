@@ -119,11 +119,12 @@ Proved for every input, of the engine in memory:
 - A part that only places new machines is never rejected if they fit beside what's there now, whatever has changed since the snapshot.
 - A rejected part changes nothing, so it evicts nothing. An accepted part has every one of its proposals carried out.
 - A part changes no other machine, except to evict an unprotected one of lower priority, when it asked to evict.
+- A reason never follows from a part unless that's an earlier, rejected part of the same commit, which names the rival, the taken or missing machine, or a machine that the shortage counts as staying.
 
 Only tested:
 - That moves, removals and parts that need evictions are accepted whenever they can be, that no machine is evicted needlessly, and that the engine never accepts a part that the check above would stop (it would panic, and store nothing). These are compared with a slow model, on generated plans.
 - That a plan doesn't evict what it has just placed, which changes are blamed, and what a snapshot shows.
-- Which earlier parts a reason follows from. The reports of generated plans are compared with a slow model.
+- That a reason lists every part that it should, and that each would have helped. The reports of generated plans are compared with a slow model.
 - Reading scripts, and the wording of reports.
 - That a script is stored whole or not at all, and stays stored. The tests kill the command, cut the power and fail the disk at its file operations, and race commands against each other.
 

@@ -16,6 +16,16 @@ pub type Obstacle =
   | no_room(Shortage)
   | shared_rack(Clash)
 
+// Whether this machine is one that's in the part's way, or that it lacks.
+pub spec fn Obstacle.concerns(self, name: Str) -> Bool {
+  match self {
+    :name_taken(machine) | :no_machine(machine) | :machine_changed(machine) => machine == name
+    :no_host(_) => false
+    :no_room(shortage) => shortage.blockers.has(name)
+    :shared_rack(clash) => clash.rival == name
+  }
+}
+
 // The part needs more of a host's resource than is left by `blockers`, the machines that stay.
 pub data Shortage {
   host: Text,

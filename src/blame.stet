@@ -21,6 +21,10 @@ pub data Hindsight {
 }
 
 pub fn Hindsight.blame(self, part: Part, obstacle: Obstacle) -> Blame {
+  claim every at in result.follows_from {
+    any name: Text { obstacle.concerns(name) and @forgone.links(name, at) }
+  }
+
   match obstacle {
     :name_taken(name) => Blame {
       spoilers: listed(@cause(name, placement => placement is not none)),

@@ -13,15 +13,28 @@ pub data Effects {
   left_rack: PartIndex? = none,  // The same for its rack.
 }
 
+pub spec fn Effects.has(self, at: Int) -> Bool {
+  @placed == at or @removed == at or @left_host == at or @left_rack == at
+}
+
 pub type Forgone { by_machine: Map<Text, Effects> }
 
 pub fn Forgone.new() -> Forgone { Forgone { by_machine: Map() } }
 
 pub fn Forgone.effects_on(self, name: Str) -> Effects { @by_machine.get(name) else Effects {} }
 
+// Whether that part is remembered for this machine.
+pub spec fn Forgone.links(self, name: Str, at: Int) -> Bool { @effects_on(name).has(at) }
+
 // A move is judged from where its machine is now. That stays right for as long as it's needed,
 // since only an accepted part can put the machine anywhere else.
 pub fn Forgone.note_rejected(edit self, fleet: Fleet, at: PartIndex, part: Part) {
+  claim every name: Text, other: Int {
+    if @links(name, other) {
+      (old self).links(name, other) or (other == at and part.proposals.has(name))
+    }
+  }
+
   for name, proposal in part.proposals {
     edit effects = @by_machine.get_or_insert(name, Effects {})
     match proposal {
@@ -39,5 +52,9 @@ pub fn Forgone.note_rejected(edit self, fleet: Fleet, at: PartIndex, part: Part)
 
 // An accepted part overrides what earlier parts wanted for its machines.
 pub fn Forgone.note_accepted(edit self, part: Part) {
+  claim every name: Text, at: Int {
+    if @links(name, at) { (old self).links(name, at) }
+  }
+
   for name, _ in part.proposals { @by_machine.swap_remove(name) }
 }

@@ -86,10 +86,22 @@ pub fn Ledger.view(self, scheduler: Str) -> Inventory {
 // Tries each part in turn, and returns an outcome for each. This uses up the scheduler's snapshot,
 // so a commit that's sent twice isn't made twice.
 pub fn Ledger.commit(edit self, scheduler: Str, plan: [Part]) -> List<Outcome> {
+  // A reason points only to earlier, rejected parts that name a machine which the reason is about.
+  claim if succeeds { points_back(plan, result) }
+
   snapshot = @snapshots.get(scheduler) else fail NoSnapshot { scheduler }
   var transaction = Transaction { scheduler, snapshot, start: @history.version }
   var outcomes = List<Outcome>()
   for at, part in plan {
+    invariant outcomes.size == at and points_back(plan, outcomes)
+    invariant every name: Text, earlier: Int {
+      if transaction.forgone.links(name, earlier) {
+        0 <= earlier < at
+          and outcomes[earlier] is :rejected(_)
+          and plan[earlier].proposals.has(name)
+      }
+    }
+
     outcome = @commit_part(edit transaction, part)
     match outcome {
       :accepted(_) => transaction.forgone.note_accepted(part)
@@ -101,6 +113,20 @@ pub fn Ledger.commit(edit self, scheduler: Str, plan: [Part]) -> List<Outcome> {
 
   @drop_snapshot(scheduler)
   outcomes
+}
+
+spec fn points_back(plan: [Part], outcomes: [Outcome]) -> Bool {
+  outcomes.size <= plan.size and every at in 0..outcomes.size {
+    if outcomes[at] is :rejected(rejections) {
+      every rejection in rejections {
+        every earlier in rejection.blame.follows_from {
+          earlier < at and outcomes[earlier] is :rejected(_) and any name: Text {
+            rejection.obstacle.concerns(name) and plan[earlier].proposals.has(name)
+          }
+        }
+      }
+    }
+  }
 }
 
 fn Ledger.commit_part(edit self, edit transaction: Transaction, part: Part) -> Outcome {
@@ -127,6 +153,18 @@ fn Ledger.commit_part(edit self, edit transaction: Transaction, part: Part) -> O
       or (not @fleet.machines.has(name)
         and may_evict((old @fleet).machines, part, name)
         and not (old transaction.spared).has(name))
+  }
+
+  // A reason follows only from parts that are remembered for a machine which it's about.
+  claim identical(transaction.forgone, old transaction.forgone)
+  claim if result is :rejected(rejections) {
+    every rejection in rejections {
+      every at in rejection.blame.follows_from {
+        any name: Text {
+          rejection.obstacle.concerns(name) and transaction.forgone.links(name, at)
+        }
+      }
+    }
   }
 
   stale = stale_proposals(@history, transaction, part)
