@@ -1,10 +1,7 @@
 # Notes
 
 ## Open questions about the spec
-- **May eviction settle a separation rule, or only make room?** It does both. A part that may evict also evicts a lower-priority machine that it has to keep apart from, anywhere in the rack.
-- **What may a group of mixed priorities evict?** Only machines below its lowest priority, so nobody is evicted for the sake of an equal or a lesser machine.
-- **Does a group stay a group after its commit?** No. A later commit may move, remove or evict one of its machines. Mark them `protected` to rule out eviction.
-- **What if two schedulers move or remove the same machine?** The first to commit wins. The other is rejected, since its plan was about a machine that has changed. A change to the machine's host alone never does that.
+- **Should a part be traced for more than the four reasons in README.md?** It isn't, though two more rejections can come from an earlier part. A move or removal of a machine that another commit has removed lists only that change, even if a rejected part would have placed the name again. And if the plan fails to replace a machine under the same name and then moves it, the old one's size or labels may be what's in the way, and nothing is blamed.
 
 ## Rules that must always hold
 1. No host is ever committed beyond its memory or its processors.
@@ -13,16 +10,24 @@
 4. My group is placed entirely or not at all, and if it's rejected, it evicts nothing.
 5. My machine is evicted only for higher-priority work that asked to evict, only if that's needed, and never if it's protected.
 6. A rejection tells me which changes spoiled my plan, and blames no others.
-7. If my part is rejected because an earlier part didn't place, move or remove a machine, it points me to that part, and to no unrelated one.
+7. If my part is rejected because an earlier part didn't place, move or remove a machine, it points me to that part, and to no unrelated one. README.md gives the reasons that are traced.
 8. What I was told is accepted survives a crash or a power cut, and a commit is never half stored.
 
 ## Other rules that a user would notice
+The owner has settled these four readings of the spec:
+- Eviction settles a separation rule as well as making room. A part that may evict also evicts a lower-priority machine that it has to keep apart from, anywhere in the rack.
+- A group of mixed priorities evicts only machines below its lowest priority, so nobody is evicted for the sake of an equal or a lesser machine.
+- A group isn't a group after its commit. A later commit may move, remove or evict one of its machines. Mark them `protected` to rule out eviction.
+- If two schedulers move or remove the same machine, the first to commit wins. The other is rejected, since its plan was about a machine that has changed. A change to the machine's host alone never does that.
+
+The rest:
 - To make room, candidates are kept from the highest priority down, and then in order of name, as long as they fit. The rest are evicted. So a small machine may stay where a larger one of higher priority goes.
 - An evicted machine is deleted, and its name is free again. Only the evicting commit's report says so, and other schedulers see it in their next snapshot.
 - A commit never evicts a machine that it has itself placed or moved.
 - Any scheduler may move or remove any machine, even a protected one.
 - A plan is checked against the fleet as it is now, so it can use room that its snapshot didn't have.
 - A shortage blames each machine that has arrived since the snapshot, still takes that resource and can't be evicted, and each cut in the host's capacity if it's smaller than it was. That may include the plan's own earlier parts. README.md says when those are listed.
+- A shortage isn't traced through a machine that the part itself names, since the part decides where that one goes.
 - A part that moves or removes a changed machine is rejected for that alone. One with an unknown or taken name isn't checked for room or racks.
 - A group names each machine once, and can't hold another group. An empty group is accepted.
 - A move to the machine's own host, or a `host` line that changes nothing, succeeds and isn't a change.
