@@ -106,7 +106,7 @@ Each reason lists the changes since the snapshot that spoiled the part, and then
 
 An unknown host counts as elsewhere, and why the earlier part was rejected doesn't matter. For each machine the latest such part is listed, or none if an accepted part has named the machine since. A shortage lists its changes and parts only if it would vanish without all of the blamed arrivals, the cuts in capacity and these machines together, counting each machine once.
 
-Evictions that an earlier part might have made aren't traced. So a part that counted on one may be told that nothing is to blame.
+Evictions that an earlier part might have made aren't traced. So a part that counted on one may be told that nothing is to blame. So may a move of a machine that the plan failed to replace under the same name, if the old one's size or labels are what's in the way.
 
 ## How it's stored
 The folder holds a checksummed write-ahead log, which a checkpoint replaces as it grows. A script's changes are one record, which is synced before anything is printed. Changes are kept back to the oldest open snapshot, so abort a snapshot that won't be used.
@@ -124,7 +124,7 @@ Proved for every input, of the engine in memory:
 Only tested:
 - That moves, removals and parts that need evictions are accepted whenever they can be, that no machine is evicted needlessly, and that the engine never accepts a part that the check above would stop (it would panic, and store nothing). These are compared with a slow model, on generated plans.
 - That a plan doesn't evict what it has just placed, which changes are blamed, and what a snapshot shows.
-- That a reason lists every part that it should, and that each would have helped. The reports of generated plans are compared with a slow model.
+- That, of those parts, a reason lists exactly the ones that the rules above call for. The reports of generated plans are compared with a slow model.
 - Reading scripts, and the wording of reports.
 - That a script is stored whole or not at all, and stays stored. The tests kill the command, cut the power and fail the disk at its file operations, and race commands against each other.
 
