@@ -3,38 +3,10 @@ import random
 import ./ledger { Ledger }
 import ./model { Inventory, Proposal }
 import ./report
-import ./samples { HostName, carried_out, evictable, host, on }
+import ./samples { HostName, carried_out, draw_plan, evictable, host }
 
 const nothing_to_blame = "no change since the snapshot is to blame"
 const races_per_seed = 30
-
-// With so few names and such small hosts, a plan's parts often depend on each other.
-fn draw_part(edit rng: random.Rng, group: Str) -> Part {
-  var proposals = Map<Text, Proposal>()
-  for _ in 0..[1, 1, 1, 2, 3][rng.below(5)] {
-    name = ["a", "b", "c", "d", "e", "f"][rng.below(6)]
-    target = if rng.below(12) == 0 { "unknown" } else { HostName.all[rng.below(3)].name }
-    var placement = on(target, rng.below(4), rng.below(3), rng.below(3), ["", "db"][rng.below(2)])
-    placement.machine.is_protected = rng.below(5) == 0
-    proposals[name] = match rng.below(5) {
-      0 | 1 => :place(placement)
-      2 | 3 => :move(target)
-      else => :remove
-    }
-  }
-
-  Part {
-    proposals,
-    group: if proposals.size > 1 { Text(group) } else { none },
-    may_evict: rng.below(4) == 0,
-  }
-}
-
-fn draw_plan(edit rng: random.Rng, size: Size) -> List<Part> {
-  var plan = List<Part>()
-  for at in 0..size { plan.push(draw_part(edit rng, "g{at}")) }
-  plan
-}
 
 // The scheduler "me" has a snapshot of `seen`, which others have since changed into `current`.
 data Race { seen: Ledger, current: Ledger }

@@ -1,8 +1,8 @@
+import random
 import ./fleet { Unfit }
 import ./model { Placement }
 import ./samples {
-  HostName, MachineName, Small, Wishes, carried_out, evictable, host, is_legal, on, part, part_of,
-  without,
+  HostName, MachineName, Small, Wishes, draw_plan, host, is_legal, on, part, part_of, settled,
 }
 
 // Three hosts with 4 of each resource, and a snapshot for the scheduler "me".
@@ -172,58 +172,129 @@ test "a move of a machine that the plan has evicted blames that eviction" {
 }
 
 type Scheduler = ann | bob | cy
-type Step = commit(Scheduler, Wishes, Bool) | resize(HostName, Small, Small)
+type Plan = List<(Wishes, Bool)> where it.size <= 5
+type Step = commit(Scheduler, Plan) | resize(HostName, Small, Small)
 
-fn could_accept(inventory: Inventory, proposed: Part) -> Bool {
-  wanted = carried_out(inventory.machines, proposed) else return false
-  is_legal(inventory.hosts, without(wanted, evictable(wanted, proposed, Set())))
+fn parts_of(plan: Plan) -> List<Part> {
+  plan.map(((wishes, may_evict)) => part_of(wishes, may_evict))
 }
 
-// Each scheduler takes its next snapshot as it commits, so the others make that stale.
+// A ledger, and a slow model of it. Each scheduler takes its next snapshot as it commits, so the
+// others make that stale.
+type Contest {
+  ledger: Ledger,
+  now: Inventory,
+  seen: Map<Scheduler, Inventory> = Map(),
+  touched: Map<Scheduler, Set<Text>> = Map(),  // the machines that another has been last to change
+}
+
+fn Contest.new() -> Contest {
+  var ledger = sample([("a", on("h1", 2, 1, apart: "db")), ("b", on("h3", 1, 2, priority: 1))])
+  ledger.drop_snapshot("me")
+  var contest = Contest { now: ledger.inventory(), ledger }
+  for scheduler in Scheduler.all { contest.take_snapshot(scheduler) }
+  contest
+}
+
+fn Contest.take_snapshot(edit self, scheduler: Scheduler) {
+  expect @ledger.take_snapshot(scheduler.name) == @now.version
+  (@seen[scheduler], @touched[scheduler]) = (@now, Set())
+}
+
+fn Contest.resize(edit self, name: HostName, memory: Int, cpus: Int) {
+  var hosts = copy @now.hosts
+  hosts[name.name] = host(name.rack, memory, cpus)
+  if not is_legal(hosts, @now.machines) {
+    expect @ledger.set_host(name.name, hosts[name.name]) fails :below_load
+  } else {
+    @ledger.set_host(name.name, hosts[name.name])
+    if hosts != @now.hosts {
+      @now = Inventory { ..@now, hosts, version: @now.version + 1 }
+    }
+  }
+
+  expect @ledger.inventory() == @now
+}
+
+fn Contest.commit(edit self, scheduler: Scheduler, plan: [Part]) {
+  seen = copy @seen[scheduler]
+  expect @ledger.view(scheduler.name) == seen
+  outcomes = @ledger.commit(scheduler.name, plan)
+  expect outcomes.size == plan.size
+
+  var spared = Set<Text>()
+  for at, proposed in plan {
+    is_stale = proposed.proposals.any((name, proposal) => {
+      proposal is not :place(_) and @touched[scheduler].has(name)
+    })
+
+    after = if is_stale { none } else { settled(@now, proposed, spared) }
+    match outcomes[at] {
+      :accepted(entries) => {
+        @follow(scheduler, proposed, entries)
+        expect @now.machines == after
+        spared.extend(proposed.proposals.keys())
+      }
+      :rejected(rejections) => {
+        expect after is none and not rejections.is_empty()
+        for rejection in rejections {
+          spoilers = rejection.blame.spoilers
+          expect spoilers.all(entry => seen.version < entry.version <= @now.version)
+
+          // Only other schedulers can have spoiled a first part.
+          if at == 0 and settled(seen, proposed, spared) is not none {
+            expect not spoilers.is_empty()
+          }
+        }
+      }
+    }
+  }
+
+  expect @ledger.inventory() == @now and is_legal(@now.hosts, @now.machines)
+  @take_snapshot(scheduler)
+}
+
+// Makes the changes that an accepted part reports, each of which has to be a real one.
+fn Contest.follow(edit self, scheduler: Scheduler, proposed: Part, entries: [Entry]) {
+  var changed = Set<Text>()
+  for entry in entries {
+    :machine(change) = entry.change else panic("a commit changed a host")
+    expect entry.version == @now.version + 1 and change.scheduler == scheduler.name
+    expect change.before == @now.machines.get(change.name) and not changed.has(change.name)
+    expect change.before != change.fate.placement()
+    expect (change.fate is :evicted) == not proposed.proposals.has(change.name)
+
+    @now.version += 1
+    match change.fate {
+      :runs(placement) => @now.machines[change.name] = placement
+      :removed | :evicted => _ = @now.machines.swap_remove(change.name)
+    }
+
+    changed.add(change.name)
+  }
+
+  for other in Scheduler.all { @touched[other].add_all(changed) }
+  @touched[scheduler] = @touched[scheduler].difference(changed)
+}
+
 test "competing schedulers get what still fits, and are told what spoiled the rest" (
   steps: List<Step>,
 ) {
-  var ledger = sample([("a", on("h1", 2, 1, apart: "db")), ("b", on("h3", 1, 2, priority: 1))])
-  ledger.drop_snapshot("me")
-  var seen = Map<Scheduler, Inventory>(), touched = Map<Scheduler, Set<Text>>()
-  for scheduler in Scheduler.all {
-    _ = ledger.take_snapshot(scheduler.name)
-    (seen[scheduler], touched[scheduler]) = (ledger.inventory(), Set())
-  }
-
+  var contest = Contest.new()
   for step in steps {
-    if step is :resize(name, memory, cpus) {
-      ledger.set_host(name.name, host(name.rack, memory + 2, cpus + 2)) catch :below_load {}
+    match step {
+      :commit(scheduler, plan) => contest.commit(scheduler, parts_of(plan))
+      :resize(name, memory, cpus) => contest.resize(name, memory + 2, cpus + 2)
     }
+  }
+}
 
-    :commit(scheduler, wishes, may_evict) = step else continue
-    (proposed, before) = (part_of(wishes, may_evict), ledger.inventory())
-    is_stale = proposed.proposals.any((name, proposal) => {
-      proposal is not :place(_) and touched[scheduler].has(name)
-    })
-
-    expect ledger.view(scheduler.name) == seen[scheduler]
-
-    [outcome] = ledger.commit(scheduler.name, [proposed]) else panic("one part has one outcome")
-    after = ledger.inventory()
-    expect (outcome is :accepted(_)) == (could_accept(before, proposed) and not is_stale)
-    expect is_legal(after.hosts, after.machines)
-    if outcome is :rejected(rejections) {
-      expect after == before
-      for rejection in rejections {
-        spoilers = rejection.blame.spoilers
-        if could_accept(seen[scheduler], proposed) { expect not spoilers.is_empty() }
-        expect spoilers.all(entry => seen[scheduler].version < entry.version <= before.version)
-      }
-    }
-
-    for name in before.machines.keys() + after.machines.keys() {
-      if before.machines.get(name) == after.machines.get(name) { continue }
-      for other in Scheduler.all { touched[other].add(name) }
-    }
-
-    _ = ledger.take_snapshot(scheduler.name)
-    (seen[scheduler], touched[scheduler]) = (after, Set())
+// Generated steps shrink well, but are mostly short. These keep the hosts busy.
+test "the same holds in a long contest, with long plans" (seed: Int) {
+  var rng = random.new(seed), contest = Contest.new()
+  for _ in 0..100 {
+    contest.commit(Scheduler.all[rng.below(3)], draw_plan(edit rng, 1 + rng.below(12)))
+    contest.resize(HostName.all[rng.below(3)], 2 + rng.below(4), 2 + rng.below(3))
   }
 }
 
@@ -233,10 +304,8 @@ fn Ledger.take_step(edit self, step: Step) -> List<Outcome> {
       @set_host(name.name, host(name.rack, memory + 2, cpus + 2)) catch :below_load {}
       []
     }
-    :commit(scheduler, wishes, may_evict) => {
-      if @snapshots.has(scheduler.name) {
-        return @commit(scheduler.name, [part_of(wishes, may_evict)])
-      }
+    :commit(scheduler, plan) => {
+      if @snapshots.has(scheduler.name) { return @commit(scheduler.name, parts_of(plan)) }
 
       _ = @take_snapshot(scheduler.name)
       []

@@ -1,6 +1,7 @@
 // Small worlds for generated tests, in which proposals often meet, and a slow check of the rules.
+import random
 import ./fleet { Fleet }
-import ./model { Host, Machine, Part, Placement, Proposal, Resources }
+import ./model { Host, Inventory, Machine, Part, Placement, Proposal, Resources }
 
 pub type MachineName = a | b | c | d | e | f
 pub type Small = Int where 0 <= it <= 3
@@ -49,6 +50,34 @@ pub fn part_of(wishes: [(MachineName, Wish)], may_evict: Bool) -> Part {
   }
 
   Part { proposals, may_evict }
+}
+
+// With so few names and such small hosts, a plan's parts often depend on each other.
+fn draw_part(edit rng: random.Rng, group: Str) -> Part {
+  var proposals = Map<Text, Proposal>()
+  for _ in 0..[1, 1, 1, 2, 3][rng.below(5)] {
+    name = ["a", "b", "c", "d", "e", "f"][rng.below(6)]
+    target = if rng.below(12) == 0 { "unknown" } else { HostName.all[rng.below(3)].name }
+    var placement = on(target, rng.below(4), rng.below(3), rng.below(3), ["", "db"][rng.below(2)])
+    placement.machine.is_protected = rng.below(5) == 0
+    proposals[name] = match rng.below(5) {
+      0 | 1 => :place(placement)
+      2 | 3 => :move(target)
+      else => :remove
+    }
+  }
+
+  Part {
+    proposals,
+    group: if proposals.size > 1 { Text(group) } else { none },
+    may_evict: rng.below(4) == 0,
+  }
+}
+
+pub fn draw_plan(edit rng: random.Rng, size: Size) -> List<Part> {
+  var plan = List<Part>()
+  for at in 0..size { plan.push(draw_part(edit rng, "g{at}")) }
+  plan
 }
 
 // Three hosts with 4 of each resource, and these machines.
@@ -107,6 +136,22 @@ pub fn evictable(after: Map<Text, Placement>, part: Part, spared: Set<Text>) -> 
 
 pub fn without(machines: Map<Text, Placement>, names: [Text]) -> Map<Text, Placement> {
   machines.filter((name, _) => not names.has(name))
+}
+
+// The machines that a part leaves, or none if it can't be carried out. Those that it may evict are
+// all taken away, and then each is put back if it can be, from the highest priority down.
+pub fn settled(now: Inventory, part: Part, spared: Set<Text>) -> Map<Text, Placement>? {
+  wanted = try carried_out(now.machines, part)
+  candidates = evictable(wanted, part, spared)
+  var kept = without(wanted, candidates)
+  if not is_legal(now.hosts, kept) { return none }
+
+  for name in candidates.sorted_by(name => (-wanted[name].machine.priority, name[..])) {
+    kept[name] = wanted[name]
+    if not is_legal(now.hosts, kept) { kept.swap_remove(name) }
+  }
+
+  kept
 }
 
 pub fn part(proposals: [(Str, Proposal)]) -> Part {
