@@ -1,32 +1,52 @@
 // Commits whole plans from stale snapshots, and checks what the report says under each reason.
 import random
-import ./ledger { Ledger }
-import ./model { Inventory, Proposal }
+import ./history { HostChange, MachineChange }
+import ./ledger { Ledger, Outcome, Rejection }
+import ./model { Inventory, Proposal, Resource }
 import ./report
-import ./samples { HostName, carried_out, draw_plan, evictable, host }
+import ./samples { HostName, carried_out, draw_plan, evictable, host, without }
 
 const nothing_to_blame = "no change since the snapshot is to blame"
 const races_per_seed = 30
 
-// The scheduler "me" has a snapshot of `seen`, which others have since changed into `current`.
-data Race { seen: Ledger, current: Ledger }
+// The scheduler "me" has a snapshot of `seen`, which `changes` have since made into `current`. They
+// are noted as they're made, and not taken from the ledger's history.
+data Race { seen: Ledger, current: Ledger, changes: List<Entry> }
 
 fn draw_race(edit rng: random.Rng) -> Race {
   var ledger = Ledger.new()
   for name in HostName.all { ledger.set_host(name.name, host(name.rack, 4, 4)) }
+
+  // This keeps the changes from before the snapshot, which mustn't be blamed.
+  if rng.below(2) == 0 { _ = ledger.take_snapshot("idle") }
+  ledger.set_host("h1", host("r1", 3 + rng.below(2), 3 + rng.below(2)))
   _ = ledger.take_snapshot("other")
   _ = ledger.commit("other", draw_plan(edit rng, 20))
   _ = ledger.take_snapshot("me")
   seen = copy ledger
 
-  for _ in 0..2 {
+  var changes = List<Entry>()
+  for _ in 0..2 + rng.below(4) {
     _ = ledger.take_snapshot("other")
-    _ = ledger.commit("other", draw_plan(edit rng, 3))
+    changes.append(changes_in(ledger.commit("other", draw_plan(edit rng, 3 + rng.below(3)))))
+
     name = HostName.all[rng.below(3)]
-    ledger.set_host(name.name, host(name.rack, 2 + rng.below(4), 4)) catch :below_load {}
+    before = copy ledger.fleet.hosts[name.name]
+    resized = host(name.rack, 2 + rng.below(4), 2 + rng.below(4))
+    ledger.set_host(name.name, resized) catch :below_load { continue }
+    if resized == before { continue }
+    change = HostChange { name: name.name, before, after: resized }
+    changes.push(Entry { version: ledger.history.version, change: :host(change) })
   }
 
-  Race { seen, current: ledger }
+  Race { seen, current: ledger, changes }
+}
+
+fn changes_in(outcomes: [Outcome]) -> List<Entry> {
+  outcomes.flat_map(outcome => match outcome {
+    :accepted(entries) => copy entries
+    :rejected(_) => List<Entry>()
+  })
 }
 
 // The fleet that committing these parts would leave.
@@ -89,12 +109,22 @@ test "a plan that fits its snapshot is never told that nothing is to blame" (see
   }
 }
 
-// A slow model of which parts a reason follows from. It's about the last part of `plan`, which met
-// the fleet as it is in `now`.
-data Model { plan: [Part], answers: [Answer], seen: Inventory, now: Inventory }
+// A slow model of what a reason lists. It's about the last part of `plan`, which met the fleet as
+// it is in `now`, after the `changes` since the snapshot.
+data Model { plan: [Part], answers: [Answer], seen: Inventory, now: Inventory, changes: [Entry] }
+
+fn Model.changes_to(self, name: Str, counts: fn(MachineChange) -> Bool) -> List<Entry> {
+  @changes.filter(entry => entry.change is :machine(made) and made.name == name and counts(made))
+}
+
+// The last of those, which there has to be.
+fn Model.last_change(self, name: Str, counts: fn(MachineChange) -> Bool) -> List<Entry> {
+  found = @changes_to(name, counts)
+  [found.last() else panic("{name} differs from the snapshot for no reason")]
+}
 
 // Looks back for a rejected part with such a proposal, until an accepted one names the machine.
-fn Model.latest(self, name: Str, would_help: fn(Proposal) -> Bool) -> List<Int> {
+fn Model.latest(self, name: Str, would_help: fn(Proposal) -> Bool) -> List<PartIndex> {
   for at in reverse 0..@plan.size - 1 {
     proposal = @plan[at].proposals.get(name) else continue
     if @answers[at].is_accepted { return [] }
@@ -106,20 +136,37 @@ fn Model.latest(self, name: Str, would_help: fn(Proposal) -> Bool) -> List<Int> 
 
 fn Model.judged(self) -> read Part { @plan[@plan.size - 1] }
 
-// Returns none if the shortage would be there anyway.
-fn Model.shortage_parts(self, short: Shortage) -> List<Int>? {
+// The machines that there would be if the part were carried out, and evicted all that it may.
+fn Model.remaining(self) -> Map<Text, Placement> {
   var spared = Set<Text>()
   for at in 0..@plan.size - 1 {
     if @answers[at].is_accepted { spared.extend(@plan[at].proposals.keys()) }
   }
 
   wanted = carried_out(@now.machines, @judged()) else panic("the part's names make sense")
-  victims = evictable(wanted, @judged(), spared)
+  without(wanted, evictable(wanted, @judged(), spared))
+}
 
-  var parts = Set<Int>(), load = 0
-  for name, placed in wanted {
+// The changes that cut a host's resource, if it has less than it had.
+fn Model.cuts(self, host: Str, resource: Resource) -> List<Entry> {
+  var cuts = List<Entry>(), had = @seen.hosts[host].capacity.of(resource)
+  if @now.hosts[host].capacity.of(resource) >= had { return [] }
+  for entry in @changes {
+    if entry.change is :host(made) and made.name == host {
+      if made.after.capacity.of(resource) < had { cuts.push(entry) }
+      had = made.after.capacity.of(resource)
+    }
+  }
+
+  cuts
+}
+
+// Returns none if the shortage would be there anyway.
+fn Model.shortage_blame(self, short: Shortage) -> Blame? {
+  var changes = @cuts(short.host, short.resource), parts = Set<PartIndex>(), load = 0
+  for name, placed in @remaining() {
     taken = placed.machine.size.of(short.resource)
-    if placed.host != short.host or taken == 0 or victims.has(name) { continue }
+    if placed.host != short.host or taken == 0 { continue }
 
     found = @latest(name, proposal => {
       proposal is :remove or (proposal is :move(target) and target != short.host)
@@ -130,6 +177,7 @@ fn Model.shortage_parts(self, short: Shortage) -> List<Int>? {
       load += taken
     } else {
       parts.extend(found)
+      if has_arrived { changes.append(@last_change(name, _ => true)) }
     }
   }
 
@@ -137,63 +185,122 @@ fn Model.shortage_parts(self, short: Shortage) -> List<Int>? {
     @seen.hosts[short.host].capacity.of(short.resource),
     @now.hosts[short.host].capacity.of(short.resource),
   )
-  if load <= capacity { parts.keys().sorted() } else { none }
+  if load > capacity { return none }
+  Blame { spoilers: changes.sorted_by(entry => entry.version), follows_from: parts.keys().sorted() }
 }
 
-// Returns the parts that the reason lists, or none if it may list no change either.
-fn Model.parts(self, obstacle: Obstacle) -> List<Int>? {
-  match obstacle {
-    :no_room(short) => @shortage_parts(short)
-    :shared_rack(clash) => {
-      if @judged().proposals.has(clash.rival) { return none }
-      @latest(clash.rival, proposal => {
-        proposal is :remove
-          or (proposal is :move(target) and @now.hosts.get(target)?.rack != clash.seat.rack)
+fn Model.rack_of(self, host: Str) -> Text? { @now.hosts.get(host)?.rack }
+
+fn Model.clash_blame(self, clash: Clash) -> Blame {
+  if @judged().proposals.has(clash.rival) { return Blame {} }
+  was_there = @seen.machines.get(clash.rival) is some(was)
+    and was.machine == @now.machines[clash.rival].machine
+    and @rack_of(was.host) == clash.seat.rack
+
+  Blame {
+    spoilers: if was_there {
+      []
+    } else {
+      @last_change(clash.rival, made => {
+        not (made.before is some(was) and @rack_of(was.host) == clash.seat.rack)
       })
-    }
-    :name_taken(name) => @latest(name, proposal => proposal is :remove)
-    :no_machine(name) => @latest(name, proposal => proposal is :place(_))
-    :machine_changed(_) => List<Int>()
-    :no_host(_) => none
+    },
+    follows_from: @latest(clash.rival, proposal => {
+      proposal is :remove or (proposal is :move(target) and @rack_of(target) != clash.seat.rack)
+    }),
   }
 }
 
-fn Model.check_reason(self, obstacle: Obstacle, lines: [Text]) {
-  parts = @parts(obstacle) else {
+fn Model.blame(self, obstacle: Obstacle) -> Blame {
+  match obstacle {
+    :no_room(short) => {
+      blame = @shortage_blame(short) else return Blame {}
+      expect blame != Blame {}  // A shortage that would vanish has a cause.
+      blame
+    }
+    :shared_rack(clash) => @clash_blame(clash)
+    :name_taken(name) => Blame {
+      spoilers: if @seen.machines.has(name) {
+        []
+      } else {
+        @last_change(name, made => made.before is none)
+      },
+      follows_from: @latest(name, proposal => proposal is :remove),
+    }
+    :no_machine(name) => Blame {
+      spoilers: if @seen.machines.has(name) { @last_change(name, _ => true) } else { [] },
+      follows_from: @latest(name, proposal => proposal is :place(_)),
+    }
+    :machine_changed(name) => Blame { spoilers: @changes_to(name, _ => true) }
+    :no_host(_) => Blame {}
+  }
+}
+
+// `lines` are what the report has under the reason.
+fn Model.check_reason(self, rejection: Rejection, lines: [Text]) {
+  blame = @blame(rejection.obstacle)
+  expect rejection.blame == blame
+  if blame == Blame {} {
     expect lines == [nothing_to_blame]
     return
   }
 
-  changes = lines.filter(line => line.starts_with("spoiled by "))
-  causes = changes + parts.map(at => "follows from rejected part {at + 1}: {@answers[at].wording}")
-  if causes.is_empty() { expect lines == [nothing_to_blame] } else { expect lines == causes }
-
-  // A shortage that would vanish has a cause, and each machine that has arrived is among them.
-  if obstacle is :no_room(short) {
-    expect not causes.is_empty()
-    for name in short.blockers {
-      placed = @now.machines[name]
-      is_blamed = placed.machine.size.of(short.resource) > 0 and @seen.machines.get(name) != placed
-      expect changes.any(line => line.words().has(name)) == is_blamed
-    }
-  }
+  for at, entry in blame.spoilers { expect lines[at].starts_with("spoiled by v{entry.version} ") }
+  expect lines[blame.spoilers.size..] == blame.follows_from.map(at => {
+    "follows from rejected part {at + 1}: {@answers[at].wording}"
+  })
 }
 
-test "each reason lists the rejected parts that it follows from, and no others" (seed: Int) {
+// Commits a drawn plan, checks every reason in its report, and returns those.
+fn check_race(edit rng: random.Rng) -> List<Rejection> {
+  race = draw_race(edit rng)
+  plan = draw_plan(edit rng, 16)
+  var ledger = copy race.current, checked = List<Rejection>()
+  outcomes = ledger.commit("me", plan)
+  answers = read_report(report.commit("me", plan, outcomes))
+  for at, outcome in outcomes {
+    :rejected(rejections) = outcome else continue
+    now = after(race.current, plan[..at])
+    changes = race.changes + changes_in(outcomes[..at])
+    model = Model { plan: plan[..at + 1], answers, seen: race.seen.inventory(), now, changes }
+    for i, rejection in rejections { model.check_reason(rejection, answers[at].reasons[i]) }
+    checked.extend(rejections)
+  }
+
+  checked
+}
+
+test "each reason lists the changes and rejected parts that caused it, and no others" (seed: Int) {
   var rng = random.new(seed)
-  for _ in 0..races_per_seed {
-    race = draw_race(edit rng)
-    plan = draw_plan(edit rng, 16)
-    var ledger = copy race.current
-    outcomes = ledger.commit("me", plan)
-    answers = read_report(report.commit("me", plan, outcomes))
-    for at, outcome in outcomes {
-      :rejected(rejections) = outcome else continue
-      now = after(race.current, plan[..at])
-      model = Model { plan: plan[..at + 1], answers, seen: race.seen.inventory(), now }
-      for i, rejection in rejections {
-        model.check_reason(rejection.obstacle, answers[at].reasons[i])
+  for _ in 0..races_per_seed { _ = check_race(edit rng) }
+}
+
+// Without this, the test above could pass and never meet some kind of cause.
+test "the drawn races have every kind of reason, with every kind of cause that it can have" {
+  var rng = random.new(1), met = Set<Text>()
+  for _ in 0..300 {
+    for Rejection { obstacle, blame } in check_race(edit rng) {
+      reason = match obstacle {
+        :no_room(short) => short.resource.name
+        :shared_rack(_) => "rack"
+        :name_taken(_) => "taken"
+        :no_machine(_) => "missing"
+        :machine_changed(_) => "changed"
+        :no_host(_) => "host"
+      }
+
+      if blame == Blame {} { met.add("{reason}: nothing") }
+      if not blame.follows_from.is_empty() { met.add("{reason}: part") }
+      for entry in blame.spoilers {
+        met.add(if entry.change is :host(_) { "{reason}: cut" } else { "{reason}: machine" })
       }
     }
   }
+
+  var expected = Set.of<Text>(["changed: machine", "host: nothing", "memory: cut", "cpus: cut"])
+  for reason in ["memory", "cpus", "rack", "taken", "missing"] {
+    for cause in ["nothing", "part", "machine"] { expected.add("{reason}: {cause}") }
+  }
+
+  expect met == expected
 }
