@@ -1,8 +1,9 @@
 // Commits whole plans from stale snapshots, and checks what the report says under each reason.
 import random
+import ./fleet { Seat }
 import ./history { HostChange, MachineChange }
 import ./ledger { Ledger, Outcome, Rejection }
-import ./model { Inventory, Proposal, Resource }
+import ./model { Host, Inventory, Proposal, Resource }
 import ./report
 import ./samples { HostName, carried_out, draw_plan, evictable, host, without }
 
@@ -236,6 +237,83 @@ fn Model.blame(self, obstacle: Obstacle) -> Blame {
   }
 }
 
+// The reasons that the part's names give. A changed machine hides the others.
+fn Model.bad_names(self) -> List<Obstacle> {
+  var changed = List<Obstacle>(), others = List<Obstacle>()
+  for name, proposal in @judged().proposals {
+    last = @changes_to(name, _ => true).last()?.change
+    if proposal is not :place(_) and last is some(:machine(made)) and made.scheduler != "me" {
+      changed.push(:machine_changed(name))
+    }
+
+    match proposal {
+      :place(_) if @now.machines.has(name) => others.push(:name_taken(name))
+      :move(_) | :remove if not @now.machines.has(name) => others.push(:no_machine(name))
+      :place(Placement { host, .. }) | :move(host) => if not @now.hosts.has(host) {
+        others.push(:no_host(host))
+      }
+      :remove => {}
+    }
+  }
+
+  if changed.is_empty() { others } else { changed }
+}
+
+fn Model.shortages(self) -> List<Shortage> {
+  var shortages = List<Shortage>()
+  for host, Host { capacity, .. } in @now.hosts {
+    there = @remaining().filter((_, placed) => placed.host == host)
+    blockers = there.keys().filter(name => not @judged().proposals.has(name)).sorted()
+    for resource in Resource.all {
+      load = there.values().sum(placed => placed.machine.size.of(resource))
+      kept = blockers.sum(name => there[name].machine.size.of(resource))
+      if load <= capacity.of(resource) { continue }
+      available = capacity.of(resource) - kept
+      shortages.push(Shortage { host, resource, needed: load - kept, available, blockers })
+    }
+  }
+
+  shortages
+}
+
+// Checks that every reason is true, and that none is left out.
+fn Model.check_obstacles(self, obstacles: [Obstacle]) {
+  if not @bad_names().is_empty() {
+    expect obstacles == @bad_names()
+    return
+  }
+
+  // The machines that would need each seat. If there are several, each is in a clash.
+  var seated = Map<Seat, List<Text>>()
+  for name, placed in @remaining() {
+    for label in placed.machine.apart {
+      seated.get_or_insert(Seat { rack: @now.hosts[placed.host].rack, label }, []).push(name)
+    }
+  }
+
+  var shortages = List<Shortage>(), clashes = List<Clash>()
+  for obstacle in obstacles {
+    match obstacle {
+      :no_room(short) => shortages.push(Shortage { ..short, blockers: short.blockers.sorted() })
+      :shared_rack(clash) => clashes.push(clash)
+      else => panic("the part's names make sense")
+    }
+  }
+
+  expect shortages.sorted_by(short => short.host[..]) == @shortages()
+  expect clashes.all(clash => seated.has(clash.seat) and @judged().proposals.has(clash.machine))
+  for seat, names in seated {
+    found = clashes.filter(clash => clash.seat == seat)
+    expect found.all(clash => clash.machine != clash.rival)
+    if names.size == 1 {
+      expect found.is_empty()
+    } else {
+      expect Set.of(found.map(clash => clash.machine) + found.map(clash => clash.rival))
+        == Set.of(names)
+    }
+  }
+}
+
 // `lines` are what the report has under the reason.
 fn Model.check_reason(self, rejection: Rejection, lines: [Text]) {
   blame = @blame(rejection.obstacle)
@@ -263,6 +341,7 @@ fn check_race(edit rng: random.Rng) -> List<Rejection> {
     now = after(race.current, plan[..at])
     changes = race.changes + changes_in(outcomes[..at])
     model = Model { plan: plan[..at + 1], answers, seen: race.seen.inventory(), now, changes }
+    model.check_obstacles(rejections.map(rejection => rejection.obstacle))
     for i, rejection in rejections { model.check_reason(rejection, answers[at].reasons[i]) }
     checked.extend(rejections)
   }
@@ -270,7 +349,9 @@ fn check_race(edit rng: random.Rng) -> List<Rejection> {
   checked
 }
 
-test "each reason lists the changes and rejected parts that caused it, and no others" (seed: Int) {
+test "the reasons are right, and list the changes and parts that caused them, and no others" (
+  seed: Int,
+) {
   var rng = random.new(seed)
   for _ in 0..races_per_seed { _ = check_race(edit rng) }
 }
