@@ -2,9 +2,9 @@
 // about the scheduler's snapshot, so a change that left enough room can't count against a part.
 part admission/proposals, admission/racks, admission/room
 
-import ./fleet { Fleet, Seat, committed }
+import ./fleet { Fleet, Seat, collide, committed }
 import ./model { Batch, Fate, Machine, Part, Placement, Proposal, Resource, Resources }
-import ./rules { collide, fits, is_carried_out, may_evict, places_new_machines, requested }
+import ./rules { fits, is_carried_out, may_evict, places_new_machines, requested }
 
 pub type Verdict = accepted(Batch) | rejected(List<Obstacle>)
 

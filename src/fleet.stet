@@ -1,6 +1,6 @@
 // The hosts and the machines that run on them. A Fleet that breaks a capacity or a separation rule
 // can't be built, whatever its callers ask for.
-import ./model { Batch, Host, Placement, Resource, Resources }
+import ./model { Batch, Fate, Host, Placement, Resource, Resources }
 
 // A rack has room for one machine with each separation label.
 pub data Seat { rack: Text, label: Text }
@@ -31,6 +31,12 @@ pub type Fleet {
       and load.cpus <= host.capacity.cpus
   }
 
+  // A host's residents are the machines that are on it.
+  claim every name, _ in @hosts { @residents.has(name) }
+  claim every host, names in @residents {
+    every name: Text { names.has(name) == (@machines.get(name)?.host == host) }
+  }
+
   // A machine holds the seat for each of its labels, so no other in its rack has that label.
   claim every name, placed in @machines {
     every label in placed.machine.apart {
@@ -50,6 +56,62 @@ pub spec fn committed(machines: Map<Text, Placement>, host: Str, resource: Resou
   machines.values().sum(placed => {
     if placed.host == host { placed.machine.size.of(resource) } else { 0 }
   })
+}
+
+// The same, for one machine.
+pub spec fn share(placed: Placement?, host: Str, resource: Resource) -> Int {
+  claim result >= 0
+
+  if placed is some(it) and it.host == host { it.machine.size.of(resource) } else { 0 }
+}
+
+// The same, for the machines that a batch leaves alone.
+pub spec fn staying(
+  machines: Map<Text, Placement>,
+  batch: Batch,
+  host: Str,
+  resource: Resource,
+) -> Int {
+  machines.entry_list()
+    .sum(entry => if batch.has(entry.key) { 0 } else { share(entry.value, host, resource) })
+}
+
+// The same, for the machines that a batch puts on the host.
+pub spec fn incoming(fates: [MapEntry<Text, Fate>], host: Str, resource: Resource) -> Int {
+  claim result >= 0
+
+  fates.sum(entry => share(entry.value.placement(), host, resource))
+}
+
+// Whether two machines would share a rack and a label.
+pub spec fn collide(hosts: Map<Text, Host>, a: Placement, b: Placement) -> Bool {
+  hosts.get(a.host)?.rack == hosts.get(b.host)?.rack
+    and any label in a.machine.apart { b.machine.apart.has(label) }
+}
+
+// Whether the batch would leave every host within its capacity.
+pub spec fn Fleet.has_room_for(self, batch: Batch) -> Bool {
+  every name, host in @hosts {
+    every resource: Resource {
+      staying(@machines, batch, name, resource) + incoming(batch.entry_list(), name, resource)
+        <= host.capacity.of(resource)
+    }
+  }
+}
+
+// Whether it would put each machine on a known host, in a rack where it has no rival.
+pub spec fn Fleet.has_seats_for(self, batch: Batch) -> Bool {
+  every name, fate in batch {
+    if fate is :runs(new) {
+      @hosts.has(new.host)
+        and (every other, placed in @machines {
+          batch.has(other) or not collide(@hosts, new, placed)
+        })
+        and every other, its_fate in batch {
+          if other != name and its_fate is :runs(placed) { not collide(@hosts, new, placed) }
+        }
+    }
+  }
 }
 
 pub fn Fleet.new() -> Fleet { Fleet {} }
@@ -94,7 +156,22 @@ pub fn Fleet.apply(edit self, batch: Batch) {
     }
   }
 
+  // It only fails if the batch would break a rule.
+  claim if (old self).has_room_for(batch) and (old self).has_seats_for(batch) { succeeds }
+
+  claim if succeeds {
+    every host: Text, resource: Resource {
+      committed(@machines, host, resource)
+        == staying(old @machines, batch, host, resource)
+          + incoming(batch.entry_list(), host, resource)
+    }
+  }
+
   for name, _ in batch {
+    invariant every host: Text, resource: Resource {
+      staying(@machines, batch, host, resource) == staying(old @machines, batch, host, resource)
+    }
+
     invariant every other: Text {
       if batch.has(other) and not _rest.has(other) {
         not @machines.has(other)
@@ -107,6 +184,12 @@ pub fn Fleet.apply(edit self, batch: Batch) {
   }
 
   for name, fate in batch {
+    invariant every host: Text, resource: Resource {
+      committed(@machines, host, resource) + incoming(_rest.entry_list(), host, resource)
+        == staying(old @machines, batch, host, resource)
+          + incoming(batch.entry_list(), host, resource)
+    }
+
     invariant every other: Text {
       if not batch.has(other) {
         @machines.get(other) == (old @machines).get(other)
@@ -117,7 +200,20 @@ pub fn Fleet.apply(edit self, batch: Batch) {
       }
     }
 
-    if fate is :runs(placement) { @settle(name, placement) }
+    :runs(placement) = fate else continue
+    prove if (old self).has_room_for(batch) and @hosts.get(placement.host) is some(known) {
+      every resource: Resource {
+        committed(@machines, placement.host, resource) + placement.machine.size.of(resource)
+          <= known.capacity.of(resource)
+      }
+    }
+
+    prove if (old self).has_seats_for(batch) {
+      @hosts.has(placement.host)
+        and every _, placed in @machines { not collide(@hosts, placement, placed) }
+    }
+
+    @settle(name, placement)
   }
 }
 
@@ -127,6 +223,12 @@ fn Fleet.lift(edit self, name: Str) {
   claim not @machines.has(name)
   claim every other: Text {
     other == name or @machines.get(other) == (old @machines).get(other)
+  }
+
+  claim every batch: Batch, host: Text, resource: Resource {
+    if batch.has(name) {
+      staying(@machines, batch, host, resource) == staying(old @machines, batch, host, resource)
+    }
   }
 
   Placement { host, machine } = @machines.swap_remove(name) else return
@@ -143,6 +245,22 @@ pub fn Fleet.settle(edit self, name: Str, placement: Placement) {
   claim if succeeds { @machines.get(name) == placement }
   claim every other: Text {
     other == name or @machines.get(other) == (old @machines).get(other)
+  }
+
+  claim succeeds
+    == (not (old @machines).has(name)
+      and @hosts.get(placement.host) is some(known)
+      and (every resource: Resource {
+        committed(old @machines, placement.host, resource) + placement.machine.size.of(resource)
+          <= known.capacity.of(resource)
+      })
+      and every _, placed in old @machines { not collide(@hosts, placement, placed) })
+
+  claim if succeeds {
+    every host: Text, resource: Resource {
+      committed(@machines, host, resource)
+        == committed(old @machines, host, resource) + share(placement, host, resource)
+    }
   }
 
   Placement { host, machine } = placement

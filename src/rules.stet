@@ -1,6 +1,6 @@
 // The terms of the claims about a commit. They follow the spec's words, and use none of the code
 // that makes the decisions.
-import ./fleet { Fleet, committed }
+import ./fleet { Fleet, collide, committed }
 import ./model { Part, Placement, Proposal, Resource }
 
 // Whether a machine's placement went from `before` to `after` as the proposal asked.
@@ -44,17 +44,14 @@ pub spec fn places_new_machines(fleet: Fleet, part: Part) -> Bool {
 pub spec fn keeps_apart(fleet: Fleet, part: Part) -> Bool {
   every name, proposal in part.proposals {
     if proposal is :place(new) {
-      (every _, placed in fleet.machines { not collide(fleet, new, placed) })
+      (every _, placed in fleet.machines { not collide(fleet.hosts, new, placed) })
         and every other_name, other in part.proposals {
-          if other_name != name and other is :place(placed) { not collide(fleet, new, placed) }
+          if other_name != name and other is :place(placed) {
+            not collide(fleet.hosts, new, placed)
+          }
         }
     }
   }
-}
-
-pub spec fn collide(fleet: Fleet, a: Placement, b: Placement) -> Bool {
-  fleet.hosts.get(a.host)?.rack == fleet.hosts.get(b.host)?.rack
-    and any label in a.machine.apart { b.machine.apart.has(label) }
 }
 
 pub spec fn has_room(fleet: Fleet, part: Part) -> Bool {

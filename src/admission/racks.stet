@@ -3,9 +3,9 @@ part of admission
 
 spec fn are_apart(fleet: Fleet, arrivals: [Arrival]) -> Bool {
   every arrival in arrivals {
-    (every _, placed in fleet.machines { not collide(fleet, arrival.placement, placed) })
+    (every _, placed in fleet.machines { not collide(fleet.hosts, arrival.placement, placed) })
       and every other in arrivals {
-        other.name == arrival.name or not collide(fleet, arrival.placement, other.placement)
+        other.name == arrival.name or not collide(fleet.hosts, arrival.placement, other.placement)
       }
   }
 }
