@@ -1,8 +1,8 @@
 // Decides whether a part of a plan fits the fleet as it is now. It changes nothing, and isn't told
 // about the scheduler's snapshot, so a change that left enough room can't count against a part.
-part admission/proposals, admission/racks, admission/room
+part admission/proposals, admission/racks, admission/room, admission/sums
 
-import ./fleet { Fleet, Seat, collide, committed }
+import ./fleet { Fleet, Seat, collide, committed, incoming, share, staying }
 import ./model { Batch, Fate, Machine, Part, Placement, Proposal, Resource, Resources }
 import ./rules { fits, is_carried_out, may_evict, places_new_machines, requested }
 
@@ -53,13 +53,16 @@ fn Permit.covers(self, name: Str, machine: Machine) -> Bool {
 
 // Whether `after` is `before` with nothing added but evictions that the permit covers.
 spec fn only_evicts(fleet: Fleet, permit: Permit, before: Batch, after: Batch) -> Bool {
-  every name: Text {
+  (every name: Text {
     after.get(name) == before.get(name)
       or (not before.has(name)
         and after.get(name) == Fate.evicted
         and fleet.machines.get(name) is some(victim)
         and permit.covers(name, victim.machine))
-  }
+  })
+    and every host: Text, resource: Resource {
+      incoming(after.entry_list(), host, resource) == incoming(before.entry_list(), host, resource)
+    }
 }
 
 // A part is judged by the state that it would leave, so the order of its proposals doesn't matter.
@@ -81,6 +84,9 @@ pub fn decide(fleet: Fleet, part: Part, spared: Set<Text>) -> Verdict {
     }
   }
 
+  // It breaks neither of the fleet's rules.
+  claim if result is :accepted(batch) { fleet.has_room_for(batch) and fleet.has_seats_for(batch) }
+
   claim if fits(fleet, part) { result is :accepted(_) }
 
   var batch = Batch(), arrivals = List<Arrival>()
@@ -90,6 +96,7 @@ pub fn decide(fleet: Fleet, part: Part, spared: Set<Text>) -> Verdict {
   if not unresolved.is_empty() { return :rejected(unresolved) }
 
   permit = Permit { below: if part.may_evict { lowest_priority(arrivals) } else { none }, spared }
+  proof permit_follows_the_rule(fleet, part, batch, arrivals, permit)
 
   // Rivals go first, since the room that they leave may save another machine from eviction.
   clashes = clear_racks(fleet, arrivals, permit, edit batch)
@@ -104,9 +111,28 @@ pub fn decide(fleet: Fleet, part: Part, spared: Set<Text>) -> Verdict {
 
 fn lowest_priority(arrivals: [Arrival]) -> Int? {
   claim (result is none) == arrivals.is_empty()
-  claim if result is some(lowest) {
-    every arrival in arrivals { lowest <= arrival.placement.machine.priority }
-  }
+  claim if result is some(lowest) { is_lowest(lowest, arrivals) }
 
   arrivals.map(arrival => arrival.placement.machine.priority).min()
+}
+
+spec fn is_lowest(priority: Int, arrivals: [Arrival]) -> Bool {
+  (every arrival in arrivals { priority <= arrival.placement.machine.priority })
+    and any arrival in arrivals { priority == arrival.placement.machine.priority }
+}
+
+proof fn permit_follows_the_rule(
+  fleet: Fleet,
+  part: Part,
+  batch: Batch,
+  arrivals: [Arrival],
+  permit: Permit,
+) {
+  require is_resolved(fleet, part, batch) and lists_arrivals(batch, arrivals)
+  require (permit.below is not none) == (part.may_evict and not arrivals.is_empty())
+  require if permit.below is some(lowest) { is_lowest(lowest, arrivals) }
+  claim every name, placed in fleet.machines {
+    permit.covers(name, placed.machine)
+      == (may_evict(fleet.machines, part, name) and not permit.spared.has(name))
+  }
 }

@@ -122,11 +122,28 @@ pub fn Fleet.free(self, host: Str, resource: Resource) -> Int {
 }
 
 // The names of the machines on a known host, in no particular order.
-pub fn Fleet.machines_on(self, host: Str) -> read Set<Text> { @residents[host] }
+pub fn Fleet.machines_on(self, host: Str) -> read Set<Text> {
+  claim every name: Text { result.has(name) == (@machines.get(name)?.host == host) }
+
+  @residents[host]
+}
 
 // How much of a resource these machines use, all of which are on one host.
 pub fn Fleet.needs_of(self, names: [Text], resource: Resource) -> Int {
+  claim result == @needs(names, resource)
+
   names.sum(name => @machines[name].machine.size.of(resource))
+}
+
+// The same for proofs, where it can't overflow, and a missing machine needs nothing.
+pub spec fn Fleet.needs(self, names: [Text], resource: Resource) -> Int {
+  claim result >= 0
+
+  names.sum(name => if @machines.get(name) is some(placed) {
+    placed.machine.size.of(resource)
+  } else {
+    0
+  })
 }
 
 // Adds a host, or gives one a new capacity.

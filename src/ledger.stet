@@ -174,7 +174,11 @@ fn Ledger.commit_part(edit self, edit transaction: Transaction, part: Part) -> O
     :rejected(obstacles) => @rejected(transaction, part, obstacles)
     :accepted(batch) => {
       start = @history.version
-      @apply_batch(transaction.scheduler, batch) catch _ { panic("an accepted batch fits") }
+      @apply_batch(transaction.scheduler, batch) catch _ {
+        prove false  // An accepted batch always fits.
+        panic("an accepted batch fits")
+      }
+
       @unsaved.push(:part_accepted(transaction.scheduler, batch))
       for name, _ in part.proposals { transaction.spared.add(name) }
       :accepted(@history.since(start))

@@ -11,22 +11,12 @@ fn resolve_all(
   require batch.is_empty() and arrivals.is_empty()
   claim if places_new_machines(fleet, part) { result.is_empty() }
 
-  claim every name, _ in batch { part.proposals.has(name) }
-
-  claim if result.is_empty() {
-    every name, proposal in part.proposals {
-      batch.get(name) is some(fate)
-        and is_carried_out(proposal, fleet.machines.get(name), fate.placement())
-    }
+  claim if result.is_empty() { is_resolved(fleet, part, batch) }
+  claim lists_arrivals(batch, arrivals)
+  claim every arrival in arrivals { fleet.hosts.has(arrival.placement.host) }
+  claim every host: Text, resource: Resource {
+    arriving(arrivals, host, resource) == incoming(batch.entry_list(), host, resource)
   }
-
-  claim every _, fate in batch {
-    if fate is :runs(placement) {
-      any arrival in arrivals { arrival.placement == placement }
-    }
-  }
-
-  claim every arrival in arrivals { batch.get(arrival.name) == Fate.runs(arrival.placement) }
 
   claim if places_new_machines(fleet, part) {
     every host: Text {
@@ -50,13 +40,11 @@ fn resolve_all(
       }
     }
 
-    invariant every _, fate in batch {
-      if fate is :runs(placement) {
-        any arrival in arrivals { arrival.placement == placement }
-      }
+    invariant lists_arrivals(batch, arrivals)
+    invariant every arrival in arrivals { fleet.hosts.has(arrival.placement.host) }
+    invariant every host: Text, resource: Resource {
+      arriving(arrivals, host, resource) == incoming(batch.entry_list(), host, resource)
     }
-
-    invariant every arrival in arrivals { batch.get(arrival.name) == Fate.runs(arrival.placement) }
 
     invariant if places_new_machines(fleet, part) {
       every host: Text {
@@ -77,6 +65,24 @@ fn resolve_all(
   }
 
   obstacles
+}
+
+// Whether the batch carries out the part's proposals, and does nothing else.
+spec fn is_resolved(fleet: Fleet, part: Part, batch: Batch) -> Bool {
+  (every name, _ in batch { part.proposals.has(name) }) and every name, proposal in part.proposals {
+    batch.get(name) is some(fate)
+      and is_carried_out(proposal, fleet.machines.get(name), fate.placement())
+  }
+}
+
+// Whether the arrivals are just the machines that the batch puts on a host.
+spec fn lists_arrivals(batch: Batch, arrivals: [Arrival]) -> Bool {
+  (every arrival in arrivals { batch.get(arrival.name) == Fate.runs(arrival.placement) })
+    and every name, fate in batch {
+      if fate is :runs(placement) {
+        any arrival in arrivals { arrival.name == name and arrival.placement == placement }
+      }
+    }
 }
 
 // How much of a host's resource the arrivals need.

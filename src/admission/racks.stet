@@ -21,6 +21,31 @@ spec fn are_wanted(fleet: Fleet, arrivals: [Arrival], seats: Map<Seat, Text>) ->
   }
 }
 
+// Whether the arrival has the seat for this label, and any machine that had it is leaving.
+spec fn is_seated(
+  fleet: Fleet,
+  batch: Batch,
+  taken: Map<Seat, Text>,
+  arrival: Arrival,
+  label: Text,
+) -> Bool {
+  host = fleet.hosts.get(arrival.placement.host) else return false
+  seat = Seat { rack: host.rack, label }
+  taken.get(seat) == arrival.name and if fleet.seats.get(seat) is some(rival) { batch.has(rival) }
+}
+
+// Whether each arrival keeps apart from the others, and from the machines that stay.
+spec fn are_clear(fleet: Fleet, arrivals: [Arrival], batch: Batch) -> Bool {
+  every arrival in arrivals {
+    (every name, placed in fleet.machines {
+      batch.has(name) or not collide(fleet.hosts, arrival.placement, placed)
+    })
+      and every other in arrivals {
+        other.name == arrival.name or not collide(fleet.hosts, arrival.placement, other.placement)
+      }
+  }
+}
+
 // Adds the arrivals' rivals to the batch as evictions, and returns the clashes that remain.
 fn clear_racks(
   fleet: Fleet,
@@ -30,10 +55,31 @@ fn clear_racks(
 ) -> List<Obstacle> {
   claim only_evicts(fleet, permit, old batch, batch)
   claim if are_apart(fleet, arrivals) { result.is_empty() }
+  claim if result.is_empty() { are_clear(fleet, arrivals, batch) }
 
   var taken = Map<Seat, Text>(), obstacles = List<Obstacle>()
-  for Arrival { name, placement } in arrivals {
-    for label in placement.machine.apart {
+  for at, arrival in arrivals {
+    invariant only_evicts(fleet, permit, old batch, batch)
+    invariant if obstacles.is_empty() {
+      every done in arrivals[..at] {
+        every label in done.placement.machine.apart { is_seated(fleet, batch, taken, done, label) }
+      }
+    }
+
+    Arrival { name, placement } = arrival
+    for i, label in placement.machine.apart {
+      invariant only_evicts(fleet, permit, old batch, batch)
+      invariant if obstacles.is_empty() {
+        (every done in arrivals[..at] {
+          every other in done.placement.machine.apart {
+            is_seated(fleet, batch, taken, done, other)
+          }
+        })
+          and every other in placement.machine.apart[..i] {
+            is_seated(fleet, batch, taken, arrival, other)
+          }
+      }
+
       invariant if are_apart(fleet, arrivals) { obstacles.is_empty() }
       invariant are_wanted(fleet, arrivals, taken)
 

@@ -22,8 +22,25 @@ fn clear_hosts(
   claim only_evicts(fleet, permit, old batch, batch)
   claim if have_room(fleet, arrivals) { result.is_empty() }
 
+  claim if result.is_empty() {
+    every name, host in fleet.hosts {
+      every resource: Resource {
+        staying(fleet.machines, batch, name, resource) + arriving(arrivals, name, resource)
+          <= host.capacity.of(resource)
+      }
+    }
+  }
+
   var shortages = List<Obstacle>()
-  for host, demand in demands(arrivals) {
+  by_host = demands(arrivals)
+  for host, demand in by_host {
+    invariant only_evicts(fleet, permit, old batch, batch)
+    invariant if shortages.is_empty() {
+      every done, its_demand in by_host {
+        _rest.has(done) or leaves_room(fleet, batch, done, its_demand)
+      }
+    }
+
     shortages.append(make_room(fleet, host, demand, permit, edit batch))
   }
 
@@ -55,6 +72,14 @@ fn demands(arrivals: [Arrival]) -> Map<Text, Demand> {
   by_host
 }
 
+// Whether the demand fits beside the host's machines that the batch leaves alone.
+spec fn leaves_room(fleet: Fleet, batch: Batch, host: Str, demand: Demand) -> Bool {
+  fleet.hosts.get(host) is some(known) and every resource: Resource {
+    staying(fleet.machines, batch, host, resource) + demand.of(resource)
+      <= known.capacity.of(resource)
+  }
+}
+
 // Adds the evictions that the demand calls for to the batch, or returns the host's shortages.
 fn make_room(
   fleet: Fleet,
@@ -72,6 +97,12 @@ fn make_room(
   }
 
   claim fleet.hosts.has(host)
+  claim if result.is_empty() { leaves_room(fleet, batch, host, demand) }
+  claim every other: Text, resource: Resource {
+    other == host
+      or staying(fleet.machines, batch, other, resource)
+        == staying(fleet.machines, old batch, other, resource)
+  }
 
   // This is the usual case, and needs no look at the host's machines.
   if demand.memory <= fleet.free(host, :memory) and demand.cpus <= fleet.free(host, :cpus) {
@@ -79,11 +110,19 @@ fn make_room(
   }
 
   var blockers = List<Text>(), candidates = List<Text>()
-  for name in fleet.machines_on(host) {
-    invariant every candidate in candidates {
-      not batch.has(candidate)
-        and fleet.machines.get(candidate) is some(placed)
-        and permit.covers(candidate, placed.machine)
+  residents = fleet.machines_on(host)
+  for name in residents {
+    invariant blockers.all_distinct(it => it) and candidates.all_distinct(it => it)
+    invariant every other: Text {
+      if fleet.machines.get(other) is some(placed)
+          and placed.host == host
+          and not batch.has(other)
+          and not _rest.has(other) {
+        candidates.has(other) == permit.covers(other, placed.machine)
+          and blockers.has(other) != candidates.has(other)
+      } else {
+        not candidates.has(other) and not blockers.has(other)
+      }
     }
 
     if batch.has(name) { continue }
@@ -92,6 +131,14 @@ fn make_room(
     } else {
       blockers.push(name)
     }
+  }
+
+  prove every resource: Resource {
+    staying(fleet.machines, batch, host, resource)
+      == fleet.needs(blockers, resource) + fleet.needs(candidates, resource)
+  } by {
+    needs_are_a_sum_over_the_fleet(fleet, blockers, host, resource)
+    needs_are_a_sum_over_the_fleet(fleet, candidates, host, resource)
   }
 
   capacity = fleet.hosts[host].capacity
@@ -111,10 +158,21 @@ fn make_room(
   if not obstacles.is_empty() { return obstacles }
 
   spare = Resources { memory: Int(room.memory - demand.memory), cpus: Int(room.cpus - demand.cpus) }
-  for victim in choose_victims(fleet, candidates, spare) {
+  victims = choose_victims(fleet, candidates, spare)
+  for at, victim in victims {
     invariant only_evicts(fleet, permit, old batch, batch)
+    invariant every name: Text {
+      batch.has(name) == ((old batch).has(name) or victims[..at].has(name))
+    }
 
     batch[victim] = :evicted
+  }
+
+  prove every resource: Resource {
+    staying(fleet.machines, old batch, host, resource)
+      == staying(fleet.machines, batch, host, resource) + fleet.needs(victims, resource)
+  } by {
+    needs_are_a_sum_over_the_fleet(fleet, victims, host, resource)
   }
 
   []
@@ -124,11 +182,21 @@ fn make_room(
 // name, and returns the others. So no victim could have stayed.
 fn choose_victims(fleet: Fleet, candidates: [Text], room: Resources) -> List<Text> {
   claim every victim in result { candidates.has(victim) }
+  claim if candidates.all_distinct(it => it) { result.all_distinct(it => it) }
+  claim every resource: Resource {
+    fleet.needs(candidates, resource) - fleet.needs(result, resource) <= room.of(resource)
+  }
 
   var spare = room, victims = List<Text>()
-  for name in candidates.sorted_by(
-    name => (-i128(fleet.machines[name].machine.priority), name[..])
-  ) {
+  ranked = candidates.sorted_by(name => (-i128(fleet.machines[name].machine.priority), name[..]))
+  for at, name in ranked {
+    invariant every victim in victims { ranked[..at].has(victim) }
+    invariant if ranked.all_distinct(it => it) { victims.all_distinct(it => it) }
+    invariant every resource: Resource {
+      fleet.needs(ranked[..at], resource) - fleet.needs(victims, resource)
+        == room.of(resource) - spare.of(resource)
+    }
+
     size = fleet.machines[name].machine.size
     if size.memory <= spare.memory and size.cpus <= spare.cpus {
       spare.memory -= size.memory
