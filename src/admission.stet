@@ -4,7 +4,10 @@ part admission/proposals, admission/racks, admission/room, admission/sums
 
 import ./fleet { Fleet, Seat, collide, committed, incoming, share, staying }
 import ./model { Batch, Fate, Machine, Part, Placement, Proposal, Resource, Resources }
-import ./rules { fits, is_carried_out, may_evict, places_new_machines, requested }
+import ./rules {
+  destination, fits, has_room, is_carried_out, keeps_apart, kept, makes_sense, may_evict, must_stay,
+  requested,
+}
 
 pub type Verdict = accepted(Batch) | rejected(List<Obstacle>)
 
@@ -51,6 +54,11 @@ fn Permit.covers(self, name: Str, machine: Machine) -> Bool {
     and not @spared.has(name)
 }
 
+// Whether the batch leaves a machine alone, and the permit doesn't cover it.
+spec fn is_pinned(permit: Permit, batch: Batch, name: Str, placed: Placement) -> Bool {
+  not batch.has(name) and not permit.covers(name, placed.machine)
+}
+
 // Whether `after` is `before` with nothing added but evictions that the permit covers.
 spec fn only_evicts(fleet: Fleet, permit: Permit, before: Batch, after: Batch) -> Bool {
   (every name: Text {
@@ -87,7 +95,7 @@ pub fn decide(fleet: Fleet, part: Part, spared: Set<Text>) -> Verdict {
   // It breaks neither of the fleet's rules.
   claim if result is :accepted(batch) { fleet.has_room_for(batch) and fleet.has_seats_for(batch) }
 
-  claim if fits(fleet, part) { result is :accepted(_) }
+  claim (result is :accepted(_)) == fits(fleet, part, spared)
 
   var batch = Batch(), arrivals = List<Arrival>()
   unresolved = resolve_all(fleet, part, edit batch, edit arrivals)
@@ -97,9 +105,15 @@ pub fn decide(fleet: Fleet, part: Part, spared: Set<Text>) -> Verdict {
 
   permit = Permit { below: if part.may_evict { lowest_priority(arrivals) } else { none }, spared }
   proof permit_follows_the_rule(fleet, part, batch, arrivals, permit)
+  proof racks_follow_the_rule(fleet, part, batch, arrivals, permit)
+  spec resolved = batch
+  prove every host: Text, resource: Resource {
+    pinned(fleet, permit, batch, host, resource) == kept(fleet, part, spared, host, resource)
+  }
 
   // Rivals go first, since the room that they leave may save another machine from eviction.
   clashes = clear_racks(fleet, arrivals, permit, edit batch)
+  proof evictions_free_nothing_pinned(fleet, permit, resolved, batch)
   shortages = clear_hosts(fleet, arrivals, permit, edit batch)
 
   if clashes.is_empty() and shortages.is_empty() {
@@ -134,5 +148,30 @@ proof fn permit_follows_the_rule(
   claim every name, placed in fleet.machines {
     permit.covers(name, placed.machine)
       == (may_evict(fleet.machines, part, name) and not permit.spared.has(name))
+  }
+}
+
+proof fn racks_follow_the_rule(
+  fleet: Fleet,
+  part: Part,
+  batch: Batch,
+  arrivals: [Arrival],
+  permit: Permit,
+) {
+  require is_resolved(fleet, part, batch) and lists_arrivals(batch, arrivals)
+  require every name, placed in fleet.machines {
+    is_pinned(permit, batch, name, placed) == must_stay(fleet, part, permit.spared, name)
+  }
+
+  claim are_apart(fleet, arrivals, permit, batch) == keeps_apart(fleet, part, permit.spared)
+  prove every name, proposal in part.proposals {
+    batch[name].placement() == destination(fleet, name, proposal)
+  }
+}
+
+proof fn evictions_free_nothing_pinned(fleet: Fleet, permit: Permit, before: Batch, after: Batch) {
+  require only_evicts(fleet, permit, before, after)
+  claim every host: Text, resource: Resource {
+    pinned(fleet, permit, after, host, resource) == pinned(fleet, permit, before, host, resource)
   }
 }

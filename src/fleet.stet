@@ -72,6 +72,8 @@ pub spec fn staying(
   host: Str,
   resource: Resource,
 ) -> Int {
+  claim result <= committed(machines, host, resource)
+
   machines.entry_list()
     .sum(entry => if batch.has(entry.key) { 0 } else { share(entry.value, host, resource) })
 }

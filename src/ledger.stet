@@ -130,8 +130,11 @@ spec fn points_back(plan: [Part], outcomes: [Outcome]) -> Bool {
 }
 
 fn Ledger.commit_part(edit self, edit transaction: Transaction, part: Part) -> Outcome {
-  // Placements that fit now are accepted, whatever has changed since the snapshot.
-  claim if fits(old @fleet, part) { result is :accepted(_) }
+  // A part is accepted exactly if it fits now, whatever has happened to its hosts, unless another
+  // commit has changed a machine that it moves or removes.
+  claim (result is :accepted(_))
+    == (fits(old @fleet, part, old transaction.spared)
+      and not is_stale(old @history, old transaction, part))
 
   // A rejected part places nothing and evicts nothing.
   claim if result is :rejected(_) { identical(self, old self) }
@@ -200,9 +203,18 @@ fn Ledger.rejected(self, transaction: Transaction, part: Part, obstacles: [Obsta
   }))
 }
 
+spec fn is_stale(history: History, transaction: Transaction, part: Part) -> Bool {
+  any name, proposal in part.proposals {
+    proposal is not :place(_)
+      and transaction.snapshot < history.last_change(:machine(name)) <= transaction.start
+  }
+}
+
 // Finds the moves and removals of machines that another commit has changed since the snapshot.
 // By now, such a name may even belong to a different machine.
 fn stale_proposals(history: History, transaction: Transaction, part: Part) -> List<Obstacle> {
+  claim result.is_empty() == not is_stale(history, transaction, part)
+
   part.proposals.filter_map((name, proposal) => {
     if proposal is :place(_) { return none }
     changed = history.last_change(:machine(name))

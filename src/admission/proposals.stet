@@ -9,7 +9,7 @@ fn resolve_all(
   edit arrivals: List<Arrival>,
 ) -> List<Obstacle> {
   require batch.is_empty() and arrivals.is_empty()
-  claim if places_new_machines(fleet, part) { result.is_empty() }
+  claim result.is_empty() == makes_sense(fleet, part)
 
   claim if result.is_empty() { is_resolved(fleet, part, batch) }
   claim lists_arrivals(batch, arrivals)
@@ -18,16 +18,16 @@ fn resolve_all(
     arriving(arrivals, host, resource) == incoming(batch.entry_list(), host, resource)
   }
 
-  claim if places_new_machines(fleet, part) {
-    every host: Text {
-      arriving(arrivals, host, :memory) == requested(part.proposals.values(), host, :memory)
-        and arriving(arrivals, host, :cpus) == requested(part.proposals.values(), host, :cpus)
+  claim if result.is_empty() {
+    every host: Text, resource: Resource {
+      arriving(arrivals, host, resource)
+        == requested(fleet, part.proposals.entry_list(), host, resource)
     }
   }
 
   var obstacles = List<Obstacle>()
   for at in 0..part.proposals.size {
-    invariant if places_new_machines(fleet, part) { obstacles.is_empty() }
+    invariant if makes_sense(fleet, part) { obstacles.is_empty() }
 
     invariant every done, _ in batch { part.proposals.position(done) is some(i) and i < at }
 
@@ -46,11 +46,10 @@ fn resolve_all(
       arriving(arrivals, host, resource) == incoming(batch.entry_list(), host, resource)
     }
 
-    invariant if places_new_machines(fleet, part) {
-      every host: Text {
-        arriving(arrivals, host, :memory) == requested(part.proposals.values()[..at], host, :memory)
-          and arriving(arrivals, host, :cpus)
-            == requested(part.proposals.values()[..at], host, :cpus)
+    invariant if obstacles.is_empty() {
+      every host: Text, resource: Resource {
+        arriving(arrivals, host, resource)
+          == requested(fleet, part.proposals.entry_list()[..at], host, resource)
       }
     }
 

@@ -1,9 +1,14 @@
 // Rechecks the rules that keep machines in different racks.
 part of admission
 
-spec fn are_apart(fleet: Fleet, arrivals: [Arrival]) -> Bool {
+// Whether each arrival keeps apart from the others, and from the pinned machines.
+spec fn are_apart(fleet: Fleet, arrivals: [Arrival], permit: Permit, batch: Batch) -> Bool {
   every arrival in arrivals {
-    (every _, placed in fleet.machines { not collide(fleet.hosts, arrival.placement, placed) })
+    (every name, placed in fleet.machines {
+      if is_pinned(permit, batch, name, placed) {
+        not collide(fleet.hosts, arrival.placement, placed)
+      }
+    })
       and every other in arrivals {
         other.name == arrival.name or not collide(fleet.hosts, arrival.placement, other.placement)
       }
@@ -54,7 +59,7 @@ fn clear_racks(
   edit batch: Batch,
 ) -> List<Obstacle> {
   claim only_evicts(fleet, permit, old batch, batch)
-  claim if are_apart(fleet, arrivals) { result.is_empty() }
+  claim result.is_empty() == are_apart(fleet, arrivals, permit, old batch)
   claim if result.is_empty() { are_clear(fleet, arrivals, batch) }
 
   var taken = Map<Seat, Text>(), obstacles = List<Obstacle>()
@@ -80,7 +85,7 @@ fn clear_racks(
           }
       }
 
-      invariant if are_apart(fleet, arrivals) { obstacles.is_empty() }
+      invariant if are_apart(fleet, arrivals, permit, old batch) { obstacles.is_empty() }
       invariant are_wanted(fleet, arrivals, taken)
 
       seat = Seat { rack: fleet.hosts[placement.host].rack, label }

@@ -20,7 +20,7 @@ fn clear_hosts(
   edit batch: Batch,
 ) -> List<Obstacle> {
   claim only_evicts(fleet, permit, old batch, batch)
-  claim if have_room(fleet, arrivals) { result.is_empty() }
+  claim result.is_empty() == have_room(fleet, arrivals, permit, old batch)
 
   claim if result.is_empty() {
     every name, host in fleet.hosts {
@@ -35,25 +35,49 @@ fn clear_hosts(
   by_host = demands(arrivals)
   for host, demand in by_host {
     invariant only_evicts(fleet, permit, old batch, batch)
+    invariant if have_room(fleet, arrivals, permit, old batch) { shortages.is_empty() }
     invariant if shortages.is_empty() {
       every done, its_demand in by_host {
         _rest.has(done) or leaves_room(fleet, batch, done, its_demand)
       }
     }
 
+    proof evictions_free_nothing_pinned(fleet, permit, old batch, batch)
     shortages.append(make_room(fleet, host, demand, permit, edit batch))
+  }
+
+  proof evictions_free_nothing_pinned(fleet, permit, old batch, batch)
+  prove every name, host in fleet.hosts {
+    every resource: Resource {
+      by_host.has(name)
+        or staying(fleet.machines, batch, name, resource) + arriving(arrivals, name, resource)
+          <= host.capacity.of(resource)
+    }
   }
 
   shortages
 }
 
-spec fn have_room(fleet: Fleet, arrivals: [Arrival]) -> Bool {
+spec fn have_room(fleet: Fleet, arrivals: [Arrival], permit: Permit, batch: Batch) -> Bool {
   every name, host in fleet.hosts {
-    committed(fleet.machines, name, :memory) + arriving(arrivals, name, :memory)
-        <= host.capacity.memory
-      and committed(fleet.machines, name, :cpus) + arriving(arrivals, name, :cpus)
-        <= host.capacity.cpus
+    every resource: Resource {
+      pinned(fleet, permit, batch, name, resource) + arriving(arrivals, name, resource)
+        <= host.capacity.of(resource)
+    }
   }
+}
+
+// How much of a host's resource its pinned machines need.
+spec fn pinned(fleet: Fleet, permit: Permit, batch: Batch, host: Str, resource: Resource) -> Int {
+  claim result <= staying(fleet.machines, batch, host, resource)
+
+  fleet.machines.entry_list().sum(entry => {
+    if is_pinned(permit, batch, entry.key, entry.value) {
+      share(entry.value, host, resource)
+    } else {
+      0
+    }
+  })
 }
 
 fn demands(arrivals: [Arrival]) -> Map<Text, Demand> {
@@ -90,9 +114,9 @@ fn make_room(
 ) -> List<Obstacle> {
   claim only_evicts(fleet, permit, old batch, batch)
   claim if fleet.hosts.get(host) is some(known) {
-    if committed(fleet.machines, host, :memory) + demand.memory <= known.capacity.memory
-        and committed(fleet.machines, host, :cpus) + demand.cpus <= known.capacity.cpus {
-      result.is_empty()
+    result.is_empty() == every resource: Resource {
+      pinned(fleet, permit, old batch, host, resource) + demand.of(resource)
+        <= known.capacity.of(resource)
     }
   }
 
@@ -139,6 +163,12 @@ fn make_room(
   } by {
     needs_are_a_sum_over_the_fleet(fleet, blockers, host, resource)
     needs_are_a_sum_over_the_fleet(fleet, candidates, host, resource)
+  }
+
+  prove every resource: Resource {
+    pinned(fleet, permit, batch, host, resource) == fleet.needs(blockers, resource)
+  } by {
+    needs_are_a_sum_over_the_fleet(fleet, blockers, host, resource)
   }
 
   capacity = fleet.hosts[host].capacity
