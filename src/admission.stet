@@ -73,6 +73,21 @@ spec fn only_evicts(fleet: Fleet, permit: Permit, before: Batch, after: Batch) -
     }
 }
 
+// Whether a machine would collide with one that the batch brings, or overfill its host.
+pub spec fn is_displaced(fleet: Fleet, batch: Batch, victim: Placement) -> Bool {
+  (any _, fate in batch { fate is :runs(new) and collide(fleet.hosts, victim, new) })
+    or is_crowded_out(fleet, batch, victim)
+}
+
+spec fn is_crowded_out(fleet: Fleet, batch: Batch, victim: Placement) -> Bool {
+  fleet.hosts.get(victim.host) is some(host) and any resource: Resource {
+    staying(fleet.machines, batch, victim.host, resource)
+        + incoming(batch.entry_list(), victim.host, resource)
+        + victim.machine.size.of(resource)
+      > host.capacity.of(resource)
+  }
+}
+
 // A part is judged by the state that it would leave, so the order of its proposals doesn't matter.
 // The machines in `spared` aren't evicted.
 pub fn decide(fleet: Fleet, part: Part, spared: Set<Text>) -> Verdict {
@@ -94,6 +109,13 @@ pub fn decide(fleet: Fleet, part: Part, spared: Set<Text>) -> Verdict {
 
   // It breaks neither of the fleet's rules.
   claim if result is :accepted(batch) { fleet.has_room_for(batch) and fleet.has_seats_for(batch) }
+
+  // No victim could have stayed.
+  claim if result is :accepted(batch) {
+    every name, placed in fleet.machines {
+      if batch.has(name) and not part.proposals.has(name) { is_displaced(fleet, batch, placed) }
+    }
+  }
 
   claim (result is :accepted(_)) == fits(fleet, part, spared)
 

@@ -91,6 +91,16 @@ pub spec fn collide(hosts: Map<Text, Host>, a: Placement, b: Placement) -> Bool 
     and any label in a.machine.apart { b.machine.apart.has(label) }
 }
 
+// Whether one more machine could run here, beside all the others.
+pub spec fn Fleet.could_add(self, new: Placement) -> Bool {
+  @hosts.get(new.host) is some(host)
+    and (every resource: Resource {
+      committed(@machines, new.host, resource) + new.machine.size.of(resource)
+        <= host.capacity.of(resource)
+    })
+    and every _, placed in @machines { not collide(@hosts, new, placed) }
+}
+
 // Whether the batch would leave every host within its capacity.
 pub spec fn Fleet.has_room_for(self, batch: Batch) -> Bool {
   every name, host in @hosts {
@@ -266,15 +276,7 @@ pub fn Fleet.settle(edit self, name: Str, placement: Placement) {
     other == name or @machines.get(other) == (old @machines).get(other)
   }
 
-  claim succeeds
-    == (not (old @machines).has(name)
-      and @hosts.get(placement.host) is some(known)
-      and (every resource: Resource {
-        committed(old @machines, placement.host, resource) + placement.machine.size.of(resource)
-          <= known.capacity.of(resource)
-      })
-      and every _, placed in old @machines { not collide(@hosts, placement, placed) })
-
+  claim succeeds == (not (old @machines).has(name) and (old self).could_add(placement))
   claim if succeeds {
     every host: Text, resource: Resource {
       committed(@machines, host, resource)

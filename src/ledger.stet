@@ -158,6 +158,11 @@ fn Ledger.commit_part(edit self, edit transaction: Transaction, part: Part) -> O
         and not (old transaction.spared).has(name))
   }
 
+  // No machine that it evicts could be put back.
+  claim every name, placed in (old @fleet).machines {
+    part.proposals.has(name) or @fleet.machines.has(name) or not @fleet.could_add(placed)
+  }
+
   // A reason follows only from parts that are remembered for a machine which it's about.
   claim identical(transaction.forgone, old transaction.forgone)
   claim if result is :rejected(rejections) {

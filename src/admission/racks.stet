@@ -51,6 +51,15 @@ spec fn are_clear(fleet: Fleet, arrivals: [Arrival], batch: Batch) -> Bool {
   }
 }
 
+// Whether each machine that `after` adds to `before` collides with an arrival.
+spec fn only_rivals(fleet: Fleet, arrivals: [Arrival], before: Batch, after: Batch) -> Bool {
+  every name, placed in fleet.machines {
+    if after.has(name) and not before.has(name) {
+      any arrival in arrivals { collide(fleet.hosts, placed, arrival.placement) }
+    }
+  }
+}
+
 // Adds the arrivals' rivals to the batch as evictions, and returns the clashes that remain.
 fn clear_racks(
   fleet: Fleet,
@@ -61,9 +70,11 @@ fn clear_racks(
   claim only_evicts(fleet, permit, old batch, batch)
   claim result.is_empty() == are_apart(fleet, arrivals, permit, old batch)
   claim if result.is_empty() { are_clear(fleet, arrivals, batch) }
+  claim only_rivals(fleet, arrivals, old batch, batch)
 
   var taken = Map<Seat, Text>(), obstacles = List<Obstacle>()
   for at, arrival in arrivals {
+    invariant only_rivals(fleet, arrivals, old batch, batch)
     invariant only_evicts(fleet, permit, old batch, batch)
     invariant if obstacles.is_empty() {
       every done in arrivals[..at] {
@@ -86,6 +97,7 @@ fn clear_racks(
       }
 
       invariant if are_apart(fleet, arrivals, permit, old batch) { obstacles.is_empty() }
+      invariant only_rivals(fleet, arrivals, old batch, batch)
       invariant are_wanted(fleet, arrivals, taken)
 
       seat = Seat { rack: fleet.hosts[placement.host].rack, label }

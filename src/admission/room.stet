@@ -31,10 +31,29 @@ fn clear_hosts(
     }
   }
 
+  claim every name, placed in fleet.machines {
+    if batch.has(name) and not (old batch).has(name) {
+      fleet.hosts.get(placed.host) is some(host) and any resource: Resource {
+        staying(fleet.machines, batch, placed.host, resource)
+            + arriving(arrivals, placed.host, resource)
+            + placed.machine.size.of(resource)
+          > host.capacity.of(resource)
+      }
+    }
+  }
+
   var shortages = List<Obstacle>()
   by_host = demands(arrivals)
   for host, demand in by_host {
     invariant only_evicts(fleet, permit, old batch, batch)
+    invariant every name, placed in fleet.machines {
+      if batch.has(name) and not (old batch).has(name) {
+        not _rest.has(placed.host)
+          and by_host.get(placed.host) is some(its_demand)
+          and crowds_out(fleet, batch, its_demand, placed)
+      }
+    }
+
     invariant if have_room(fleet, arrivals, permit, old batch) { shortages.is_empty() }
     invariant if shortages.is_empty() {
       every done, its_demand in by_host {
@@ -104,6 +123,16 @@ spec fn leaves_room(fleet: Fleet, batch: Batch, host: Str, demand: Demand) -> Bo
   }
 }
 
+// Whether the demand wouldn't fit if this machine stayed too.
+spec fn crowds_out(fleet: Fleet, batch: Batch, demand: Demand, victim: Placement) -> Bool {
+  fleet.hosts.get(victim.host) is some(known) and any resource: Resource {
+    staying(fleet.machines, batch, victim.host, resource)
+        + demand.of(resource)
+        + victim.machine.size.of(resource)
+      > known.capacity.of(resource)
+  }
+}
+
 // Adds the evictions that the demand calls for to the batch, or returns the host's shortages.
 fn make_room(
   fleet: Fleet,
@@ -126,6 +155,12 @@ fn make_room(
     other == host
       or staying(fleet.machines, batch, other, resource)
         == staying(fleet.machines, old batch, other, resource)
+  }
+
+  claim every name, placed in fleet.machines {
+    if batch.has(name) and not (old batch).has(name) {
+      placed.host == host and crowds_out(fleet, batch, demand, placed)
+    }
   }
 
   // This is the usual case, and needs no look at the host's machines.
@@ -217,10 +252,24 @@ fn choose_victims(fleet: Fleet, candidates: [Text], room: Resources) -> List<Tex
     fleet.needs(candidates, resource) - fleet.needs(result, resource) <= room.of(resource)
   }
 
+  claim every victim in result {
+    fleet.machines.get(victim) is some(placed) and any resource: Resource {
+      fleet.needs(candidates, resource)
+          - fleet.needs(result, resource)
+          + placed.machine.size.of(resource)
+        > room.of(resource)
+    }
+  }
+
   var spare = room, victims = List<Text>()
   ranked = candidates.sorted_by(name => (-i128(fleet.machines[name].machine.priority), name[..]))
   for at, name in ranked {
     invariant every victim in victims { ranked[..at].has(victim) }
+    invariant every victim in victims {
+      fleet.machines.get(victim) is some(placed)
+        and (placed.machine.size.memory > spare.memory or placed.machine.size.cpus > spare.cpus)
+    }
+
     invariant if ranked.all_distinct(it => it) { victims.all_distinct(it => it) }
     invariant every resource: Resource {
       fleet.needs(ranked[..at], resource) - fleet.needs(victims, resource)
