@@ -18,6 +18,7 @@ pub type History {
   links: Deque<Link>,  // The last one is for `version`.
   latest: Map<Subject, Version>,
 }
+  claim every _, version in @latest { version <= @version }
 
 pub fn History.new(version: Version) -> History {
   History { version, links: Deque(), latest: Map() }
@@ -36,6 +37,12 @@ pub fn History.oldest(self) -> Version { @version - @links.size }
 fn History.link(self, version: Version) -> read Link { @links[version - @oldest() - 1] }
 
 pub fn History.add(edit self, take change: Change) {
+  claim @version == old @version + 1
+  claim every subject: Subject {
+    @last_change(subject)
+      == if subject == (old change).subject() { @version } else { (old self).last_change(subject) }
+  }
+
   @version += 1
   previous = @latest.put(change.subject(), @version) else 0
   @links.push_back(Link { change, previous })
@@ -43,6 +50,12 @@ pub fn History.add(edit self, take change: Change) {
 
 // Forgets the changes up to and including this version.
 pub fn History.forget_through(edit self, version: Version) {
+  claim @version == old @version
+  claim every subject: Subject {
+    @last_change(subject) == (old self).last_change(subject)
+      or (@last_change(subject) == 0 and (old self).last_change(subject) <= version)
+  }
+
   while @oldest() < version {
     link = @links.pop_front() else panic("a version is never in the future")
     subject = link.change.subject()

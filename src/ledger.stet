@@ -1,10 +1,10 @@
 // The engine's state in memory: the fleet, the schedulers' snapshots, and the changes since those.
-import ./admission { Obstacle }
+import ./admission { Obstacle, is_displaced }
 import ./blame { Blame, Hindsight }
-import ./fleet { Fleet }
+import ./fleet { Fleet, committed, incoming, staying }
 import ./forgone { Forgone }
 import ./history { Change, Entry, History, HostChange, MachineChange }
-import ./model { Batch, Host, Inventory, Part, Version }
+import ./model { Batch, Host, Inventory, Part, Resource, Version }
 import ./rules { fits, is_carried_out, may_evict }
 
 // What became of one part of a plan.
@@ -35,6 +35,7 @@ pub type Ledger {
   pub readonly snapshots: Map<Text, Version>,
   unsaved: List<Event> = [],
 }
+  claim every _, snapshot in @snapshots { snapshot <= @history.version }
 
 // A commit that's under way.
 data Transaction {
@@ -51,8 +52,19 @@ pub fn Ledger.new() -> Ledger {
   Ledger { fleet: Fleet.new(), history: History.new(0), snapshots: Map() }
 }
 
+// Whether a machine has changed since the scheduler's snapshot.
+pub spec fn Ledger.has_changed(self, scheduler: Str, machine: Str) -> Bool {
+  @snapshots.get(scheduler) is some(snapshot) and @history.last_change(:machine(machine)) > snapshot
+}
+
 // Adds a host, or gives one a new capacity.
 pub fn Ledger.set_host(edit self, name: Str, host: Host) {
+  // A change to a host is never a change to a machine.
+  claim identical(@fleet.machines, (old @fleet).machines)
+  claim every scheduler: Text, machine: Text {
+    @has_changed(scheduler, machine) == (old self).has_changed(scheduler, machine)
+  }
+
   if @fleet.hosts.get(name) == host { return }
   @apply_host(name, host)
   @unsaved.push(:host_set(name, host))
@@ -60,12 +72,23 @@ pub fn Ledger.set_host(edit self, name: Str, host: Host) {
 
 // Gives the scheduler a snapshot of the fleet as it is now, in place of any that it had.
 pub fn Ledger.take_snapshot(edit self, scheduler: Str) -> Version {
+  claim identical(@fleet, old @fleet) and @snapshots.has(scheduler)
+  claim every other: Text, machine: Text {
+    @has_changed(other, machine) == (other != scheduler and (old self).has_changed(other, machine))
+  }
+
   @apply_snapshot(scheduler)
   @unsaved.push(:snapshot_taken(scheduler))
   @history.version
 }
 
 pub fn Ledger.drop_snapshot(edit self, scheduler: Str) {
+  claim identical(@fleet, old @fleet) and not @snapshots.has(scheduler)
+  claim succeeds == (old @snapshots).has(scheduler)
+  claim every other: Text, machine: Text {
+    @has_changed(other, machine) == (other != scheduler and (old self).has_changed(other, machine))
+  }
+
   @apply_drop(scheduler)
   @unsaved.push(:snapshot_dropped(scheduler))
 }
@@ -163,6 +186,8 @@ fn Ledger.commit_part(edit self, edit transaction: Transaction, part: Part) -> O
     part.proposals.has(name) or @fleet.machines.has(name) or not @fleet.could_add(placed)
   }
 
+  claim notes_changes(old self, self)
+
   // A reason follows only from parts that are remembered for a machine which it's about.
   claim identical(transaction.forgone, old transaction.forgone)
   claim if result is :rejected(rejections) {
@@ -187,8 +212,18 @@ fn Ledger.commit_part(edit self, edit transaction: Transaction, part: Part) -> O
         panic("an accepted batch fits")
       }
 
+      proof victims_cannot_return(old @fleet, batch, @fleet)
       @unsaved.push(:part_accepted(transaction.scheduler, batch))
-      for name, _ in part.proposals { transaction.spared.add(name) }
+      for name, _ in part.proposals {
+        invariant every other: Text {
+          transaction.spared.has(other)
+            == ((old transaction.spared).has(other)
+              or (part.proposals.has(other) and not _rest.has(other)))
+        }
+
+        transaction.spared.add(name)
+      }
+
       :accepted(@history.since(start))
     }
   }
@@ -280,8 +315,32 @@ fn Ledger.apply_drop(edit self, scheduler: Str) {
   @trim_history()
 }
 
+// Whether the machines that differ between the two, and no others, have a new last change.
+spec fn notes_changes(before: Ledger, after: Ledger) -> Bool {
+  after.history.version >= before.history.version and every name: Text {
+    if after.fleet.machines.get(name) == before.fleet.machines.get(name) {
+      after.history.last_change(:machine(name)) == before.history.last_change(:machine(name))
+    } else {
+      after.history.last_change(:machine(name)) > before.history.version
+    }
+  }
+}
+
 fn Ledger.apply_batch(edit self, scheduler: Str, batch: Batch) {
+  claim if succeeds { notes_changes(old self, self) }
+
   for name, fate in batch {
+    invariant @history.version >= (old @history).version
+    invariant every other: Text {
+      if batch.get(other) is some(done)
+          and not _rest.has(other)
+          and @fleet.machines.get(other) != done.placement() {
+        @history.last_change(:machine(other)) > (old @history).version
+      } else {
+        @history.last_change(:machine(other)) == (old @history).last_change(:machine(other))
+      }
+    }
+
     before = copy @fleet.machines.get(name)
 
     // A move to the machine's own host is no change, and shouldn't spoil anyone's plan.
@@ -294,5 +353,23 @@ fn Ledger.apply_batch(edit self, scheduler: Str, batch: Batch) {
 }
 
 fn Ledger.trim_history(edit self) {
+  claim every scheduler: Text, machine: Text {
+    @has_changed(scheduler, machine) == (old self).has_changed(scheduler, machine)
+  }
+
   @history.forget_through(@snapshots.values().min() else @history.version)
+}
+
+proof fn victims_cannot_return(before: Fleet, batch: Batch, after: Fleet) {
+  require identical(after.hosts, before.hosts)
+  require every name, fate in batch { after.machines.get(name) == fate.placement() }
+  require every host: Text, resource: Resource {
+    committed(after.machines, host, resource)
+      == staying(before.machines, batch, host, resource)
+        + incoming(batch.entry_list(), host, resource)
+  }
+
+  claim every _, placed in before.machines {
+    if is_displaced(before, batch, placed) { not after.could_add(placed) }
+  }
 }
