@@ -5,7 +5,7 @@ import ./fleet { Fleet, committed, incoming, staying }
 import ./forgone { Forgone }
 import ./history { Change, Entry, History, HostChange, MachineChange }
 import ./model { Batch, Host, Inventory, Part, Resource, Version }
-import ./rules { fits, is_carried_out, may_evict }
+import ./rules { Course, Stage, fits, is_applied, is_fair_step, is_stale }
 
 // What became of one part of a plan.
 pub type Outcome = accepted(List<Entry>) | rejected(List<Rejection>)
@@ -109,13 +109,33 @@ pub fn Ledger.view(self, scheduler: Str) -> Inventory {
 // Tries each part in turn, and returns an outcome for each. This uses up the scheduler's snapshot,
 // so a commit that's sent twice isn't made twice.
 pub fn Ledger.commit(edit self, scheduler: Str, plan: [Part]) -> List<Outcome> {
+  claim if (old @snapshots).has(scheduler) {
+    succeeds and result.size == plan.size and not @snapshots.has(scheduler)
+  } else {
+    fails and identical(self, old self)
+  }
+
+  // Each part is judged by the rules, on the fleet that the parts before it left.
+  claim if succeeds {
+    any course: Course {
+      course.is_fair(old self, scheduler, plan, result)
+        and identical(course.stages[plan.size].fleet, @fleet)
+    }
+  }
+
   // A reason points only to earlier, rejected parts that name a machine which the reason is about.
   claim if succeeds { points_back(plan, result) }
 
   snapshot = @snapshots.get(scheduler) else fail NoSnapshot { scheduler }
   var transaction = Transaction { scheduler, snapshot, start: @history.version }
   var outcomes = List<Outcome>()
+  spec var course = Course { stages: [transaction.stage(@fleet)] }
   for at, part in plan {
+    invariant course.is_fair(old self, scheduler, plan, outcomes)
+    invariant identical(course.stages[outcomes.size], transaction.stage(@fleet))
+    invariant identical(@snapshots, old @snapshots)
+    invariant transaction.snapshot == snapshot and transaction.start == (old @history).version
+    invariant transaction.tracks(old self, self)
     invariant outcomes.size == at and points_back(plan, outcomes)
     invariant every name: Text, earlier: Int {
       if transaction.forgone.links(name, earlier) {
@@ -125,7 +145,15 @@ pub fn Ledger.commit(edit self, scheduler: Str, plan: [Part]) -> List<Outcome> {
       }
     }
 
+    spec before = transaction.stage(@fleet)
+    prove if fits(@fleet, part, transaction.spared) {
+      is_overtaken(@history, transaction, part)
+        == is_stale(old self, scheduler, part, transaction.spared)
+    }
+
     outcome = @commit_part(edit transaction, part)
+    prove is_fair_step(old self, scheduler, part, outcome, before, transaction.stage(@fleet))
+    spec course = Course { stages: course.stages + [transaction.stage(@fleet)] }
     match outcome {
       :accepted(_) => transaction.forgone.note_accepted(part)
       :rejected(_) => transaction.forgone.note_rejected(@fleet, at, part)
@@ -136,6 +164,20 @@ pub fn Ledger.commit(edit self, scheduler: Str, plan: [Part]) -> List<Outcome> {
 
   @drop_snapshot(scheduler)
   outcomes
+}
+
+spec fn Transaction.stage(self, fleet: Fleet) -> Stage { Stage { fleet, spared: @spared } }
+
+// Whether the history still tells which machines other commits have changed.
+spec fn Transaction.tracks(self, first: Ledger, now: Ledger) -> Bool {
+  @start <= now.history.version and every name: Text {
+    if @spared.has(name) {
+      not @snapshot < now.history.last_change(:machine(name)) <= @start
+    } else {
+      not now.fleet.machines.has(name)
+        or now.history.last_change(:machine(name)) == first.history.last_change(:machine(name))
+    }
+  }
 }
 
 spec fn points_back(plan: [Part], outcomes: [Outcome]) -> Bool {
@@ -157,39 +199,19 @@ fn Ledger.commit_part(edit self, edit transaction: Transaction, part: Part) -> O
   // commit has changed a machine that it moves or removes.
   claim (result is :accepted(_))
     == (fits(old @fleet, part, old transaction.spared)
-      and not is_stale(old @history, old transaction, part))
+      and not is_overtaken(old @history, old transaction, part))
 
-  // A rejected part places nothing and evicts nothing.
-  claim if result is :rejected(_) { identical(self, old self) }
-
-  // An accepted part is carried out entirely, and later parts can't evict its machines.
   claim if result is :accepted(_) {
-    every name, proposal in part.proposals {
-      is_carried_out(proposal, (old @fleet).machines.get(name), @fleet.machines.get(name))
-        and transaction.spared.has(name)
-    }
+    is_applied(part, (old transaction).stage(old @fleet), transaction.stage(@fleet))
+  } else {
+    identical(self, old self) and identical(transaction, old transaction)
   }
 
-  claim every name in old transaction.spared { transaction.spared.has(name) }
-
-  // Any other machine is left alone, or evicted with permission.
-  claim every name: Text {
-    part.proposals.has(name)
-      or @fleet.machines.get(name) == (old @fleet).machines.get(name)
-      or (not @fleet.machines.has(name)
-        and may_evict((old @fleet).machines, part, name)
-        and not (old transaction.spared).has(name))
-  }
-
-  // No machine that it evicts could be put back.
-  claim every name, placed in (old @fleet).machines {
-    part.proposals.has(name) or @fleet.machines.has(name) or not @fleet.could_add(placed)
-  }
-
+  claim identical(@snapshots, old @snapshots)
+  claim identical(transaction, Transaction { ..old transaction, spared: transaction.spared })
   claim notes_changes(old self, self)
 
   // A reason follows only from parts that are remembered for a machine which it's about.
-  claim identical(transaction.forgone, old transaction.forgone)
   claim if result is :rejected(rejections) {
     every rejection in rejections {
       every at in rejection.blame.follows_from {
@@ -243,7 +265,7 @@ fn Ledger.rejected(self, transaction: Transaction, part: Part, obstacles: [Obsta
   }))
 }
 
-spec fn is_stale(history: History, transaction: Transaction, part: Part) -> Bool {
+spec fn is_overtaken(history: History, transaction: Transaction, part: Part) -> Bool {
   any name, proposal in part.proposals {
     proposal is not :place(_)
       and transaction.snapshot < history.last_change(:machine(name)) <= transaction.start
@@ -253,7 +275,7 @@ spec fn is_stale(history: History, transaction: Transaction, part: Part) -> Bool
 // Finds the moves and removals of machines that another commit has changed since the snapshot.
 // By now, such a name may even belong to a different machine.
 fn stale_proposals(history: History, transaction: Transaction, part: Part) -> List<Obstacle> {
-  claim result.is_empty() == not is_stale(history, transaction, part)
+  claim result.is_empty() == not is_overtaken(history, transaction, part)
 
   part.proposals.filter_map((name, proposal) => {
     if proposal is :place(_) { return none }

@@ -1,7 +1,74 @@
 // The terms of the claims about a commit. They follow the spec's words, and use none of the code
 // that makes the decisions.
 import ./fleet { Fleet, collide, share }
+import ./ledger { Ledger, Outcome }
 import ./model { Part, Placement, Proposal, Resource }
+
+// What a part of a plan meets. `spared` has the machines of the accepted parts before it.
+pub spec data Stage { fleet: Fleet, spared: Set<Text> }
+
+// The stage before each part of a plan, and the one after the last.
+pub spec data Course { stages: List<Stage> }
+
+// Whether the course starts from the ledger's fleet, and each of its steps keeps the rules.
+pub spec fn Course.is_fair(
+  self,
+  ledger: Ledger,
+  scheduler: Str,
+  plan: [Part],
+  outcomes: [Outcome],
+) -> Bool {
+  outcomes.size <= plan.size
+    and @stages.size == outcomes.size + 1
+    and identical(@stages[0].fleet, ledger.fleet)
+    and @stages[0].spared.is_empty()
+    and every at in 0..outcomes.size {
+      is_fair_step(ledger, scheduler, plan[at], outcomes[at], @stages[at], @stages[at + 1])
+    }
+}
+
+// A part is accepted exactly if it fits and isn't stale. A rejected one changes nothing.
+pub spec fn is_fair_step(
+  ledger: Ledger,
+  scheduler: Str,
+  part: Part,
+  outcome: Outcome,
+  before: Stage,
+  after: Stage,
+) -> Bool {
+  opaque
+  if fits(before.fleet, part, before.spared)
+      and not is_stale(ledger, scheduler, part, before.spared) {
+    outcome is :accepted(_) and is_applied(part, before, after)
+  } else {
+    outcome is :rejected(_) and identical(after, before)
+  }
+}
+
+// Whether the part moves or removes a machine that had changed since the snapshot when the commit
+// began. A name that the plan has since given to a machine of its own doesn't count.
+pub spec fn is_stale(ledger: Ledger, scheduler: Str, part: Part, spared: Set<Text>) -> Bool {
+  any name, proposal in part.proposals {
+    proposal is not :place(_) and ledger.has_changed(scheduler, name) and not spared.has(name)
+  }
+}
+
+// Whether every proposal is carried out, and all else is left alone, except for evictions that are
+// both permitted and needed.
+pub spec fn is_applied(part: Part, before: Stage, after: Stage) -> Bool {
+  identical(after.fleet.hosts, before.fleet.hosts) and every name: Text {
+    after.spared.has(name) == (before.spared.has(name) or part.proposals.has(name))
+      and if part.proposals.get(name) is some(proposal) {
+        is_carried_out(proposal, before.fleet.machines.get(name), after.fleet.machines.get(name))
+      } else {
+        after.fleet.machines.get(name) == before.fleet.machines.get(name)
+          or (before.fleet.machines.get(name) is some(victim)
+            and not after.fleet.machines.has(name)
+            and not must_stay(before.fleet, part, before.spared, name)
+            and not after.fleet.could_add(victim))
+      }
+  }
+}
 
 // Whether a machine's placement went from `before` to `after` as the proposal asked.
 pub spec fn is_carried_out(proposal: Proposal, before: Placement?, after: Placement?) -> Bool {
