@@ -5,7 +5,10 @@ import ./fleet { Fleet, committed, incoming, staying }
 import ./forgone { Forgone }
 import ./history { Change, Entry, History, HostChange, MachineChange }
 import ./model { Batch, Host, Inventory, Part, Resource, Version }
-import ./rules { Course, Stage, fits, is_applied, is_fair_step, is_stale }
+import ./rules {
+  Course, Stage, fits, is_applied, is_fair_step, is_named, is_stale, keeps_its_word,
+  spares_bystanders,
+}
 
 // What became of one part of a plan.
 pub type Outcome = accepted(List<Entry>) | rejected(List<Rejection>)
@@ -123,6 +126,28 @@ pub fn Ledger.commit(edit self, scheduler: Str, plan: [Part]) -> List<Outcome> {
     }
   }
 
+  // So a plan never evicts what it has placed, and nobody loses a protected machine to it.
+  claim if succeeds { keeps_its_word(plan, result, @fleet) }
+  claim if succeeds { spares_bystanders(plan, result, old @fleet, @fleet) }
+
+  // The other schedulers' snapshots stay, and are stale for just the machines that it changed.
+  claim every other: Text {
+    other == scheduler or @snapshots.get(other) == (old @snapshots).get(other)
+  }
+
+  claim if succeeds {
+    every other, _ in @snapshots {
+      every name: Text {
+        if (old self).has_changed(other, name)
+            or @fleet.machines.get(name) != (old @fleet).machines.get(name) {
+          @has_changed(other, name)
+        } else {
+          not @has_changed(other, name) or is_named(plan, result, 0, name)
+        }
+      }
+    }
+  }
+
   // A reason points only to earlier, rejected parts that name a machine which the reason is about.
   claim if succeeds { points_back(plan, result) }
 
@@ -136,6 +161,22 @@ pub fn Ledger.commit(edit self, scheduler: Str, plan: [Part]) -> List<Outcome> {
     invariant identical(@snapshots, old @snapshots)
     invariant transaction.snapshot == snapshot and transaction.start == (old @history).version
     invariant transaction.tracks(old self, self)
+    invariant every name: Text {
+      transaction.spared.has(name) == is_named(plan, outcomes, 0, name)
+    }
+
+    invariant keeps_its_word(plan, outcomes, @fleet)
+    invariant spares_bystanders(plan, outcomes, old @fleet, @fleet)
+    invariant every name: Text {
+      if @history.last_change(:machine(name)) == (old @history).last_change(:machine(name)) {
+        @fleet.machines.get(name) == (old @fleet).machines.get(name)
+      } else {
+        @history.last_change(:machine(name)) > transaction.start
+          and (transaction.spared.has(name)
+            or ((old @fleet).machines.has(name) and not @fleet.machines.has(name)))
+      }
+    }
+
     invariant outcomes.size == at and points_back(plan, outcomes)
     invariant every name: Text, earlier: Int {
       if transaction.forgone.links(name, earlier) {

@@ -175,3 +175,42 @@ pub spec fn requested(
 ) -> Int {
   proposals.sum(entry => share(destination(fleet, entry.key, entry.value), host, resource))
 }
+
+// Whether an accepted part names the machine, from this place in the plan on.
+pub spec fn is_named(plan: [Part], outcomes: [Outcome], from: Int, name: Str) -> Bool {
+  any at, outcome in outcomes {
+    from <= at < plan.size and outcome is :accepted(_) and plan[at].proposals.has(name)
+  }
+}
+
+// Whether each machine is where the last accepted part that names it said.
+pub spec fn keeps_its_word(plan: [Part], outcomes: [Outcome], after: Fleet) -> Bool {
+  outcomes.size <= plan.size and every at, outcome in outcomes {
+    every name, proposal in plan[at].proposals {
+      if outcome is :accepted(_) and not is_named(plan, outcomes, at + 1, name) {
+        match proposal {
+          :place(placement) => after.machines.get(name) == placement
+          :move(host) => after.machines.get(name)?.host == host
+          :remove => not after.machines.has(name)
+        }
+      }
+    }
+  }
+}
+
+// Whether a machine that no accepted part names is as it was, unless it was unprotected, and an
+// accepted part asked to evict.
+pub spec fn spares_bystanders(
+  plan: [Part],
+  outcomes: [Outcome],
+  before: Fleet,
+  after: Fleet,
+) -> Bool {
+  outcomes.size <= plan.size and every name: Text {
+    is_named(plan, outcomes, 0, name)
+      or after.machines.get(name) == before.machines.get(name)
+      or (not after.machines.has(name)
+        and before.machines.get(name)?.machine.is_protected == false
+        and any at, outcome in outcomes { outcome is :accepted(_) and plan[at].may_evict })
+  }
+}
