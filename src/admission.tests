@@ -1,6 +1,8 @@
+import random
+import ./model { Inventory }
 import ./samples {
   MachineName, Wishes, carried_out, evictable, fleet_with, host, is_legal, on, part, part_of,
-  without,
+  settled, without,
 }
 
 fn obstacles(fleet: Fleet, proposals: [(Str, Proposal)]) -> List<Obstacle> {
@@ -101,7 +103,9 @@ fn check_part(edit fleet: Fleet, proposed: Part, spared: Set<Text>) {
 
   :accepted(batch) = verdict else panic("a part that fits was rejected")
   evicted = batch.keys().filter(name => batch[name] is :evicted)
+  before = Inventory { version: 0, hosts: fleet.hosts, machines: fleet.machines }
   fleet.apply(batch)
+  expect fleet.machines == settled(before, proposed, spared)
   expect fleet.machines == without(wanted, evicted) and is_legal(fleet.hosts, fleet.machines)
   for victim in evicted {
     expect permitted.has(victim)
@@ -149,5 +153,16 @@ test "every pair of residents, against every arrival that asks to evict" {
         check_part(edit fleet, proposed, Set.of<Text>([spared]))
       }
     }
+  }
+}
+
+// The other tests seldom leave a choice of victims. The names arrive in no order.
+test "on a crowded host, the victims are chosen by priority and then by name" (seed: Int) {
+  var rng = random.new(seed), fleet = Fleet.new()
+  fleet.set_host("h1", host("r1", 10, 10))
+  for at in 0..30 {
+    placement = on("h1", rng.below(4), rng.below(4), priority: at / 10 + rng.below(2))
+    proposed = part([("m{rng.below(100)}", :place(placement))])
+    check_part(edit fleet, Part { ..proposed, may_evict: true }, Set())
   }
 }

@@ -3,7 +3,7 @@ import random
 import ./fleet { Seat }
 import ./history { HostChange, MachineChange }
 import ./ledger { Ledger, Outcome, Rejection }
-import ./model { Host, Inventory, Proposal, Resource }
+import ./model { Host, Inventory, Proposal, Resource, Resources }
 import ./report
 import ./samples { HostName, carried_out, draw_plan, evictable, host, without }
 
@@ -31,12 +31,13 @@ fn draw_race(edit rng: random.Rng) -> Race {
     _ = ledger.take_snapshot("other")
     changes.append(changes_in(ledger.commit("other", draw_plan(edit rng, 3 + rng.below(3)))))
 
-    name = HostName.all[rng.below(3)]
-    before = copy ledger.fleet.hosts[name.name]
-    resized = host(name.rack, 2 + rng.below(4), 2 + rng.below(4))
-    ledger.set_host(name.name, resized) catch :below_load { continue }
-    if resized == before { continue }
-    change = HostChange { name: name.name, before, after: resized }
+    // The last of these is new since the snapshot.
+    (name, rack) = [("h1", "r1"), ("h2", "r1"), ("h3", "r2"), ("h4", "r2")][rng.below(4)]
+    before = copy ledger.fleet.hosts.get(name)
+    resized = host(rack, 2 + rng.below(4), 2 + rng.below(4))
+    ledger.set_host(name, resized) catch :below_load { continue }
+    if before == resized { continue }
+    change = HostChange { name, before, after: resized }
     changes.push(Entry { version: ledger.history.version, change: :host(change) })
   }
 
@@ -148,9 +149,19 @@ fn Model.remaining(self) -> Map<Text, Placement> {
   without(wanted, evictable(wanted, @judged(), spared))
 }
 
+// What a host had in the snapshot, or else when it was added.
+fn Model.first_capacity(self, host: Str) -> Resources {
+  if @seen.hosts.get(host) is some(known) { return known.capacity }
+  for entry in @changes {
+    if entry.change is :host(made) and made.name == host { return made.after.capacity }
+  }
+
+  panic("{host} was never added")
+}
+
 // The changes that cut a host's resource, if it has less than it had.
 fn Model.cuts(self, host: Str, resource: Resource) -> List<Entry> {
-  var cuts = List<Entry>(), had = @seen.hosts[host].capacity.of(resource)
+  var cuts = List<Entry>(), had = @first_capacity(host).of(resource)
   if @now.hosts[host].capacity.of(resource) >= had { return [] }
   for entry in @changes {
     if entry.change is :host(made) and made.name == host {
@@ -183,7 +194,7 @@ fn Model.shortage_blame(self, short: Shortage) -> Blame? {
   }
 
   capacity = max(
-    @seen.hosts[short.host].capacity.of(short.resource),
+    @first_capacity(short.host).of(short.resource),
     @now.hosts[short.host].capacity.of(short.resource),
   )
   if load > capacity { return none }

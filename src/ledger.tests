@@ -145,6 +145,16 @@ test "a host that shrank is blamed, unless it grew back" {
   expect regrown.blamed(place("a", on("h1", 4, 1))) == ["v5 x"]
 }
 
+test "the largest amounts are blamed like any others" {
+  most = Int.max_value()
+  var ledger = sample()
+  ledger.set_host("h1", host("r1", most, 4))
+  _ = ledger.take_snapshot("me")
+  for memory in [0, most, most - 1] { ledger.set_host("h1", host("r1", memory, 4)) }
+  ledger.other_commits([place("x", on("h1", most - 1, 1))])
+  expect ledger.blamed(place("a", on("h1", most, 1))) == ["v5 h1", "v7 h1", "v8 x"]
+}
+
 test "a clash blames the change that brought the rival into the rack" {
   var ledger = sample([("x", on("h3", 1, 1, apart: "db"))])
   ledger.other_commits([move("x", "h1"), move("x", "h2")])

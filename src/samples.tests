@@ -52,12 +52,13 @@ pub fn part_of(wishes: [(MachineName, Wish)], may_evict: Bool) -> Part {
   Part { proposals, may_evict }
 }
 
-// With so few names and such small hosts, a plan's parts often depend on each other.
+// With so few names and such small hosts, a plan's parts often depend on each other. The host
+// h4 is unknown, unless a test adds it.
 fn draw_part(edit rng: random.Rng, group: Str) -> Part {
   var proposals = Map<Text, Proposal>()
   for _ in 0..[1, 1, 1, 2, 3][rng.below(5)] {
     name = ["a", "b", "c", "d", "e", "f"][rng.below(6)]
-    target = if rng.below(12) == 0 { "unknown" } else { HostName.all[rng.below(3)].name }
+    target = if rng.below(12) == 0 { "h4" } else { HostName.all[rng.below(3)].name }
     var placement = on(target, rng.below(4), rng.below(3), rng.below(3), ["", "db"][rng.below(2)])
     placement.machine.is_protected = rng.below(5) == 0
     proposals[name] = match rng.below(5) {
