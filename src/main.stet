@@ -24,6 +24,9 @@ table Exit     | code: u8 {
 
 data Stop { exit: Exit, message: Text }
 
+// Nothing is reported until the store has it.
+claim before io.write_stdout(_) { Store.change returned _ }
+
 // The whole script is read first, so that a slow sender doesn't hold up the other schedulers.
 fn run_script(store: Store, file: cli.File?) -> Transcript {
   source = io.reader_or_stdin(file?.path()).read_all() catch e {

@@ -26,6 +26,18 @@ pub fn Store.exists(self) -> Bool {
 // Waits for other runs, loads the ledger and passes it to `work`. What that changes is on the disk
 // when this returns. If `work` fails, nothing is saved. A missing store is created.
 pub fn Store.change<R: Owned, E>(self, work: fn(edit Ledger) -> R fails E) -> R {
+  // It only returns once the ledger's new events are in the log, all in one record.
+  claim if succeeds {
+    last Ledger.take_unsaved returned events
+      and (events.is_empty() or wal.BlockingLog.append returned _)
+  }
+
+  claim before wal.BlockingLog.append(_, record) {
+    last Ledger.take_unsaved returned events and record == bytes.encode(Record.events(events))
+  }
+
+  claim wal.BlockingLog.append.calls.size <= 1 except [work]
+
   _lock = lock(@folder) catch e { fail StoreError.unchanged("{e}") }
   var ledger = Ledger.new()
   var log = wal.open_blocking(@folder, log_name, record => replay(edit ledger, record)) catch e {
