@@ -91,6 +91,9 @@ spec fn is_crowded_out(fleet: Fleet, batch: Batch, victim: Placement) -> Bool {
 // A part is judged by the state that it would leave, so the order of its proposals doesn't matter.
 // The machines in `spared` aren't evicted.
 pub fn decide(fleet: Fleet, part: Part, spared: Set<Text>) -> Verdict {
+  // It has an answer for every part, however large its numbers are.
+  claim never panics
+
   // An accepted batch carries out every proposal.
   claim if result is :accepted(batch) {
     every name, proposal in part.proposals {

@@ -130,11 +130,16 @@ pub fn Fleet.new() -> Fleet { Fleet {} }
 
 // How much of a known host's resource no machine is using.
 pub fn Fleet.free(self, host: Str, resource: Resource) -> Int {
+  proved require @hosts.has(host)
+  claim never panics
+
   @hosts[host].capacity.of(resource) - @loads[host].of(resource)
 }
 
 // The names of the machines on a known host, in no particular order.
 pub fn Fleet.machines_on(self, host: Str) -> read Set<Text> {
+  proved require @hosts.has(host)
+  claim never panics
   claim every name: Text { result.has(name) == (@machines.get(name)?.host == host) }
 
   @residents[host]
@@ -142,8 +147,12 @@ pub fn Fleet.machines_on(self, host: Str) -> read Set<Text> {
 
 // How much of a resource these machines use, all of which are on one host.
 pub fn Fleet.needs_of(self, names: [Text], resource: Resource) -> Int {
+  proved require (every name in names { @machines.has(name) })
+    and @needs(names, resource) <= Int.max_value()
+  claim never panics
   claim result == @needs(names, resource)
 
+  prove every at in 0..=names.size { @needs(names[..at], resource) <= @needs(names, resource) }
   names.sum(name => @machines[name].machine.size.of(resource))
 }
 

@@ -67,6 +67,8 @@ fn clear_racks(
   permit: Permit,
   edit batch: Batch,
 ) -> List<Obstacle> {
+  proved require every arrival in arrivals { fleet.hosts.has(arrival.placement.host) }
+  claim never panics
   claim only_evicts(fleet, permit, old batch, batch)
   claim result.is_empty() == are_apart(fleet, arrivals, permit, old batch)
   claim if result.is_empty() { are_clear(fleet, arrivals, batch) }

@@ -19,6 +19,8 @@ fn clear_hosts(
   permit: Permit,
   edit batch: Batch,
 ) -> List<Obstacle> {
+  proved require every arrival in arrivals { fleet.hosts.has(arrival.placement.host) }
+  claim never panics
   claim only_evicts(fleet, permit, old batch, batch)
   claim result.is_empty() == have_room(fleet, arrivals, permit, old batch)
 
@@ -100,13 +102,24 @@ spec fn pinned(fleet: Fleet, permit: Permit, batch: Batch, host: Str, resource: 
 }
 
 fn demands(arrivals: [Arrival]) -> Map<Text, Demand> {
+  claim never panics
+  claim every host, demand in result {
+    demand.memory >= 0
+      and demand.cpus >= 0
+      and any arrival in arrivals { arrival.placement.host == host }
+  }
+
   claim every host: Text {
     (result.get(host)?.memory else 0) == arriving(arrivals, host, :memory)
       and (result.get(host)?.cpus else 0) == arriving(arrivals, host, :cpus)
   }
 
   var by_host = Map<Text, Demand>()
-  for Arrival { placement, .. } in arrivals {
+  for at, Arrival { placement, .. } in arrivals {
+    invariant every _, demand in by_host {
+      0 <= demand.memory <= at * Int.max_value() and 0 <= demand.cpus <= at * Int.max_value()
+    }
+
     edit demand = by_host.get_or_insert(placement.host, Demand {})
     demand.memory += placement.machine.size.memory
     demand.cpus += placement.machine.size.cpus
@@ -141,7 +154,9 @@ fn make_room(
   permit: Permit,
   edit batch: Batch,
 ) -> List<Obstacle> {
+  proved require fleet.hosts.has(host) and demand.memory >= 0 and demand.cpus >= 0
   claim only_evicts(fleet, permit, old batch, batch)
+  claim never panics
   claim if fleet.hosts.get(host) is some(known) {
     result.is_empty() == every resource: Resource {
       pinned(fleet, permit, old batch, host, resource) + demand.of(resource)
@@ -149,7 +164,6 @@ fn make_room(
     }
   }
 
-  claim fleet.hosts.has(host)
   claim if result.is_empty() { leaves_room(fleet, batch, host, demand) }
   claim every other: Text, resource: Resource {
     other == host
@@ -246,6 +260,8 @@ fn make_room(
 // Lets each candidate stay if it fits in the room, from the highest priority down and then by
 // name, and returns the others. So no victim could have stayed.
 fn choose_victims(fleet: Fleet, candidates: [Text], room: Resources) -> List<Text> {
+  proved require every name in candidates { fleet.machines.has(name) }
+  claim never panics
   claim every victim in result { candidates.has(victim) }
   claim if candidates.all_distinct(it => it) { result.all_distinct(it => it) }
   claim every resource: Resource {
