@@ -17,11 +17,5 @@ proof fn needs_are_a_sum_over_the_fleet(
   if names.last() is some(last) and fleet.machines.position(last) is some(at) {
     others = names[..names.size - 1]
     needs_are_a_sum_over_the_fleet(fleet, others, host, resource)
-    sum_differs_at(
-      fleet.machines.entry_list(),
-      at,
-      entry => if names.has(entry.key) { share(entry.value, host, resource) } else { 0 },
-      entry => if others.has(entry.key) { share(entry.value, host, resource) } else { 0 },
-    )
   }
 }
