@@ -1,6 +1,6 @@
 // Decides whether a part of a plan fits the fleet as it is now. It changes nothing, and isn't told
 // about the scheduler's snapshot, so a change that left enough room can't count against a part.
-part admission/proposals, admission/racks, admission/room, admission/sums
+part admission/proposals, admission/racks, admission/room, admission/lemmas
 
 import ./fleet { Fleet, Seat, collide, committed, incoming, share, staying }
 import ./model { Batch, Fate, Machine, Part, Placement, Proposal, Resource, Resources }
@@ -158,45 +158,4 @@ fn lowest_priority(arrivals: [Arrival]) -> Int? {
 spec fn is_lowest(priority: Int, arrivals: [Arrival]) -> Bool {
   (every arrival in arrivals { priority <= arrival.placement.machine.priority })
     and any arrival in arrivals { priority == arrival.placement.machine.priority }
-}
-
-proof fn permit_follows_the_rule(
-  fleet: Fleet,
-  part: Part,
-  batch: Batch,
-  arrivals: [Arrival],
-  permit: Permit,
-) {
-  require is_resolved(fleet, part, batch) and lists_arrivals(batch, arrivals)
-  require (permit.below is not none) == (part.may_evict and not arrivals.is_empty())
-  require if permit.below is some(lowest) { is_lowest(lowest, arrivals) }
-  claim every name, placed in fleet.machines {
-    permit.covers(name, placed.machine)
-      == (may_evict(fleet.machines, part, name) and not permit.spared.has(name))
-  }
-}
-
-proof fn racks_follow_the_rule(
-  fleet: Fleet,
-  part: Part,
-  batch: Batch,
-  arrivals: [Arrival],
-  permit: Permit,
-) {
-  require is_resolved(fleet, part, batch) and lists_arrivals(batch, arrivals)
-  require every name, placed in fleet.machines {
-    is_pinned(permit, batch, name, placed) == must_stay(fleet, part, permit.spared, name)
-  }
-
-  claim are_apart(fleet, arrivals, permit, batch) == keeps_apart(fleet, part, permit.spared)
-  prove every name, proposal in part.proposals {
-    batch[name].placement() == destination(fleet, name, proposal)
-  }
-}
-
-proof fn evictions_free_nothing_pinned(fleet: Fleet, permit: Permit, before: Batch, after: Batch) {
-  require only_evicts(fleet, permit, before, after)
-  claim every host: Text, resource: Resource {
-    pinned(fleet, permit, after, host, resource) == pinned(fleet, permit, before, host, resource)
-  }
 }

@@ -1,4 +1,6 @@
 // The engine's state in memory: the fleet, the schedulers' snapshots, and the changes since those.
+part ledger/lemmas
+
 import ./admission { Obstacle, is_displaced }
 import ./blame { Blame, Hindsight }
 import ./fleet { Fleet, committed, incoming, staying }
@@ -130,7 +132,8 @@ pub fn Ledger.commit(edit self, scheduler: Str, plan: [Part]) -> List<Outcome> {
   claim if succeeds { keeps_its_word(plan, result, @fleet) }
   claim if succeeds { spares_bystanders(plan, result, old @fleet, @fleet) }
 
-  // The other schedulers' snapshots stay, and are stale for just the machines that it changed.
+  // The other schedulers' snapshots stay, and go stale for each machine that it changed, and
+  // for no other unless an accepted part named it.
   claim every other: Text {
     other == scheduler or @snapshots.get(other) == (old @snapshots).get(other)
   }
@@ -160,23 +163,13 @@ pub fn Ledger.commit(edit self, scheduler: Str, plan: [Part]) -> List<Outcome> {
     invariant identical(course.stages[outcomes.size], transaction.stage(@fleet))
     invariant identical(@snapshots, old @snapshots)
     invariant transaction.snapshot == snapshot and transaction.start == (old @history).version
-    invariant transaction.tracks(old self, self)
+    invariant transaction.tracks(old self, self) and transaction.accounts_for(old self, self)
     invariant every name: Text {
       transaction.spared.has(name) == is_named(plan, outcomes, 0, name)
     }
 
     invariant keeps_its_word(plan, outcomes, @fleet)
     invariant spares_bystanders(plan, outcomes, old @fleet, @fleet)
-    invariant every name: Text {
-      if @history.last_change(:machine(name)) == (old @history).last_change(:machine(name)) {
-        @fleet.machines.get(name) == (old @fleet).machines.get(name)
-      } else {
-        @history.last_change(:machine(name)) > transaction.start
-          and (transaction.spared.has(name)
-            or ((old @fleet).machines.has(name) and not @fleet.machines.has(name)))
-      }
-    }
-
     invariant outcomes.size == at and points_back(plan, outcomes)
     invariant every name: Text, earlier: Int {
       if transaction.forgone.links(name, earlier) {
@@ -205,20 +198,6 @@ pub fn Ledger.commit(edit self, scheduler: Str, plan: [Part]) -> List<Outcome> {
 
   @drop_snapshot(scheduler)
   outcomes
-}
-
-spec fn Transaction.stage(self, fleet: Fleet) -> Stage { Stage { fleet, spared: @spared } }
-
-// Whether the history still tells which machines other commits have changed.
-spec fn Transaction.tracks(self, first: Ledger, now: Ledger) -> Bool {
-  @start <= now.history.version and every name: Text {
-    if @spared.has(name) {
-      not @snapshot < now.history.last_change(:machine(name)) <= @start
-    } else {
-      not now.fleet.machines.has(name)
-        or now.history.last_change(:machine(name)) == first.history.last_change(:machine(name))
-    }
-  }
 }
 
 spec fn points_back(plan: [Part], outcomes: [Outcome]) -> Bool {
@@ -306,13 +285,6 @@ fn Ledger.rejected(self, transaction: Transaction, part: Part, obstacles: [Obsta
   }))
 }
 
-spec fn is_overtaken(history: History, transaction: Transaction, part: Part) -> Bool {
-  any name, proposal in part.proposals {
-    proposal is not :place(_)
-      and transaction.snapshot < history.last_change(:machine(name)) <= transaction.start
-  }
-}
-
 // Finds the moves and removals of machines that another commit has changed since the snapshot.
 // By now, such a name may even belong to a different machine.
 fn stale_proposals(history: History, transaction: Transaction, part: Part) -> List<Obstacle> {
@@ -378,17 +350,6 @@ fn Ledger.apply_drop(edit self, scheduler: Str) {
   @trim_history()
 }
 
-// Whether the machines that differ between the two, and no others, have a new last change.
-spec fn notes_changes(before: Ledger, after: Ledger) -> Bool {
-  after.history.version >= before.history.version and every name: Text {
-    if after.fleet.machines.get(name) == before.fleet.machines.get(name) {
-      after.history.last_change(:machine(name)) == before.history.last_change(:machine(name))
-    } else {
-      after.history.last_change(:machine(name)) > before.history.version
-    }
-  }
-}
-
 fn Ledger.apply_batch(edit self, scheduler: Str, batch: Batch) {
   claim if succeeds { notes_changes(old self, self) }
 
@@ -421,18 +382,4 @@ fn Ledger.trim_history(edit self) {
   }
 
   @history.forget_through(@snapshots.values().min() else @history.version)
-}
-
-proof fn victims_cannot_return(before: Fleet, batch: Batch, after: Fleet) {
-  require identical(after.hosts, before.hosts)
-  require every name, fate in batch { after.machines.get(name) == fate.placement() }
-  require every host: Text, resource: Resource {
-    committed(after.machines, host, resource)
-      == staying(before.machines, batch, host, resource)
-        + incoming(batch.entry_list(), host, resource)
-  }
-
-  claim every _, placed in before.machines {
-    if is_displaced(before, batch, placed) { not after.could_add(placed) }
-  }
 }

@@ -1,0 +1,62 @@
+// Terms and a lemma that only the proofs of a commit use.
+part of ledger
+
+spec fn Transaction.stage(self, fleet: Fleet) -> Stage { Stage { fleet, spared: @spared } }
+
+// Whether the history still tells which machines other commits have changed.
+spec fn Transaction.tracks(self, first: Ledger, now: Ledger) -> Bool {
+  @start <= now.history.version and every name: Text {
+    if @spared.has(name) {
+      not @snapshot < now.history.last_change(:machine(name)) <= @start
+    } else {
+      not now.fleet.machines.has(name)
+        or now.history.last_change(:machine(name)) == first.history.last_change(:machine(name))
+    }
+  }
+}
+
+// The same as `is_stale`, in terms of the history as it is partway through a commit.
+spec fn is_overtaken(history: History, transaction: Transaction, part: Part) -> Bool {
+  any name, proposal in part.proposals {
+    proposal is not :place(_)
+      and transaction.snapshot < history.last_change(:machine(name)) <= transaction.start
+  }
+}
+
+// Whether the machines that differ between the two, and no others, have a new last change.
+spec fn notes_changes(before: Ledger, after: Ledger) -> Bool {
+  after.history.version >= before.history.version and every name: Text {
+    if after.fleet.machines.get(name) == before.fleet.machines.get(name) {
+      after.history.last_change(:machine(name)) == before.history.last_change(:machine(name))
+    } else {
+      after.history.last_change(:machine(name)) > before.history.version
+    }
+  }
+}
+
+// Whether the machines with a new last change are those that the transaction has changed.
+spec fn Transaction.accounts_for(self, first: Ledger, now: Ledger) -> Bool {
+  every name: Text {
+    if now.history.last_change(:machine(name)) == first.history.last_change(:machine(name)) {
+      now.fleet.machines.get(name) == first.fleet.machines.get(name)
+    } else {
+      now.history.last_change(:machine(name)) > @start
+        and (@spared.has(name)
+          or (first.fleet.machines.has(name) and not now.fleet.machines.has(name)))
+    }
+  }
+}
+
+proof fn victims_cannot_return(before: Fleet, batch: Batch, after: Fleet) {
+  require identical(after.hosts, before.hosts)
+  require every name, fate in batch { after.machines.get(name) == fate.placement() }
+  require every host: Text, resource: Resource {
+    committed(after.machines, host, resource)
+      == staying(before.machines, batch, host, resource)
+        + incoming(batch.entry_list(), host, resource)
+  }
+
+  claim every _, placed in before.machines {
+    if is_displaced(before, batch, placed) { not after.could_add(placed) }
+  }
+}
