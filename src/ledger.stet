@@ -64,6 +64,8 @@ pub spec fn Ledger.has_changed(self, scheduler: Str, machine: Str) -> Bool {
 
 // Adds a host, or gives one a new capacity.
 pub fn Ledger.set_host(edit self, name: Str, host: Host) {
+  claim if succeeds { @fleet.hosts.get(name) == host } else { identical(self, old self) }
+
   // A change to a host is never a change to a machine.
   claim identical(@fleet.machines, (old @fleet).machines)
   claim every scheduler: Text, machine: Text {
@@ -302,7 +304,11 @@ fn stale_proposals(history: History, transaction: Transaction, part: Part) -> Li
 }
 
 // Hands over the events since the last call, for the store to save.
-pub fn Ledger.take_unsaved(edit self) -> List<Event> { replace(edit @unsaved, []) }
+pub fn Ledger.take_unsaved(edit self) -> List<Event> {
+  claim identical(result, old @unsaved) and @unsaved.is_empty()
+
+  replace(edit @unsaved, [])
+}
 
 // Repeats a saved event. If that fails, the ledger has to be discarded.
 pub fn Ledger.replay(edit self, event: Event) {

@@ -8,6 +8,9 @@ pub data Resources { memory: Amount, cpus: Amount }
 pub type Resource = memory | cpus
 
 pub fn Resources.of(self, resource: Resource) -> Amount {
+  // The claims about room call this too, so they couldn't notice a slip in it.
+  claim (resource is :memory and result == @memory) or (resource is :cpus and result == @cpus)
+
   match resource {
     :memory => @memory
     :cpus => @cpus
