@@ -27,6 +27,9 @@ The rest:
 - Any scheduler may move or remove any machine, even a protected one.
 - A plan is checked against the fleet as it is now, so it can use room that its snapshot didn't have.
 - A shortage blames each machine that has arrived since the snapshot, still takes that resource and can't be evicted, and each cut in the host's capacity if it's smaller than it was. That may include the plan's own earlier parts. README.md says when those are listed.
+- For a host that was added after the snapshot, cuts count from its first capacity.
+- A shared rack blames the change that last brought the rival into the rack, a taken name the one that last took it, and a missing machine its last removal or eviction. None is blamed if the snapshot already had that same rival in the rack, had the name taken, or lacked the machine. A changed machine blames all of its changes since the snapshot.
+- If another commit has removed a machine, a plan may place a new one under that name, and then move or remove it.
 - A shortage isn't traced through a machine that the part itself names, since the part decides where that one goes.
 - A part that moves or removes a changed machine is rejected for that alone. One with an unknown or taken name isn't checked for room or racks.
 - A group names each machine once, and can't hold another group. An empty group is accepted.

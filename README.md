@@ -115,17 +115,24 @@ Each run loads the whole fleet. That takes up to about 0.5 s and 200 MB for 100,
 
 ## What's proved, and what's tested
 Proved for every input, of the engine in memory:
-- No host is committed beyond its memory or processors, and no two machines that share a label share a rack. These two rules are checked on every placement, including those loaded from the disk, and it's proved that nothing gets past that check.
-- A part that only places new machines is never rejected if they fit beside what's there now, whatever has changed since the snapshot.
+- No host is committed beyond its memory or processors, and no two machines that share a label share a rack. These two rules are checked on every placement, including those loaded from the disk. It's proved that nothing gets past that check, and that an accepted part never fails it.
+- A commit answers every part of its plan, and judges each on the fleet that the parts before it left. It uses up the snapshot, and without one it changes nothing.
+- A part is accepted exactly when its names make sense, it fits now if it evicts all that it may, and it doesn't move or remove a machine that has changed since the snapshot. That covers placements, moves, removals and groups.
+- A change to a host never makes a machine count as changed. Another scheduler's commit does so for each machine that it changes, and for no other unless an accepted part names it.
 - A rejected part changes nothing, so it evicts nothing. An accepted part has every one of its proposals carried out.
-- A part changes no other machine, except to evict an unprotected one of lower priority, when it asked to evict.
+- A part changes no other machine, except to evict an unprotected one of lower priority, when it asked to evict. No machine that it evicts could be put back beside those that it leaves.
+- A plan never evicts what it has placed or moved. Each machine ends up where the last accepted part that names it said.
 - A reason never follows from a part unless that's an earlier, rejected part of the same commit, which names the rival, the taken or missing machine, or a machine that the shortage counts as staying.
 
+Proved of the command: a report is only printed after the script's events, if it has any, have been appended to the log as one record.
+
+The proofs take Stet's libraries on trust, and say nothing of a run that panics. Deciding whether a part fits is proved not to panic, if memory lasts. For the rest of a commit that's only tested, and a panic there would store nothing.
+
 Only tested:
-- That moves, removals and parts that need evictions are accepted whenever they can be, that no machine is evicted needlessly, and that the engine never accepts a part that the check above would stop (it would panic, and store nothing). These are compared with a slow model, on generated plans.
-- That a plan doesn't evict what it has just placed, which changes are blamed, and what a snapshot shows.
-- That, of those parts, a reason lists exactly the ones that the rules above call for. The reports of generated plans are compared with a slow model.
-- Reading scripts, and the wording of reports.
+- Which victims are chosen when there's a choice, which changes an accepted part lists, and what a snapshot shows. Several schedulers commit generated plans from stale snapshots, beside a slow model.
+- That a rejection gives the right reasons, and that each lists exactly the changes and the earlier parts that the rules call for. The reports of generated plans are compared with a slow model.
+- Reading scripts, running their statements in order, and the wording of reports.
+- That the saved events and checkpoints rebuild the same fleet, snapshots and history.
 - That a script is stored whole or not at all, and stays stored. The tests kill the command, cut the power and fail the disk at its file operations, and race commands against each other.
 
 ## The code
