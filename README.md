@@ -124,7 +124,7 @@ Proved for every input, of the engine in memory:
 - A plan never evicts what it has placed or moved. Each machine ends up where the last accepted part that names it said.
 - A reason never follows from a part unless that's an earlier, rejected part of the same commit, which names the rival, the taken or missing machine, or a machine that the shortage counts as staying.
 
-Proved of the command: a report is only printed after the script's events, if it has any, have been appended to the log as one record.
+Proved of the command: a report is only printed after the events that the store took from the engine, if there were any, have been appended to the log as one record. That those are all of the script's events is only tested.
 
 The proofs take Stet's libraries on trust, and say nothing of a run that panics. Deciding whether a part fits is proved not to panic, if memory lasts. For the rest of a commit that's only tested, and a panic there would store nothing.
 

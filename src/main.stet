@@ -26,6 +26,7 @@ data Stop { exit: Exit, message: Text }
 
 // Nothing is reported until the store has it.
 claim before io.write_stdout(_) { Store.change returned _ }
+claim never uses Stdout except [io.write_stdout, cli.read, cli.report]
 
 // The whole script is read first, so that a slow sender doesn't hold up the other schedulers.
 fn run_script(store: Store, file: cli.File?) -> Transcript {
