@@ -189,6 +189,20 @@ test "an eviction that an earlier part might have made isn't traced" {
   expect last_blame(placed, plan, rival) == [nothing]
 }
 
+test "a missing machine follows from its placement, though another commit has used the name" {
+  plan = "place a on h1 memory=1 cpus=1\n{each("move a to h2", "remove a")}"
+  rival = """
+    place a on h2 memory=1 cpus=1
+    remove a
+    place x on h1 memory=8 cpus=1
+    """
+  expect last_blame("", plan, rival) == [
+    "spoiled by v3 rival placed a on h2",
+    "spoiled by v4 rival removed a from h2",
+    "follows from rejected part 1: place a on h1",
+  ]
+}
+
 test "a changed machine is blamed on its changes alone" {
   plan = "place a on h9 memory=1 cpus=1\nmove a to h2"
   expect last_blame("place a on h1 memory=1 cpus=1", plan, "remove a")
