@@ -5,7 +5,7 @@ import ./history { HostChange, MachineChange }
 import ./ledger { Ledger, Outcome, Rejection }
 import ./model { Host, Inventory, Proposal, Resource, Resources }
 import ./report
-import ./samples { HostName, carried_out, draw_plan, evictable, host, without }
+import ./samples { HostName, carried_out, draw_plan, evictable, host, on, without }
 
 const nothing_to_blame = "no change since the snapshot is to blame"
 const races_per_seed = 30
@@ -108,6 +108,29 @@ test "a plan that fits its snapshot is never told that nothing is to blame" (see
     plan = draw_good_plan(edit rng, race.seen)
     text = report.commit("me", plan, race.current.commit("me", plan))
     expect not text.contains(nothing_to_blame)
+  }
+}
+
+fn all_accepted(take ledger: Ledger, plan: [Part]) -> Bool {
+  ledger.commit("me", plan).all(outcome => outcome is :accepted(_))
+}
+
+// This knows nothing of the reasons. It spoils the first of two good parts, and sees what that does
+// to the second.
+test "a part that fails only because an earlier one did is pointed to it" (seed: Int) {
+  var rng = random.new(seed)
+  for _ in 0..races_per_seed {
+    race = draw_race(edit rng)
+    for _ in 0..20 {
+      var plan = draw_plan(edit rng, 2)
+      plan[0].may_evict = false  // Evictions aren't traced.
+      if not all_accepted(race.current, plan) { continue }
+
+      plan[0].proposals["stray"] = :place(on("nowhere", 0, 0))
+      var ledger = copy race.current
+      [:rejected(_), :rejected(rejections)] = ledger.commit("me", plan) else continue
+      expect rejections.all(rejection => rejection.blame.follows_from == [0])
+    }
   }
 }
 
