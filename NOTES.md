@@ -1,7 +1,7 @@
 # Notes
 
 ## Open questions about the spec
-- **Should a part be traced for more than the four reasons in README.md?** It isn't, though two more rejections can come from an earlier part. A move or removal of a machine that another commit has removed lists only that change, even if a rejected part would have placed the name again. And if the plan fails to replace a machine under the same name and then moves it, the old one's size or labels may be what's in the way, and nothing is blamed.
+- **Should a part be traced for more than the four reasons in README.md?** It isn't, though one more rejection can come from an earlier part. If the plan fails to replace a machine under the same name and then moves it, the old one's size or labels may be what's in the way, and nothing is blamed.
 
 ## Rules that must always hold
 1. No host is ever committed beyond its memory or its processors.

@@ -102,7 +102,7 @@ Each reason lists the changes since the snapshot that spoiled the part, and then
 | A shortage | removed or moved off that host a machine that takes the resource and can't be evicted |
 | A shared rack | removed the rival or moved it out of that rack, unless the rival is in the part being judged |
 | A taken name | removed that machine |
-| A missing machine | placed it |
+| A missing machine, or a changed one that has gone | placed it |
 
 An unknown host counts as elsewhere, and why the earlier part was rejected doesn't matter. For each machine the latest such part is listed, or none if an accepted part has named the machine since. A shortage lists its changes and parts only if it would vanish without all of the blamed arrivals, the cuts in capacity and these machines together, counting each machine once.
 

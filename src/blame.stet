@@ -34,7 +34,16 @@ pub fn Hindsight.blame(self, part: Part, obstacle: Obstacle) -> Blame {
       spoilers: listed(@cause(name, placement => placement is none)),
       follows_from: listed(@forgone.effects_on(name).placed),
     }
-    :machine_changed(name) => Blame { spoilers: @history.changes_to(:machine(name), @snapshot) }
+    :machine_changed(name) => Blame {
+      spoilers: @history.changes_to(:machine(name), @snapshot),
+
+      // If it has gone, the plan was free to place one of its own under that name.
+      follows_from: if @fleet.machines.has(name) {
+        []
+      } else {
+        listed(@forgone.effects_on(name).placed)
+      },
+    }
     :no_host(_) => Blame {}  // Hosts are never removed.
     :no_room(shortage) => @shortage_blame(shortage)
     :shared_rack(clash) => if part.proposals.has(clash.rival) {

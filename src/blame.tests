@@ -266,7 +266,13 @@ fn Model.blame(self, obstacle: Obstacle) -> Blame {
       spoilers: if @seen.machines.has(name) { @last_change(name, _ => true) } else { [] },
       follows_from: @latest(name, proposal => proposal is :place(_)),
     }
-    :machine_changed(name) => Blame { spoilers: @changes_to(name, _ => true) }
+    :machine_changed(name) => Blame {
+      spoilers: @changes_to(name, _ => true),
+      follows_from: @latest(
+        name,
+        proposal => proposal is :place(_) and not @now.machines.has(name),
+      ),
+    }
     :no_host(_) => Blame {}
   }
 }
@@ -412,7 +418,8 @@ test "the drawn races have every kind of reason, with every kind of cause that i
     }
   }
 
-  var expected = Set.of<Text>(["changed: machine", "host: nothing", "memory: cut", "cpus: cut"])
+  var expected =
+    Set.of<Text>(["changed: machine", "changed: part", "host: nothing", "memory: cut", "cpus: cut"])
   for reason in ["memory", "cpus", "rack", "taken", "missing"] {
     for cause in ["nothing", "part", "machine"] { expected.add("{reason}: {cause}") }
   }

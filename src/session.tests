@@ -203,10 +203,11 @@ test "a missing machine follows from its placement, though another commit has us
   ]
 }
 
-test "a changed machine is blamed on its changes alone" {
-  plan = "place a on h9 memory=1 cpus=1\nmove a to h2"
-  expect last_blame("place a on h1 memory=1 cpus=1", plan, "remove a")
-    == ["spoiled by v4 rival removed a from h1"]
+test "a changed machine is blamed on its changes alone, unless it has gone" {
+  (placed, plan) = ("place a on h1 memory=1 cpus=1", "place a on h9 memory=1 cpus=1\nmove a to h2")
+  expect last_blame(placed, plan, "move a to h2") == ["spoiled by v4 rival moved a from h1 to h2"]
+  expect last_blame(placed, plan, "remove a")
+    == ["spoiled by v4 rival removed a from h1", "follows from rejected part 1: place a on h9"]
 }
 
 test "a moved machine's own size isn't traced to its failed replacement" {
