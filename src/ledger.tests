@@ -1,3 +1,4 @@
+import bytes
 import random
 import ./fleet { Unfit }
 import ./model { Placement }
@@ -179,6 +180,22 @@ test "a move of a machine that the plan has evicted blames that eviction" {
   [:accepted([_, eviction]), :rejected(rejections)] = outcomes else panic("x wasn't evicted")
   expect rejections
     == [Rejection { obstacle: :no_machine("x"), blame: Blame { spoilers: [eviction] } }]
+}
+
+fn memory_of(outcomes: List<Outcome>) -> Int {
+  bytes.memory_size(outcomes) else panic("outcomes are plain data")
+}
+
+// Machines that need nothing, so that a host can have any number of them.
+fn crowd(size: Size, host: Str) -> List<Part> {
+  List.filled_by(size, i => place("{host}-{i}", on(host, 0, 0)))
+}
+
+test "a shortage takes no more memory on a crowded host" {
+  var quiet = sample(), crowded = sample()
+  crowded.other_commits(crowd(1000, "h1"))
+  plan = [place("big", on("h1", 5, 1))]
+  expect memory_of(crowded.commit("me", plan)) == memory_of(quiet.commit("me", plan))
 }
 
 type Scheduler = ann | bob | cy
