@@ -2,6 +2,7 @@ import bytes
 import random
 import ./fleet { Unfit }
 import ./model { Placement }
+import ./report
 import ./samples {
   HostName, MachineName, Small, Wishes, draw_plan, host, is_legal, on, part, part_of, settled,
 }
@@ -196,6 +197,21 @@ test "a shortage takes no more memory on a crowded host" {
   crowded.other_commits(crowd(1000, "h1"))
   plan = [place("big", on("h1", 5, 1))]
   expect memory_of(crowded.commit("me", plan)) == memory_of(quiet.commit("me", plan))
+}
+
+// A commit holds all of its outcomes at once, so none may grow with the fleet or its history.
+test "outcomes take memory in proportion to their report" (seed: Int) {
+  var rng = random.new(seed), ledger = sample()
+  for name in HostName.all { ledger.other_commits(crowd(300, name.name)) }
+  for _ in 0..10 {
+    _ = ledger.take_snapshot("other")
+    _ = ledger.commit("other", draw_plan(edit rng, 10))
+
+    plan = draw_plan(edit rng, 10)
+    outcomes = ledger.commit("me", plan)
+    expect memory_of(outcomes) <= 10 * report.commit("me", plan, outcomes).size
+    _ = ledger.take_snapshot("me")
+  }
 }
 
 type Scheduler = ann | bob | cy
