@@ -5,8 +5,8 @@ part admission/proposals, admission/racks, admission/room, admission/lemmas
 import ./fleet { Fleet, Seat, collide, committed, incoming, share, staying }
 import ./model { Batch, Fate, Machine, Part, Placement, Proposal, Resource, Resources }
 import ./rules {
-  destination, fits, has_room, is_carried_out, keeps_apart, kept, makes_sense, may_evict, must_stay,
-  requested,
+  Stage, destination, fits, has_room, is_carried_out, keeps_apart, kept, makes_sense, may_evict,
+  must_stay, requested,
 }
 
 pub type Verdict = accepted(Batch) | rejected(List<Obstacle>)
@@ -20,22 +20,30 @@ pub type Obstacle =
   | shared_rack(Clash)
 
 // Whether this machine is one that's in the part's way, or that it lacks.
-pub spec fn Obstacle.concerns(self, name: Str) -> Bool {
+pub spec fn Obstacle.concerns(self, stage: Stage, part: Part, name: Str) -> Bool {
   match self {
     :name_taken(machine) | :no_machine(machine) | :machine_changed(machine) => machine == name
     :no_host(_) => false
-    :no_room(shortage) => shortage.blockers.has(name)
+    :no_room(shortage) => stage.fleet.machines.get(name) is some(placed)
+      and placed.host == shortage.host
+      and shortage.counts(part, stage.spared, name, placed.machine)
     :shared_rack(clash) => clash.rival == name
   }
 }
 
-// The part needs more of a host's resource than is left by `blockers`, the machines that stay.
+// The part needs more of a host's resource than is left by the machines that stay. It doesn't list
+// those, since a commit may hold a shortage for each of its parts.
 pub data Shortage {
   host: Text,
   resource: Resource,
   needed: i128,
   available: Int,
-  blockers: List<Text>,
+  evicts_below: Int?,  // the priority, if the part may evict
+}
+
+// Whether one of the host's machines was counted as staying.
+pub fn Shortage.counts(self, part: Part, spared: Set<Text>, name: Str, machine: Machine) -> Bool {
+  not part.proposals.has(name) and not Permit { below: @evicts_below, spared }.covers(name, machine)
 }
 
 // The machine would be in the same rack as a rival with the same label.

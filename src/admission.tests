@@ -23,7 +23,13 @@ test "names have to make sense" {
 test "a group's needs add up" {
   fleet = fleet_with([("a", on("h1", 1, 1))])
   expect obstacles(fleet, [("b", :place(on("h1", 2, 1))), ("c", :place(on("h1", 2, 1)))]) == [
-    :no_room(Shortage { host: "h1", resource: :memory, needed: 4, available: 3, blockers: ["a"] }),
+    :no_room(Shortage {
+      host: "h1",
+      resource: :memory,
+      needed: 4,
+      available: 3,
+      evicts_below: none,
+    }),
   ]
 }
 

@@ -5,6 +5,7 @@ import ./fleet { Fleet }
 import ./forgone { Forgone, PartIndex }
 import ./history { Entry, History }
 import ./model { Part, Placement, Version }
+import ./rules { Stage }
 
 // What brought an obstacle about. Both lists are empty if it would be there without them.
 pub data Blame {
@@ -17,12 +18,16 @@ pub data Hindsight {
   fleet: read Fleet,
   history: read History,
   snapshot: Version,
+  spared: read Set<Text>,
   forgone: read Forgone,
 }
 
 pub fn Hindsight.blame(self, part: Part, obstacle: Obstacle) -> Blame {
   claim every at in result.follows_from {
-    any name: Text { obstacle.concerns(name) and @forgone.links(name, at) }
+    any name: Text {
+      obstacle.concerns(Stage { fleet: @fleet, spared: @spared }, part, name)
+        and @forgone.links(name, at)
+    }
   }
 
   match obstacle {
@@ -45,7 +50,7 @@ pub fn Hindsight.blame(self, part: Part, obstacle: Obstacle) -> Blame {
       },
     }
     :no_host(_) => Blame {}  // Hosts are never removed.
-    :no_room(shortage) => @shortage_blame(shortage)
+    :no_room(shortage) => @shortage_blame(part, shortage)
     :shared_rack(clash) => if part.proposals.has(clash.rival) {
       Blame {}
     } else {
@@ -88,13 +93,15 @@ fn Hindsight.clash_cause(self, clash: Clash) -> Entry? {
 // Blames the blockers that have arrived, the changes that shrank the host, and the rejected parts
 // that would have taken blockers away, provided that the part would have enough of the resource
 // without all of those cuts and blockers.
-fn Hindsight.shortage_blame(self, shortage: Shortage) -> Blame {
+fn Hindsight.shortage_blame(self, part: Part, shortage: Shortage) -> Blame {
+  require @fleet.hosts.has(shortage.host)
+
   var (spoilers, lost) = @shrinkage(shortage)
   var follows_from = List<PartIndex>()
-  for name in shortage.blockers {
+  for name in @fleet.machines_on(shortage.host) {
     current = @fleet.machines[name]
     taken = current.machine.size.of(shortage.resource)
-    if taken == 0 { continue }
+    if taken == 0 or not shortage.counts(part, @spared, name, current.machine) { continue }
 
     arrival = @cause(name, placement => placement == current)
     departure = @forgone.effects_on(name).left_host

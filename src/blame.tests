@@ -300,16 +300,18 @@ fn Model.bad_names(self) -> List<Obstacle> {
 }
 
 fn Model.shortages(self) -> List<Shortage> {
+  arrivals = @remaining().filter((name, _) => @judged().may_evict and @judged().proposals.has(name))
+  evicts_below = arrivals.values().map(placed => placed.machine.priority).min()
   var shortages = List<Shortage>()
   for host, Host { capacity, .. } in @now.hosts {
     there = @remaining().filter((_, placed) => placed.host == host)
-    blockers = there.keys().filter(name => not @judged().proposals.has(name)).sorted()
+    blockers = there.keys().filter(name => not @judged().proposals.has(name))
     for resource in Resource.all {
       load = there.values().sum(placed => placed.machine.size.of(resource))
       kept = blockers.sum(name => there[name].machine.size.of(resource))
       if load <= capacity.of(resource) { continue }
       available = capacity.of(resource) - kept
-      shortages.push(Shortage { host, resource, needed: load - kept, available, blockers })
+      shortages.push(Shortage { host, resource, needed: load - kept, available, evicts_below })
     }
   }
 
@@ -334,7 +336,7 @@ fn Model.check_obstacles(self, obstacles: [Obstacle]) {
   var shortages = List<Shortage>(), clashes = List<Clash>()
   for obstacle in obstacles {
     match obstacle {
-      :no_room(short) => shortages.push(Shortage { ..short, blockers: short.blockers.sorted() })
+      :no_room(short) => shortages.push(short)
       :shared_rack(clash) => clashes.push(clash)
       else => panic("the part's names make sense")
     }

@@ -122,11 +122,13 @@ pub fn Ledger.commit(edit self, scheduler: Str, plan: [Part]) -> List<Outcome> {
     fails and identical(self, old self)
   }
 
-  // Each part is judged by the rules, on the fleet that the parts before it left.
+  // Each part is judged by the rules, on the fleet that the parts before it left. A reason points
+  // only to earlier, rejected parts that name a machine which the reason is about.
   claim if succeeds {
     any course: Course {
       course.is_fair(old self, scheduler, plan, result)
         and identical(course.stages[plan.size].fleet, @fleet)
+        and points_back(course, plan, result)
     }
   }
 
@@ -153,9 +155,6 @@ pub fn Ledger.commit(edit self, scheduler: Str, plan: [Part]) -> List<Outcome> {
     }
   }
 
-  // A reason points only to earlier, rejected parts that name a machine which the reason is about.
-  claim if succeeds { points_back(plan, result) }
-
   snapshot = @snapshots.get(scheduler) else fail NoSnapshot { scheduler }
   var transaction = Transaction { scheduler, snapshot, start: @history.version }
   var outcomes = List<Outcome>()
@@ -172,7 +171,7 @@ pub fn Ledger.commit(edit self, scheduler: Str, plan: [Part]) -> List<Outcome> {
 
     invariant keeps_its_word(plan, outcomes, @fleet)
     invariant spares_bystanders(plan, outcomes, old @fleet, @fleet)
-    invariant outcomes.size == at and points_back(plan, outcomes)
+    invariant outcomes.size == at and points_back(course, plan, outcomes)
     invariant every name: Text, earlier: Int {
       if transaction.forgone.links(name, earlier) {
         0 <= earlier < at
@@ -202,18 +201,21 @@ pub fn Ledger.commit(edit self, scheduler: Str, plan: [Part]) -> List<Outcome> {
   outcomes
 }
 
-spec fn points_back(plan: [Part], outcomes: [Outcome]) -> Bool {
-  outcomes.size <= plan.size and every at in 0..outcomes.size {
-    if outcomes[at] is :rejected(rejections) {
-      every rejection in rejections {
-        every earlier in rejection.blame.follows_from {
-          earlier < at and outcomes[earlier] is :rejected(_) and any name: Text {
-            rejection.obstacle.concerns(name) and plan[earlier].proposals.has(name)
+spec fn points_back(course: Course, plan: [Part], outcomes: [Outcome]) -> Bool {
+  outcomes.size <= plan.size
+    and outcomes.size < course.stages.size
+    and every at in 0..outcomes.size {
+      if outcomes[at] is :rejected(rejections) {
+        every rejection in rejections {
+          every earlier in rejection.blame.follows_from {
+            earlier < at and outcomes[earlier] is :rejected(_) and any name: Text {
+              rejection.obstacle.concerns(course.stages[at], plan[at], name)
+                and plan[earlier].proposals.has(name)
+            }
           }
         }
       }
     }
-  }
 }
 
 fn Ledger.commit_part(edit self, edit transaction: Transaction, part: Part) -> Outcome {
@@ -238,7 +240,8 @@ fn Ledger.commit_part(edit self, edit transaction: Transaction, part: Part) -> O
     every rejection in rejections {
       every at in rejection.blame.follows_from {
         any name: Text {
-          rejection.obstacle.concerns(name) and transaction.forgone.links(name, at)
+          rejection.obstacle.concerns(transaction.stage(@fleet), part, name)
+            and transaction.forgone.links(name, at)
         }
       }
     }
@@ -278,6 +281,7 @@ fn Ledger.rejected(self, transaction: Transaction, part: Part, obstacles: [Obsta
     fleet: @fleet,
     history: @history,
     snapshot: transaction.snapshot,
+    spared: transaction.spared,
     forgone: transaction.forgone,
   }
 

@@ -230,7 +230,13 @@ fn make_room(
   for resource in Resource.all {
     (needed, available) = (demand.of(resource), room.of(resource))
     if needed > available {
-      obstacles.push(:no_room(Shortage { host, resource, needed, available, blockers }))
+      obstacles.push(:no_room(Shortage {
+        host,
+        resource,
+        needed,
+        available,
+        evicts_below: permit.below,
+      }))
     }
   }
 
