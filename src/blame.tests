@@ -1,7 +1,7 @@
 // Commits whole plans from stale snapshots, and checks what the report says under each reason.
 import random
 import ./fleet { Seat }
-import ./history { HostChange, MachineChange }
+import ./history { Change, HostChange, MachineChange }
 import ./ledger { Ledger, Outcome, Rejection }
 import ./model { Host, Inventory, Proposal, Resource, Resources }
 import ./report
@@ -37,8 +37,8 @@ fn draw_race(edit rng: random.Rng) -> Race {
     resized = host(rack, 2 + rng.below(4), 2 + rng.below(4))
     ledger.set_host(name, resized) catch :below_load { continue }
     if before == resized { continue }
-    change = HostChange { name, before, after: resized }
-    changes.push(Entry { version: ledger.history.version, change: :host(change) })
+    change = Change.host(HostChange { name, before, after: resized })
+    changes.push(Entry { version: ledger.history.version, change: Frozen.of(change) })
   }
 
   Race { seen, current: ledger, changes }

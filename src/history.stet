@@ -5,13 +5,15 @@ import ./model { Fate, Host, Inventory, Placement, Version }
 pub data HostChange { name: Text, before: Host?, after: Host }
 pub data MachineChange { name: Text, scheduler: Text, before: Placement?, fate: Fate }
 pub type Change = host(HostChange) | machine(MachineChange)
-pub data Entry { version: Version, change: Change }
+
+// The change is shared, since any number of reasons may blame it.
+pub data Entry { version: Version, change: Frozen<Change> }
 
 pub type Subject = host(Text) | machine(Text)
 
 // `previous` is the version of the change before this one to the same subject, or 0 if none was
 // kept.
-data Link { change: Change, previous: Version }
+data Link { change: Frozen<Change>, previous: Version }
 
 pub type History {
   pub readonly version: Version,
@@ -45,7 +47,7 @@ pub fn History.add(edit self, take change: Change) {
 
   @version += 1
   previous = @latest.put(change.subject(), @version) else 0
-  @links.push_back(Link { change, previous })
+  @links.push_back(Link { change: Frozen.of(change), previous })
 }
 
 // Forgets the changes up to and including this version.

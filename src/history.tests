@@ -34,7 +34,7 @@ test "any version that's kept can be brought back, with its subjects' changes" (
     history.add(change)
     now.version += 1
     past.push(now)
-    all.push(Entry { version: now.version, change })
+    all.push(Entry { version: now.version, change: Frozen.of(change) })
   }
 
   for version in history.oldest()..=now.version {

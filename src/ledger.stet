@@ -325,7 +325,7 @@ pub fn Ledger.replay(edit self, event: Event) {
 }
 
 pub fn Ledger.checkpoint(self) -> Checkpoint {
-  changes = @history.since(@history.oldest()).map(entry => entry.change)
+  changes = @history.since(@history.oldest()).map(entry => entry.change.value)
   Checkpoint { inventory: @inventory(), changes, snapshots: @snapshots }
 }
 
