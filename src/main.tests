@@ -1,6 +1,6 @@
 // These tests run the real command on a simulated machine.
 import server/scenarios { CommandResult, check_all_or_nothing, check_concurrent, power_loss }
-import server/scenarios { read_file_bytes, run_command, start_command, write_file }
+import server/scenarios { read_file_bytes, remove_file, run_command, start_command, write_file }
 
 const setup = """
   host h1 rack=r1 memory=8 cpus=4
@@ -124,6 +124,14 @@ test "a damaged log is refused, and left as it is" with scenarios {
     write_file("db/ledger.0", log)
     expect run_command("show db").exit_code == 3
     expect read_file_bytes("db/ledger.0") == log
+  })
+}
+
+test "a store that has lost its spare file is still shown" with scenarios {
+  with_store(true, () => {
+    before = run_command("show db")
+    remove_file("db/ledger.0")
+    expect run_command("show db") == before
   })
 }
 
