@@ -135,6 +135,19 @@ test "a store that has lost its spare file is still shown" with scenarios {
   })
 }
 
+test "whichever file is lost or empty, both commands find the same fleet or refuse it"
+    with scenarios {
+  with_store(each(false, true), () => {
+    before = run_command("show db").stdout
+    file = each("db/ledger.0", "db/ledger.1")
+    has_fleet = log_has(file, "low")
+    if each(true, false) { remove_file(file) } else { write_file(file, []) }
+
+    after = run_command(each("show db", "run db look"))
+    expect (after.exit_code, after.stdout) == if has_fleet { (3, "") } else { (0, before) }
+  })
+}
+
 table Concurrent | arguments: Str {
   ann            | "run db ann"
   bob            | "run db long"
