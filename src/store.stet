@@ -19,8 +19,11 @@ pub data Store {
 // Each case holds the reason, for the user.
 pub type StoreError = unchanged(Text) | maybe_changed(Text)
 
+// Either of the log's two files may be the one that holds the ledger.
 pub fn Store.exists(self) -> Bool {
-  io.exists("{@folder}/{log_name}.0") catch e { fail StoreError.unchanged("{e}") }
+  (io.exists("{@folder}/{log_name}.0") or io.exists("{@folder}/{log_name}.1")) catch e {
+    fail StoreError.unchanged("{e}")
+  }
 }
 
 // Waits for other runs, loads the ledger and passes it to `work`. What that changes is on the disk
