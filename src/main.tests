@@ -1,6 +1,10 @@
 // These tests run the real command on a simulated machine.
-import server/scenarios { CommandResult, check_all_or_nothing, check_concurrent, power_loss }
-import server/scenarios { read_file_bytes, remove_file, run_command, start_command, write_file }
+import server/scenarios {
+  CommandResult, DiskFault, check_all_or_nothing, check_concurrent, power_loss,
+}
+import server/scenarios {
+  read_file_bytes, remove_file, run_command, set_disk_fault, start_command, write_file,
+}
 
 const setup = """
   host h1 rack=r1 memory=8 cpus=4
@@ -185,6 +189,36 @@ fn log_has(path: Str, name: Str) -> Bool {
 
 test "whatever fails, the first script is stored whole or not at all" with scenarios {
   with_scripts(false, () => check_all_or_nothing("run db setup", reads: ["run db look"]))
+}
+
+// A scheduler that's told that nothing was stored will plan those machines again.
+test "however the disk fails, the exit code is true of what's stored" with scenarios {
+  with_scripts(each(false, true), () => {
+    cuts_power = each(false, true)
+    faults = List.filled_by(8, syncs => DiskFault.error_after(syncs)) + [DiskFault.full]
+    var codes = Set<Int>()
+    for at, fault in faults {
+      expect run_command("run db{at} setup").exit_code == 0
+      before = run_command("show db{at}").stdout
+      set_disk_fault(fault, optional: true)
+      result = run_command("run db{at} long")
+      set_disk_fault(:ok)
+      if cuts_power { power_loss() }
+
+      after = run_command("show db{at}").stdout
+      is_stored = after.contains("machine b3") and after.contains("host x19")
+      match result.exit_code {
+        0 => expect is_stored
+        3 => expect after == before and result.stdout.is_empty()
+        else => expect is_stored or after == before
+      }
+
+      codes.add(result.exit_code)
+    }
+
+    // If a record's sync fails, and so does that of its removal, nobody knows whether it's there.
+    expect codes == Set.of<Int>([0, 3, 4])
+  })
 }
 
 // Runs each script in turn on a new store. The last has to end with this report of a rejection.
