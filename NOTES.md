@@ -1,7 +1,8 @@
 # Notes
 
 ## Open questions about the spec
-- **Should a part be traced for more than the four reasons in README.md?** It isn't, though one more rejection can come from an earlier part. If the plan fails to replace a machine under the same name and then moves it, the old one's size or labels may be what's in the way, and nothing is blamed.
+- **Should a move be traced to the failed replacement of its machine?** A plan removes `a`, places a new `a` and moves it. If the first two are rejected, the move is about the old `a`. It may be accepted, or be told that nothing is to blame when the old one's size, labels or priority are in the way. Rule 7 asks for a pointer to the placement, but the owner's rules for a shortage and a shared rack allow none, and those are what's built. The alternative is to list the placement whenever the new machine would have fitted.
+- **Should a commit name the version of its snapshot?** It doesn't. So a script that commits and then takes the next snapshot is judged afresh if it's sent again after exit code 4, and is told that its own machines' names are taken. With a version, it could be refused.
 
 ## Rules that must always hold
 1. No host is ever committed beyond its memory or its processors.
@@ -37,5 +38,6 @@ The rest:
 - Hosts are never removed. To retire one, empty it and set its capacity to 0.
 - Memory and processors are whole numbers from 0 to 2^63 - 1, in any unit. A priority may be negative.
 - A name is any word without `=`, `,`, `#` or a control character, and its case matters.
-- A commit that's sent again is refused with exit code 2, since its snapshot is used up.
-- The store's files are private to the user who made them. `show` needs to write there too, since it repairs the log after a crash. A damaged log is refused and left as it is.
+- A commit that's sent again is refused with exit code 2, since its snapshot is used up, unless the scheduler has taken another.
+- The store's files are private to the user who made them. `show` needs to write there too, since it repairs the log after a crash.
+- A damaged log is refused and left as it is. But one that has lost its end, as in a partial copy, can't be told from a crash. It opens without its last scripts, and may say so on standard error.

@@ -85,6 +85,8 @@ A part with `evict` may evict machines that are in its way, if they aren't `prot
 | 3 | The store couldn't be read or written. None of the script was stored. |
 | 4 | The report was lost, or the disk failed in a way that leaves the outcome unknown. `show` tells which state the store is in. |
 
+Any other code, as after a kill or running out of memory, leaves the outcome unknown too.
+
 ## Why a part was rejected
 Each reason lists the changes since the snapshot that spoiled the part, and then the earlier rejected parts of the commit that it follows from, once each and in plan order. Parts count from 1, accepted ones included. A reason that lists nothing says `no change since the snapshot is to blame`.
 
@@ -106,12 +108,14 @@ Each reason lists the changes since the snapshot that spoiled the part, and then
 
 An unknown host counts as elsewhere, and why the earlier part was rejected doesn't matter. For each machine the latest such part is listed, or none if an accepted part has named the machine since. A shortage lists its changes and parts only if it would vanish without all of the blamed arrivals, the cuts in capacity and these machines together, counting each machine once.
 
-Evictions that an earlier part might have made aren't traced. So a part that counted on one may be told that nothing is to blame. So may a move of a machine that the plan failed to replace under the same name, if the old one's size or labels are what's in the way.
+Evictions that an earlier part might have made aren't traced. So a part that counted on one may be told that nothing is to blame. So may a move of a machine that the plan failed to replace under the same name, if the old one's size, labels or priority are what's in the way.
 
 ## How it's stored
 The folder holds a checksummed write-ahead log, which a checkpoint replaces as it grows. A script's changes are one record, which is synced before anything is printed. Changes are kept back to the oldest open snapshot, so abort a snapshot that won't be used.
 
 Each run loads the whole fleet. That takes up to about 0.5 s and 200 MB for 100,000 machines, and 7 s and 2 GB for a million, so at that size put many commits in one script.
+
+A part that's short of room, or has to evict, takes time for each machine on that host. A rejection also looks through the changes to that host and those machines since the snapshot. So 100,000 rejections on hosts of 500 machines take about 10 s.
 
 ## What's proved, and what's tested
 Proved for every input, of the engine in memory:
@@ -122,7 +126,7 @@ Proved for every input, of the engine in memory:
 - A rejected part changes nothing, so it evicts nothing. An accepted part has every one of its proposals carried out.
 - A part changes no other machine, except to evict an unprotected one of lower priority, when it asked to evict. No machine that it evicts could be put back beside those that it leaves.
 - A plan never evicts what it has placed or moved. Each machine ends up where the last accepted part that names it said.
-- A reason never follows from a part unless that's an earlier, rejected part of the same commit, which names the rival, the taken or missing machine, or a machine that the shortage counts as staying.
+- A reason never follows from a part unless that's an earlier, rejected part of the same commit, which names the rival, the taken or missing machine, or a machine on the short host that the shortage counts as staying.
 
 Proved of the command: a report is only printed after the events that the store took from the engine, if there were any, have been appended to the log as one record. That those are all of the script's events is only tested.
 
@@ -131,9 +135,11 @@ The proofs take Stet's libraries on trust, and say nothing of a run that panics.
 Only tested:
 - Which victims are chosen when there's a choice, which changes an accepted part lists, and what a snapshot shows. Several schedulers commit generated plans from stale snapshots, beside a slow model.
 - That a rejection gives the right reasons, and that each lists exactly the changes and the earlier parts that the rules call for. The reports of generated plans are compared with a slow model.
+- That a host is added or resized whenever that's allowed, and leaves the other hosts alone.
+- That a commit's answers take memory in proportion to its report.
 - Reading scripts, running their statements in order, and the wording of reports.
 - That the saved events and checkpoints rebuild the same fleet, snapshots and history.
-- That a script is stored whole or not at all, and stays stored. The tests kill the command, cut the power and fail the disk at its file operations, and race commands against each other.
+- That a script is stored whole or not at all, and stays stored, and that the exit code says which. The tests kill the command, cut the power and fail the disk at its file operations, and race commands against each other.
 
 ## The code
 In src/, `fleet` holds the state and its two rules, and `admission` decides one part. `ledger` runs commits and snapshots, with `history`, `blame` and `forgone`, which remembers what a commit's rejected parts would have done. `store` keeps the ledger on disk. `script`, `session`, `report` and `main` make up the command. `rules` has the terms that the claims use, and NOTES.md has the decisions that the spec left open.
