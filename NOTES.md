@@ -1,8 +1,7 @@
 # Notes
 
 ## Open questions about the spec
-- **Should a move be traced to the failed replacement of its machine?** A plan removes `a`, places a new `a` and moves it. If the first two are rejected, the move is about the old `a`. It may be accepted, or be told that nothing is to blame when the old one's size, labels or priority are in the way. Rule 7 asks for a pointer to the placement, but the owner's rules for a shortage and a shared rack allow none, and those are what's built. The alternative is to list the placement whenever the new machine would have fitted.
-- **Should a commit name the version of its snapshot?** It doesn't. So a script that commits and then takes the next snapshot is judged afresh if it's sent again after exit code 4, and is told that its own machines' names are taken. With a version, it could be refused.
+None.
 
 ## Rules that must always hold
 1. No host is ever committed beyond its memory or its processors.
@@ -11,28 +10,37 @@
 4. My group is placed entirely or not at all, and if it's rejected, it evicts nothing.
 5. My machine is evicted only for higher-priority work that asked to evict, only if that's needed, and never if it's protected.
 6. A rejection tells me which changes spoiled my plan, and blames no others.
-7. If my part is rejected because an earlier part didn't place, move or remove a machine, it points me to that part, and to no unrelated one. README.md gives the reasons that are traced.
+7. If my part is rejected for a shortage, a shared rack, a taken name or a missing machine, and an earlier rejected part would have taken the machine in its way elsewhere or placed the missing one, it points me to that part. It never points to an unrelated one. README.md gives the exact cases.
 8. What I was told is accepted survives a crash or a power cut, and a commit is never half stored.
+9. Eviction never loses a machine that I own. It's listed at each of my snapshots, through crashes and checkpoints, until I restart or remove it.
+10. No other scheduler moves or removes my protected or waiting machine.
+11. A waiting machine takes no room, and a rejected group restarts nothing.
 
 ## Other rules that a user would notice
-The owner has settled these four readings of the spec:
+The owner has settled these six readings of the spec:
 - Eviction settles a separation rule as well as making room. A part that may evict also evicts a lower-priority machine that it has to keep apart from, anywhere in the rack.
 - A group of mixed priorities evicts only machines below its lowest priority, so nobody is evicted for the sake of an equal or a lesser machine.
 - A group isn't a group after its commit. A later commit may move, remove or evict one of its machines. Mark them `protected` to rule out eviction.
 - If two schedulers move or remove the same machine, the first to commit wins. The other is rejected, since its plan was about a machine that has changed. A change to the machine's host alone never does that.
+- A commit doesn't name its snapshot's version. So a script that commits and then takes the next snapshot is judged afresh if it's sent again after exit code 4, and is told that its own machines' names are taken.
+- A move isn't traced to its machine's failed replacement, which is a limit of rule 7. If `remove a` and `place a` are rejected, a later `move a` is about the old `a`. It may be accepted, or be told that nothing is to blame.
 
 The rest:
 - To make room, candidates are kept from the highest priority down, and then in order of name, as long as they fit. The rest are evicted. So a small machine may stay where a larger one of higher priority goes.
-- An evicted machine is deleted, and its name is free again. Only the evicting commit's report says so, and other schedulers see it in their next snapshot.
-- A commit never evicts a machine that it has itself placed or moved.
-- Any scheduler may move or remove any machine, even a protected one.
+- A machine belongs to the scheduler whose commit placed it, whoever moves it later. A scheduler is whoever uses its name, so that's how to clear up after one that has been retired.
+- An evicted machine waits on no host, and keeps its name, until its owner restarts it with `move` or gives it up with `remove`. Its eviction, restart and removal each count as a change to it.
+- A machine from a store that predates owners has none, and never gets one. Anybody may move or remove it, even if it's protected, and eviction deletes it.
+- A commit never evicts a machine that it has itself placed, moved or restarted. It may restart a machine of its own that it has just evicted.
+- Only its owner may move or remove a waiting or protected machine. Anybody may move or remove the others.
+- `machine NAME belongs to OWNER` ranks as a missing machine does. It's spoiled by the machine's eviction if the same commit made that, and otherwise by nothing, and it follows from no part.
 - A plan is checked against the fleet as it is now, so it can use room that its snapshot didn't have.
 - A shortage blames each machine that has arrived since the snapshot, still takes that resource and can't be evicted, and each cut in the host's capacity if it's smaller than it was. That may include the plan's own earlier parts. README.md says when those are listed.
 - For a host that was added after the snapshot, cuts count from its first capacity.
-- A shared rack blames the change that last brought the rival into the rack, a taken name the one that last took it, and a missing machine its last removal or eviction. None is blamed if the snapshot already had that same rival in the rack, had the name taken, or lacked the machine. A changed machine blames all of its changes since the snapshot.
+- A shared rack blames the change that last brought the rival into the rack, a taken name the one that last took it, and a missing machine the change that last freed its name. A restart is an arrival, but doesn't take a name. None is blamed if the snapshot already had that same rival in the rack, had the name taken, or lacked the machine. A changed machine blames all of its changes since the snapshot.
+- A machine that's replaced by its like, with the same name and host, isn't blamed for a shortage or a shared rack, even if the new one has another owner.
 - If another commit has removed a machine, a plan may place a new one under that name, and then move or remove it.
 - A shortage isn't traced through a machine that the part itself names, since the part decides where that one goes.
-- A part that moves or removes a changed machine is rejected for that alone. One with an unknown or taken name isn't checked for room or racks.
+- A part that moves or removes a changed machine is rejected for that alone, even if its own commit has since made the machine wait. One with an unknown or taken name, or a machine that it may not touch, isn't checked for room or racks.
 - A group names each machine once, and can't hold another group. An empty group is accepted.
 - A move to the machine's own host, or a `host` line that changes nothing, succeeds and isn't a change.
 - Hosts are never removed. To retire one, empty it and set its capacity to 0.
