@@ -424,3 +424,61 @@ test "a move within the rack doesn't explain a clash, and an accepted move ends 
     """
   expect_last_report([source], expected)
 }
+
+// The release before owners wrote this log, which is here without its padding. Its checkpoint has
+// the eviction of `early`, and the record after that has the eviction of `late`.
+const old_store = embed "old_store/"
+
+test "a store from before owners opens, and its machines are treated as they were" with scenarios {
+  source = """
+    show audit
+    snapshot cy
+    commit cy
+      move vault to h2
+      place early on h1 memory=8 cpus=1 priority=2 evict
+      move one to h2
+      remove early
+      place late on h9 memory=1 cpus=1
+    end
+    snapshot bob
+    abort bob
+    """
+  expected = """
+    fleet at v5
+      host h1 rack=r1 memory=8/8 cpus=2/4
+        machine early memory=6 cpus=1 priority=0
+        machine vault memory=2 cpus=1 priority=0 protected
+      host h2 rack=r2 memory=4/8 cpus=1/4
+        machine late memory=4 cpus=1 priority=0
+    snapshot cy at v9
+    commit cy: 3 accepted, 2 rejected
+      accepted move vault to h2
+        v10 cy moved vault from h1 to h2
+      accepted place early on h1
+        v11 cy placed early on h1
+        v12 cy evicted one from h1
+      rejected move one to h2
+        there's no machine one
+          spoiled by v12 cy evicted one from h1
+      accepted remove early
+        v13 cy removed early from h1
+      rejected place late on h9
+        there's no host h9
+          no change since the snapshot is to blame
+    snapshot bob at v13
+    """
+  shown = """
+    fleet at v13
+      host h1 rack=r1 memory=0/8 cpus=0/4
+      host h2 rack=r2 memory=8/8 cpus=2/4
+        machine two memory=6 cpus=1 priority=1
+        machine vault memory=2 cpus=1 priority=0 protected
+    snapshot audit at v5
+    """
+  with_scripts(each(false, true), () => {
+    for (name, contents) in old_store { write_file("db/{name}", contents) }
+    expect run_command("run db", input: source)
+      == CommandResult { exit_code: 1, stdout: "{expected}\n" }
+    expect run_command("show db").stdout == "{shown}\n"
+  })
+}
