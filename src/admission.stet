@@ -98,7 +98,7 @@ spec fn is_crowded_out(fleet: Fleet, batch: Batch, victim: Placement) -> Bool {
 
 // A part is judged by the state that it would leave, so the order of its proposals doesn't matter.
 // The machines in `spared` aren't evicted.
-pub fn decide(fleet: Fleet, part: Part, spared: Set<Text>) -> Verdict {
+pub fn decide(fleet: Fleet, scheduler: Str, part: Part, spared: Set<Text>) -> Verdict {
   // It has an answer for every part, however large its numbers are.
   claim never panics
 
@@ -106,7 +106,7 @@ pub fn decide(fleet: Fleet, part: Part, spared: Set<Text>) -> Verdict {
   claim if result is :accepted(batch) {
     every name, proposal in part.proposals {
       batch.get(name) is some(fate)
-        and is_carried_out(proposal, fleet.machines.get(name), fate.placement())
+        and is_carried_out(scheduler, proposal, fleet.machines.get(name), fate.placement())
     }
   }
 
@@ -131,14 +131,14 @@ pub fn decide(fleet: Fleet, part: Part, spared: Set<Text>) -> Verdict {
   claim (result is :accepted(_)) == fits(fleet, part, spared)
 
   var batch = Batch(), arrivals = List<Arrival>()
-  unresolved = resolve_all(fleet, part, edit batch, edit arrivals)
+  unresolved = resolve_all(fleet, scheduler, part, edit batch, edit arrivals)
 
   // Room and racks can't be judged until it's known where every machine would go.
   if not unresolved.is_empty() { return :rejected(unresolved) }
 
   permit = Permit { below: if part.may_evict { lowest_priority(arrivals) } else { none }, spared }
-  proof permit_follows_the_rule(fleet, part, batch, arrivals, permit)
-  proof racks_follow_the_rule(fleet, part, batch, arrivals, permit)
+  proof permit_follows_the_rule(fleet, scheduler, part, batch, arrivals, permit)
+  proof racks_follow_the_rule(fleet, scheduler, part, batch, arrivals, permit)
   spec resolved = batch
   prove every host: Text, resource: Resource {
     pinned(fleet, permit, batch, host, resource) == kept(fleet, part, spared, host, resource)

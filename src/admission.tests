@@ -6,7 +6,7 @@ import ./samples {
 }
 
 fn obstacles(fleet: Fleet, proposals: [(Str, Proposal)]) -> List<Obstacle> {
-  match decide(fleet, part(proposals), Set()) {
+  match decide(fleet, "me", part(proposals), Set()) {
     :accepted(_) => []
     :rejected(found) => found
   }
@@ -59,7 +59,7 @@ test "a group can swap machines between full hosts" {
 // Returns none if the part is rejected.
 fn victims(fleet: Fleet, proposals: [(Str, Proposal)]) -> List<Text>? {
   :accepted(batch) =
-    decide(fleet, Part { ..part(proposals), may_evict: true }, Set()) else return none
+    decide(fleet, "me", Part { ..part(proposals), may_evict: true }, Set()) else return none
   batch.keys().filter(name => batch[name] is :evicted).sorted()
 }
 
@@ -95,8 +95,9 @@ test "a group evicts only below its lowest priority" {
 
 // Decides a part, checks the verdict against the slow rules, and applies it.
 fn check_part(edit fleet: Fleet, proposed: Part, spared: Set<Text>) {
-  verdict = decide(fleet, proposed, spared)
-  wanted = carried_out(fleet.machines, proposed) else {
+  verdict = decide(fleet, "me", proposed, spared)
+  before = Inventory { version: 0, hosts: fleet.hosts, machines: fleet.machines }
+  wanted = carried_out(before, "me", proposed) else {
     expect verdict is :rejected([_, ..])
     return
   }
@@ -109,9 +110,8 @@ fn check_part(edit fleet: Fleet, proposed: Part, spared: Set<Text>) {
 
   :accepted(batch) = verdict else panic("a part that fits was rejected")
   evicted = batch.keys().filter(name => batch[name] is :evicted)
-  before = Inventory { version: 0, hosts: fleet.hosts, machines: fleet.machines }
   fleet.apply(batch)
-  expect fleet.machines == settled(before, proposed, spared)
+  expect fleet.machines == settled(before, "me", proposed, spared)
   expect fleet.machines == without(wanted, evicted) and is_legal(fleet.hosts, fleet.machines)
   for victim in evicted {
     expect permitted.has(victim)

@@ -103,7 +103,13 @@ fn Hindsight.shortage_blame(self, part: Part, shortage: Shortage) -> Blame {
     taken = current.machine.size.of(shortage.resource)
     if taken == 0 or not shortage.counts(part, @spared, name, current.machine) { continue }
 
-    arrival = @cause(name, placement => placement == current)
+    // Its like took the same room, whoever owned that.
+    arrival = @cause(name, placement => {
+      placement is some(placed)
+        and placed.host == current.host
+        and placed.machine == current.machine
+    })
+
     departure = @forgone.effects_on(name).left_host
     if arrival is not none or departure is not none { lost += taken }
     if take arrival is some(entry) { spoilers.push(entry) }

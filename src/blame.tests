@@ -168,7 +168,7 @@ fn Model.remaining(self) -> Map<Text, Placement> {
     if @answers[at].is_accepted { spared.extend(@plan[at].proposals.keys()) }
   }
 
-  wanted = carried_out(@now.machines, @judged()) else panic("the part's names make sense")
+  wanted = carried_out(@now, "me", @judged()) else panic("the part's names make sense")
   without(wanted, evictable(wanted, @judged(), spared))
 }
 
@@ -207,7 +207,8 @@ fn Model.shortage_blame(self, short: Shortage) -> Blame? {
       proposal is :remove or (proposal is :move(target) and target != short.host)
     })
 
-    has_arrived = @seen.machines.get(name) != placed
+    was = @seen.machines.get(name)
+    has_arrived = was?.host != placed.host or was?.machine != placed.machine
     if @judged().proposals.has(name) or (found.is_empty() and not has_arrived) {
       load += taken
     } else {

@@ -269,7 +269,7 @@ fn Fleet.lift(edit self, name: Str) {
     }
   }
 
-  Placement { host, machine } = @machines.swap_remove(name) else return
+  Placement { host, machine, .. } = @machines.swap_remove(name) else return
   edit load = @loads[host]
   load.memory -= machine.size.memory
   load.cpus -= machine.size.cpus
@@ -293,7 +293,7 @@ pub fn Fleet.settle(edit self, name: Str, placement: Placement) {
     }
   }
 
-  Placement { host, machine } = placement
+  Placement { host, machine, .. } = placement
   Host { rack, .. } = @hosts.get(host) else fail Unfit {}
   if @machines.has(name)
       or machine.size.memory > @free(host, :memory)

@@ -133,7 +133,7 @@ pub fn Ledger.commit(edit self, scheduler: Str, plan: [Part]) -> List<Outcome> {
   }
 
   // So a plan never evicts what it has placed, and nobody loses a protected machine to it.
-  claim if succeeds { keeps_its_word(plan, result, @fleet) }
+  claim if succeeds { keeps_its_word(scheduler, plan, result, @fleet) }
   claim if succeeds { spares_bystanders(plan, result, old @fleet, @fleet) }
 
   // The other schedulers' snapshots stay, and go stale for each machine that it changed, and
@@ -163,13 +163,14 @@ pub fn Ledger.commit(edit self, scheduler: Str, plan: [Part]) -> List<Outcome> {
     invariant course.is_fair(old self, scheduler, plan, outcomes)
     invariant identical(course.stages[outcomes.size], transaction.stage(@fleet))
     invariant identical(@snapshots, old @snapshots)
+    invariant transaction.scheduler == scheduler
     invariant transaction.snapshot == snapshot and transaction.start == (old @history).version
     invariant transaction.tracks(old self, self) and transaction.accounts_for(old self, self)
     invariant every name: Text {
       transaction.spared.has(name) == is_named(plan, outcomes, 0, name)
     }
 
-    invariant keeps_its_word(plan, outcomes, @fleet)
+    invariant keeps_its_word(scheduler, plan, outcomes, @fleet)
     invariant spares_bystanders(plan, outcomes, old @fleet, @fleet)
     invariant outcomes.size == at and points_back(course, plan, outcomes)
     invariant every name: Text, earlier: Int {
@@ -226,7 +227,12 @@ fn Ledger.commit_part(edit self, edit transaction: Transaction, part: Part) -> O
       and not is_overtaken(old @history, old transaction, part))
 
   claim if result is :accepted(_) {
-    is_applied(part, (old transaction).stage(old @fleet), transaction.stage(@fleet))
+    is_applied(
+      transaction.scheduler,
+      part,
+      (old transaction).stage(old @fleet),
+      transaction.stage(@fleet),
+    )
   } else {
     identical(self, old self) and identical(transaction, old transaction)
   }
@@ -250,7 +256,7 @@ fn Ledger.commit_part(edit self, edit transaction: Transaction, part: Part) -> O
   stale = stale_proposals(@history, transaction, part)
   if not stale.is_empty() { return @rejected(transaction, part, stale) }
 
-  match admission.decide(@fleet, part, transaction.spared) {
+  match admission.decide(@fleet, transaction.scheduler, part, transaction.spared) {
     :rejected(obstacles) => @rejected(transaction, part, obstacles)
     :accepted(batch) => {
       start = @history.version

@@ -4,7 +4,8 @@ import ./fleet { Unfit }
 import ./model { Placement }
 import ./report
 import ./samples {
-  HostName, MachineName, Small, Wishes, draw_plan, host, is_legal, on, part, part_of, settled,
+  HostName, MachineName, Small, Wishes, draw_plan, host, is_legal, on, owned, part, part_of,
+  settled,
 }
 
 // Three hosts with 4 of each resource, and a snapshot for the scheduler "me".
@@ -83,6 +84,13 @@ test "a machine can be moved though its host has changed" {
   expect ledger.accepts([move("a", "h3")]) == [true]
 }
 
+test "a machine belongs to the scheduler that placed it, whoever moves it" {
+  var ledger = sample([("a", on("h1", 1, 1))])
+  expect ledger.accepts([move("a", "h2"), place("b", owned("other", on("h1", 1, 1)))])
+    == [true, true]
+  expect ledger.fleet.machines["a"].owner == "other" and ledger.fleet.machines["b"].owner == "me"
+}
+
 test "a snapshot stays as it was, and holds the history until it's used up" {
   var ledger = sample([("a", on("h1", 1, 1))])
   seen = ledger.inventory()
@@ -135,6 +143,15 @@ test "nothing is blamed for a part that never fitted" {
     },
   )
   expect ledger.blamed(hopeless) == []
+}
+
+test "a machine that's replaced by its like isn't blamed for having another owner" {
+  var ledger = sample()
+  x = place("x", on("h1", 4, 1, apart: "db"))
+  expect ledger.accepts([x]) == [true]
+  _ = ledger.take_snapshot("me")
+  ledger.other_commits([remove("x"), x])
+  expect ledger.blamed(place("a", on("h1", 1, 1, apart: "db"))) == []
 }
 
 test "a host that shrank is blamed, unless it grew back" {
@@ -271,7 +288,7 @@ fn Contest.commit(edit self, scheduler: Scheduler, plan: [Part]) {
       proposal is not :place(_) and @touched[scheduler].has(name)
     })
 
-    after = if is_stale { none } else { settled(@now, proposed, spared) }
+    after = if is_stale { none } else { settled(@now, scheduler.name, proposed, spared) }
     match outcomes[at] {
       :accepted(entries) => {
         @follow(scheduler, proposed, entries)
@@ -285,7 +302,7 @@ fn Contest.commit(edit self, scheduler: Scheduler, plan: [Part]) {
           expect spoilers.all(entry => seen.version < entry.version <= @now.version)
 
           // Only other schedulers can have spoiled a first part.
-          if at == 0 and settled(seen, proposed, spared) is not none {
+          if at == 0 and settled(seen, scheduler.name, proposed, spared) is not none {
             expect not spoilers.is_empty()
           }
         }

@@ -26,7 +26,14 @@ pub data Machine {
   apart: List<Text> = [],      // Machines that share one of these labels can't share a rack.
 }
 
-pub data Placement { host: Text, machine: Machine }
+pub data Placement {
+  host: Text,
+  machine: Machine,
+
+  // The scheduler whose commit placed it. A proposal has none yet, and a machine from a store that
+  // predates owners never gets one.
+  owner: Text? = none,
+}
 
 // What a change does with one machine.
 pub type Fate = runs(Placement) | removed | evicted

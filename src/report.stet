@@ -54,17 +54,19 @@ pub fn inventory(inventory: Inventory) -> Text {
     out.add("  host {name} rack={host.rack} ")
     out.add("memory={memory}/{host.capacity.memory} cpus={cpus}/{host.capacity.cpus}\n")
     for machine in names {
-      out.add("    machine {machine} {machine_text(machines[machine].machine)}\n")
+      placed = machines[machine]
+      out.add("    machine {machine} {machine_text(placed.machine, placed.owner)}\n")
     }
   }
 
   out
 }
 
-fn machine_text(machine: Machine) -> Text {
+fn machine_text(machine: Machine, owner: Str?) -> Text {
   var out = "memory={machine.size.memory} cpus={machine.size.cpus} priority={machine.priority}"
   if not machine.apart.is_empty() { out.add(" apart={machine.apart.join(",")}") }
   if machine.is_protected { out.add(" protected") }
+  if owner is some(name) { out.add(" owner={name}") }
   out
 }
 

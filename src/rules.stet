@@ -39,7 +39,7 @@ pub spec fn is_fair_step(
   opaque
   if fits(before.fleet, part, before.spared)
       and not is_stale(ledger, scheduler, part, before.spared) {
-    outcome is :accepted(_) and is_applied(part, before, after)
+    outcome is :accepted(_) and is_applied(scheduler, part, before, after)
   } else {
     outcome is :rejected(_) and identical(after, before)
   }
@@ -55,11 +55,16 @@ pub spec fn is_stale(ledger: Ledger, scheduler: Str, part: Part, spared: Set<Tex
 
 // Whether every proposal is carried out, and all else is left alone, except for evictions that are
 // both permitted and needed.
-pub spec fn is_applied(part: Part, before: Stage, after: Stage) -> Bool {
+pub spec fn is_applied(scheduler: Str, part: Part, before: Stage, after: Stage) -> Bool {
   identical(after.fleet.hosts, before.fleet.hosts) and every name: Text {
     after.spared.has(name) == (before.spared.has(name) or part.proposals.has(name))
       and if part.proposals.get(name) is some(proposal) {
-        is_carried_out(proposal, before.fleet.machines.get(name), after.fleet.machines.get(name))
+        is_carried_out(
+          scheduler,
+          proposal,
+          before.fleet.machines.get(name),
+          after.fleet.machines.get(name),
+        )
       } else {
         after.fleet.machines.get(name) == before.fleet.machines.get(name)
           or (before.fleet.machines.get(name) is some(victim)
@@ -71,11 +76,16 @@ pub spec fn is_applied(part: Part, before: Stage, after: Stage) -> Bool {
 }
 
 // Whether a machine's placement went from `before` to `after` as the proposal asked.
-pub spec fn is_carried_out(proposal: Proposal, before: Placement?, after: Placement?) -> Bool {
+pub spec fn is_carried_out(
+  scheduler: Str,
+  proposal: Proposal,
+  before: Placement?,
+  after: Placement?,
+) -> Bool {
   match proposal {
-    :place(placement) => before is none and after == placement
-    :move(host) =>
-      before is some(was) and after is some(now) and now.host == host and now.machine == was.machine
+    :place(placement) => before is none
+      and after == Placement { ..placement, owner: Text(scheduler) }
+    :move(host) => before is some(was) and after == Placement { ..was, host }
     :remove => before is not none and after is none
   }
 }
@@ -184,12 +194,18 @@ pub spec fn is_named(plan: [Part], outcomes: [Outcome], from: Int, name: Str) ->
 }
 
 // Whether each machine is where the last accepted part that names it said.
-pub spec fn keeps_its_word(plan: [Part], outcomes: [Outcome], after: Fleet) -> Bool {
+pub spec fn keeps_its_word(
+  scheduler: Str,
+  plan: [Part],
+  outcomes: [Outcome],
+  after: Fleet,
+) -> Bool {
   outcomes.size <= plan.size and every at, outcome in outcomes {
     every name, proposal in plan[at].proposals {
       if outcome is :accepted(_) and not is_named(plan, outcomes, at + 1, name) {
         match proposal {
-          :place(placement) => after.machines.get(name) == placement
+          :place(placement) => after.machines.get(name)
+            == Placement { ..placement, owner: Text(scheduler) }
           :move(host) => after.machines.get(name)?.host == host
           :remove => not after.machines.has(name)
         }

@@ -33,6 +33,10 @@ pub fn on(host: Str, memory: Int, cpus: Int, priority: Int = 0, apart: Str = "")
   Placement { host, machine: Machine { size: Resources { memory, cpus }, priority, apart: labels } }
 }
 
+pub fn owned(owner: Str, placement: Placement) -> Placement {
+  Placement { ..placement, owner: Text(owner) }
+}
+
 pub fn Shape.on(self, host: HostName) -> Placement {
   var placement = on(host.name, @memory, @cpus, @priority, @labels.apart)
   placement.machine.is_protected = @protection == 3
@@ -106,11 +110,13 @@ pub fn is_legal(hosts: Map<Text, Host>, machines: Map<Text, Placement>) -> Bool 
 }
 
 // The machines once every proposal is carried out, or none if one of them makes no sense.
-pub fn carried_out(machines: Map<Text, Placement>, part: Part) -> Map<Text, Placement>? {
-  var after = copy machines
+pub fn carried_out(now: Inventory, scheduler: Str, part: Part) -> Map<Text, Placement>? {
+  var after = copy now.machines
   for name, proposal in part.proposals {
     match proposal {
-      :place(placement) => if after.put(name, placement) is not none { return none }
+      :place(placement) => if after.put(name, owned(scheduler, placement)) is not none {
+        return none
+      }
       :move(host) => {
         edit placed = try after.get(name)
         placed.host = host
@@ -141,8 +147,13 @@ pub fn without(machines: Map<Text, Placement>, names: [Text]) -> Map<Text, Place
 
 // The machines that a part leaves, or none if it can't be carried out. Those that it may evict are
 // all taken away, and then each is put back if it can be, from the highest priority down.
-pub fn settled(now: Inventory, part: Part, spared: Set<Text>) -> Map<Text, Placement>? {
-  wanted = try carried_out(now.machines, part)
+pub fn settled(
+  now: Inventory,
+  scheduler: Str,
+  part: Part,
+  spared: Set<Text>,
+) -> Map<Text, Placement>? {
+  wanted = try carried_out(now, scheduler, part)
   candidates = evictable(wanted, part, spared)
   var kept = without(wanted, candidates)
   if not is_legal(now.hosts, kept) { return none }

@@ -93,8 +93,8 @@ test "show gives the fleet, or a scheduler's snapshot of it" {
   expected = """
     fleet at v4
       host h1 rack=r1 memory=3/8 cpus=2/4
-        machine a memory=2 cpus=1 priority=0
-        machine b memory=1 cpus=1 priority=-2 apart=x,y protected
+        machine a memory=2 cpus=1 priority=0 owner=ann
+        machine b memory=1 cpus=1 priority=-2 apart=x,y protected owner=ann
       host h2 rack=r2 memory=0/8 cpus=0/4
     snapshot bob at v2
     fleet at v2

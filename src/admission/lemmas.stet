@@ -4,12 +4,13 @@ part of admission
 // The permit covers just the machines that the rule lets the part evict.
 proof fn permit_follows_the_rule(
   fleet: Fleet,
+  scheduler: Str,
   part: Part,
   batch: Batch,
   arrivals: [Arrival],
   permit: Permit,
 ) {
-  require is_resolved(fleet, part, batch) and lists_arrivals(batch, arrivals)
+  require is_resolved(fleet, scheduler, part, batch) and lists_arrivals(batch, arrivals)
   require (permit.below is not none) == (part.may_evict and not arrivals.is_empty())
   require if permit.below is some(lowest) { is_lowest(lowest, arrivals) }
   claim every name, placed in fleet.machines {
@@ -21,12 +22,13 @@ proof fn permit_follows_the_rule(
 // The arrivals are apart exactly when the rule says that the proposals are.
 proof fn racks_follow_the_rule(
   fleet: Fleet,
+  scheduler: Str,
   part: Part,
   batch: Batch,
   arrivals: [Arrival],
   permit: Permit,
 ) {
-  require is_resolved(fleet, part, batch) and lists_arrivals(batch, arrivals)
+  require is_resolved(fleet, scheduler, part, batch) and lists_arrivals(batch, arrivals)
   require every name, placed in fleet.machines {
     is_pinned(permit, batch, name, placed) == must_stay(fleet, part, permit.spared, name)
   }

@@ -4,6 +4,7 @@ part of admission
 // Fills in what the proposals would do, and returns an obstacle for each that makes no sense.
 fn resolve_all(
   fleet: Fleet,
+  scheduler: Str,
   part: Part,
   edit batch: Batch,
   edit arrivals: List<Arrival>,
@@ -11,7 +12,7 @@ fn resolve_all(
   require batch.is_empty() and arrivals.is_empty()
   claim result.is_empty() == makes_sense(fleet, part)
 
-  claim if result.is_empty() { is_resolved(fleet, part, batch) }
+  claim if result.is_empty() { is_resolved(fleet, scheduler, part, batch) }
   claim lists_arrivals(batch, arrivals)
   claim every arrival in arrivals { fleet.hosts.has(arrival.placement.host) }
   claim every host: Text, resource: Resource {
@@ -35,7 +36,7 @@ fn resolve_all(
       every done, asked in part.proposals {
         if part.proposals.position(done) is some(i) and i < at {
           batch.get(done) is some(fate)
-            and is_carried_out(asked, fleet.machines.get(done), fate.placement())
+            and is_carried_out(scheduler, asked, fleet.machines.get(done), fate.placement())
         }
       }
     }
@@ -54,7 +55,7 @@ fn resolve_all(
     }
 
     name = part.proposals.key_at(at)
-    fate = resolve(fleet, name, part.proposals.value_at(at)) catch obstacle {
+    fate = resolve(fleet, scheduler, name, part.proposals.value_at(at)) catch obstacle {
       obstacles.push(obstacle)
       continue
     }
@@ -67,10 +68,10 @@ fn resolve_all(
 }
 
 // Whether the batch carries out the part's proposals, and does nothing else.
-spec fn is_resolved(fleet: Fleet, part: Part, batch: Batch) -> Bool {
+spec fn is_resolved(fleet: Fleet, scheduler: Str, part: Part, batch: Batch) -> Bool {
   (every name, _ in batch { part.proposals.has(name) }) and every name, proposal in part.proposals {
     batch.get(name) is some(fate)
-      and is_carried_out(proposal, fleet.machines.get(name), fate.placement())
+      and is_carried_out(scheduler, proposal, fleet.machines.get(name), fate.placement())
   }
 }
 
@@ -94,15 +95,15 @@ spec fn arriving(arrivals: [Arrival], host: Str, resource: Resource) -> Int {
 }
 
 // Returns what a proposal would do with its machine, or fails with an Obstacle.
-fn resolve(fleet: Fleet, name: Str, proposal: Proposal) -> Fate {
+fn resolve(fleet: Fleet, scheduler: Str, name: Str, proposal: Proposal) -> Fate {
   placement = match proposal {
     :place(placement) => {
       if fleet.machines.has(name) { fail Obstacle.name_taken(name) }
-      placement
+      Placement { ..placement, owner: Text(scheduler) }
     }
     :move(host) => {
       current = fleet.machines.get(name) else fail Obstacle.no_machine(name)
-      Placement { host, machine: current.machine }
+      Placement { ..current, host }
     }
     :remove => {
       if not fleet.machines.has(name) { fail Obstacle.no_machine(name) }
