@@ -14,16 +14,18 @@ pub type Verdict = accepted(Batch) | rejected(List<Obstacle>)
 pub type Obstacle =
   | name_taken(machine: Text)
   | no_machine(machine: Text)
+  | not_owner(machine: Text, owner: Text)
   | machine_changed(machine: Text)  // Only the ledger finds this one, since it needs the snapshot.
   | no_host(host: Text)
   | no_room(Shortage)
   | shared_rack(Clash)
 
-// Whether this machine is one that's in the part's way, or that it lacks.
+// Whether this machine is one that's in the part's way, or that it lacks, for a reason that's
+// traced.
 pub spec fn Obstacle.concerns(self, stage: Stage, part: Part, name: Str) -> Bool {
   match self {
     :name_taken(machine) | :no_machine(machine) | :machine_changed(machine) => machine == name
-    :no_host(_) => false
+    :not_owner(_, _) | :no_host(_) => false
     :no_room(shortage) => stage.fleet.machines.get(name) is some(placed)
       and placed.host == shortage.host
       and shortage.counts(part, stage.spared, name, placed.machine)
@@ -128,7 +130,7 @@ pub fn decide(fleet: Fleet, scheduler: Str, part: Part, spared: Set<Text>) -> Ve
     }
   }
 
-  claim (result is :accepted(_)) == fits(fleet, part, spared)
+  claim (result is :accepted(_)) == fits(fleet, scheduler, part, spared)
 
   var batch = Batch(), arrivals = List<Arrival>()
   unresolved = resolve_all(fleet, scheduler, part, edit batch, edit arrivals)

@@ -1,7 +1,7 @@
 import random
 import ./model { Inventory }
 import ./samples {
-  MachineName, Wishes, carried_out, evictable, fleet_with, host, is_legal, on, part, part_of,
+  MachineName, Wishes, carried_out, evictable, fleet_with, host, is_legal, on, owned, part, part_of,
   settled, without,
 }
 
@@ -18,6 +18,21 @@ test "names have to make sense" {
   expect obstacles(fleet, [("b", each(Proposal.move("h1"), :remove))]) == [:no_machine("b")]
   expect obstacles(fleet, [("a", :move("h9")), ("b", :place(on("h8", 1, 1)))])
     == [:no_host("h9"), :no_host("h8")]
+}
+
+test "a protected machine is only moved or removed by its owner, if it has one" {
+  var vault = on("h1", 1, 1)
+  vault.machine.is_protected = true
+  fleet = fleet_with([
+    ("theirs", owned("other", vault)),
+    ("mine", owned("me", vault)),
+    ("nobodys", vault),
+    ("open", owned("other", on("h1", 1, 1))),
+  ])
+  expect obstacles(fleet, [("theirs", each(Proposal.move("h1"), :move("h9"), :remove))])
+    == [:not_owner("theirs", "other")]
+  expect obstacles(fleet, [(each("mine", "nobodys", "open"), each(Proposal.move("h2"), :remove))])
+    == []
 }
 
 test "a group's needs add up" {

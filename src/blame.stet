@@ -49,6 +49,7 @@ pub fn Hindsight.blame(self, part: Part, obstacle: Obstacle) -> Blame {
         listed(@forgone.effects_on(name).placed)
       },
     }
+    :not_owner(_, _) => Blame {}
     :no_host(_) => Blame {}  // Hosts are never removed.
     :no_room(shortage) => @shortage_blame(part, shortage)
     :shared_rack(clash) => if part.proposals.has(clash.rival) {

@@ -5,7 +5,7 @@ import ./history { Change, HostChange, MachineChange }
 import ./ledger { Ledger, Outcome, Rejection }
 import ./model { Host, Inventory, Proposal, Resource, Resources }
 import ./report
-import ./samples { HostName, carried_out, draw_plan, evictable, host, on, without }
+import ./samples { HostName, barring_owner, carried_out, draw_plan, evictable, host, on, without }
 
 const nothing_to_blame = "no change since the snapshot is to blame"
 const races_per_seed = 30
@@ -21,8 +21,11 @@ fn draw_race(edit rng: random.Rng) -> Race {
   // This keeps the changes from before the snapshot, which mustn't be blamed.
   if rng.below(2) == 0 { _ = ledger.take_snapshot("idle") }
   ledger.set_host("h1", host("r1", 3 + rng.below(2), 3 + rng.below(2)))
-  _ = ledger.take_snapshot("other")
-  _ = ledger.commit("other", draw_plan(edit rng, 20))
+  for scheduler in ["me", "other"] {
+    _ = ledger.take_snapshot(scheduler)
+    _ = ledger.commit(scheduler, draw_plan(edit rng, 10))
+  }
+
   _ = ledger.take_snapshot("me")
   seen = copy ledger
 
@@ -274,7 +277,7 @@ fn Model.blame(self, obstacle: Obstacle) -> Blame {
         proposal => proposal is :place(_) and not @now.machines.has(name),
       ),
     }
-    :no_host(_) => Blame {}
+    :not_owner(_, _) | :no_host(_) => Blame {}
   }
 }
 
@@ -285,6 +288,11 @@ fn Model.bad_names(self) -> List<Obstacle> {
     last = @changes_to(name, _ => true).last()?.change
     if proposal is not :place(_) and last is some(:machine(made)) and made.scheduler != "me" {
       changed.push(:machine_changed(name))
+    }
+
+    if proposal is not :place(_) and barring_owner(@now, "me", name) is some(owner) {
+      others.push(:not_owner(name, owner))
+      continue
     }
 
     match proposal {
@@ -409,6 +417,7 @@ test "the drawn races have every kind of reason, with every kind of cause that i
         :shared_rack(_) => "rack"
         :name_taken(_) => "taken"
         :no_machine(_) => "missing"
+        :not_owner(_, _) => "owner"
         :machine_changed(_) => "changed"
         :no_host(_) => "host"
       }
@@ -423,6 +432,7 @@ test "the drawn races have every kind of reason, with every kind of cause that i
 
   var expected =
     Set.of<Text>(["changed: machine", "changed: part", "host: nothing", "memory: cut", "cpus: cut"])
+  expected.add("owner: nothing")
   for reason in ["memory", "cpus", "rack", "taken", "missing"] {
     for cause in ["nothing", "part", "machine"] { expected.add("{reason}: {cause}") }
   }

@@ -182,7 +182,7 @@ pub fn Ledger.commit(edit self, scheduler: Str, plan: [Part]) -> List<Outcome> {
     }
 
     spec before = transaction.stage(@fleet)
-    prove if fits(@fleet, part, transaction.spared) {
+    prove if fits(@fleet, scheduler, part, transaction.spared) {
       is_overtaken(@history, transaction, part)
         == is_stale(old self, scheduler, part, transaction.spared)
     }
@@ -223,7 +223,7 @@ fn Ledger.commit_part(edit self, edit transaction: Transaction, part: Part) -> O
   // A part is accepted exactly if it fits now, whatever has happened to its hosts, unless another
   // commit has changed a machine that it moves or removes.
   claim (result is :accepted(_))
-    == (fits(old @fleet, part, old transaction.spared)
+    == (fits(old @fleet, transaction.scheduler, part, old transaction.spared)
       and not is_overtaken(old @history, old transaction, part))
 
   claim if result is :accepted(_) {

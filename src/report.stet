@@ -87,6 +87,7 @@ fn obstacle_text(obstacle: Obstacle) -> Text {
   match obstacle {
     :name_taken(name) => "there's already a machine {name}"
     :no_machine(name) => "there's no machine {name}"
+    :not_owner(name, owner) => "machine {name} belongs to {owner}"
     :machine_changed(name) => "machine {name} has changed since the snapshot"
     :no_host(name) => "there's no host {name}"
     :no_room(short) => "{short.host} is short of {short.resource.name}: {short.needed} needed, {short.available} available"

@@ -37,7 +37,7 @@ pub spec fn is_fair_step(
   after: Stage,
 ) -> Bool {
   opaque
-  if fits(before.fleet, part, before.spared)
+  if fits(before.fleet, scheduler, part, before.spared)
       and not is_stale(ledger, scheduler, part, before.spared) {
     outcome is :accepted(_) and is_applied(scheduler, part, before, after)
   } else {
@@ -123,19 +123,28 @@ pub spec fn destination(fleet: Fleet, name: Str, proposal: Proposal) -> Placemen
 }
 
 // Whether the part can be carried out on the fleet as it is now, if it evicts all that it may.
-pub spec fn fits(fleet: Fleet, part: Part, spared: Set<Text>) -> Bool {
-  makes_sense(fleet, part) and keeps_apart(fleet, part, spared) and has_room(fleet, part, spared)
+pub spec fn fits(fleet: Fleet, scheduler: Str, part: Part, spared: Set<Text>) -> Bool {
+  makes_sense(fleet, scheduler, part)
+    and keeps_apart(fleet, part, spared)
+    and has_room(fleet, part, spared)
 }
 
-// Whether its new names are free, and the machines and hosts that it names exist.
-pub spec fn makes_sense(fleet: Fleet, part: Part) -> Bool {
+// Whether its new names are free, its hosts exist, and the scheduler may touch the other machines
+// that it names.
+pub spec fn makes_sense(fleet: Fleet, scheduler: Str, part: Part) -> Bool {
   every name, proposal in part.proposals {
     match proposal {
       :place(new) => not fleet.machines.has(name) and fleet.hosts.has(new.host)
-      :move(host) => fleet.machines.has(name) and fleet.hosts.has(host)
-      :remove => fleet.machines.has(name)
+      :move(host) => may_touch(fleet, scheduler, name) and fleet.hosts.has(host)
+      :remove => may_touch(fleet, scheduler, name)
     }
   }
+}
+
+// Whether the machine exists, and isn't another scheduler's protected one.
+pub spec fn may_touch(fleet: Fleet, scheduler: Str, name: Str) -> Bool {
+  fleet.machines.get(name) is some(placed)
+    and (not placed.machine.is_protected or placed.owner is none or placed.owner == scheduler)
 }
 
 pub spec fn keeps_apart(fleet: Fleet, part: Part, spared: Set<Text>) -> Bool {

@@ -109,10 +109,17 @@ pub fn is_legal(hosts: Map<Text, Host>, machines: Map<Text, Placement>) -> Bool 
   }))
 }
 
+// The owner of a machine, if that's another scheduler and the machine is protected.
+pub fn barring_owner(now: Inventory, scheduler: Str, name: Str) -> Text? {
+  placed = try now.machines.get(name)
+  if placed.machine.is_protected and placed.owner != scheduler { placed.owner } else { none }
+}
+
 // The machines once every proposal is carried out, or none if one of them makes no sense.
 pub fn carried_out(now: Inventory, scheduler: Str, part: Part) -> Map<Text, Placement>? {
   var after = copy now.machines
   for name, proposal in part.proposals {
+    if barring_owner(now, scheduler, name) is not none { return none }
     match proposal {
       :place(placement) => if after.put(name, owned(scheduler, placement)) is not none {
         return none

@@ -226,3 +226,40 @@ test "a moved machine's own size isn't traced to its failed replacement" {
 test "a reason doesn't follow from a part of an earlier commit" {
   expect last_blame("place a on h9 memory=1 cpus=1", "remove a") == [nothing]
 }
+
+test "another's protected machine is refused as that, unless it has changed since the snapshot" {
+  source = """
+    snapshot ann
+    snapshot early
+    commit ann
+      place vault on h1 memory=1 cpus=1 protected
+    end
+    commit early
+      remove vault
+    end
+    snapshot bob
+    commit bob
+      remove vault
+      move vault to h2
+      place vault on h2 memory=1 cpus=1
+    end
+    """
+  expected = """
+    commit early: 0 accepted, 1 rejected
+      rejected remove vault
+        machine vault has changed since the snapshot
+          spoiled by v3 ann placed vault on h1
+    snapshot bob at v3
+    commit bob: 0 accepted, 3 rejected
+      rejected remove vault
+        machine vault belongs to ann
+          no change since the snapshot is to blame
+      rejected move vault to h2
+        machine vault belongs to ann
+          no change since the snapshot is to blame
+      rejected place vault on h2
+        there's already a machine vault
+          follows from rejected part 1: remove vault
+    """
+  expect transcript(source).text.ends_with("{expected}\n")
+}

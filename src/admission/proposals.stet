@@ -10,7 +10,7 @@ fn resolve_all(
   edit arrivals: List<Arrival>,
 ) -> List<Obstacle> {
   require batch.is_empty() and arrivals.is_empty()
-  claim result.is_empty() == makes_sense(fleet, part)
+  claim result.is_empty() == makes_sense(fleet, scheduler, part)
 
   claim if result.is_empty() { is_resolved(fleet, scheduler, part, batch) }
   claim lists_arrivals(batch, arrivals)
@@ -28,7 +28,7 @@ fn resolve_all(
 
   var obstacles = List<Obstacle>()
   for at in 0..part.proposals.size {
-    invariant if makes_sense(fleet, part) { obstacles.is_empty() }
+    invariant if makes_sense(fleet, scheduler, part) { obstacles.is_empty() }
 
     invariant every done, _ in batch { part.proposals.position(done) is some(i) and i < at }
 
@@ -96,6 +96,10 @@ spec fn arriving(arrivals: [Arrival], host: Str, resource: Resource) -> Int {
 
 // Returns what a proposal would do with its machine, or fails with an Obstacle.
 fn resolve(fleet: Fleet, scheduler: Str, name: Str, proposal: Proposal) -> Fate {
+  if proposal is not :place(_) and reserved_for(fleet, name) is some(owner) and owner != scheduler {
+    fail Obstacle.not_owner(name, owner)
+  }
+
   placement = match proposal {
     :place(placement) => {
       if fleet.machines.has(name) { fail Obstacle.name_taken(name) }
@@ -113,4 +117,10 @@ fn resolve(fleet: Fleet, scheduler: Str, name: Str, proposal: Proposal) -> Fate 
 
   if not fleet.hosts.has(placement.host) { fail Obstacle.no_host(placement.host) }
   :runs(placement)
+}
+
+// The only scheduler that may move or remove a machine, or none if any may.
+fn reserved_for(fleet: Fleet, name: Str) -> Str? {
+  placed = try fleet.machines.get(name)
+  if placed.machine.is_protected { placed.owner } else { none }
 }
