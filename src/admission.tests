@@ -1,8 +1,7 @@
 import random
-import ./model { Inventory }
 import ./samples {
-  MachineName, Wishes, carried_out, evictable, fleet_with, host, is_legal, on, owned, part, part_of,
-  settled, without,
+  MachineName, Wishes, carried_out, evictable, fleet_with, host, inventory_of, is_legal, on, owned,
+  part, part_of, settled, without,
 }
 
 fn obstacles(fleet: Fleet, proposals: [(Str, Proposal)]) -> List<Obstacle> {
@@ -111,7 +110,7 @@ test "a group evicts only below its lowest priority" {
 // Decides a part, checks the verdict against the slow rules, and applies it.
 fn check_part(edit fleet: Fleet, proposed: Part, spared: Set<Text>) {
   verdict = decide(fleet, "me", proposed, spared)
-  before = Inventory { version: 0, hosts: fleet.hosts, machines: fleet.machines }
+  before = inventory_of(fleet)
   wanted = carried_out(before, "me", proposed) else {
     expect verdict is :rejected([_, ..])
     return

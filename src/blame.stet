@@ -43,7 +43,7 @@ pub fn Hindsight.blame(self, part: Part, obstacle: Obstacle) -> Blame {
       spoilers: @history.changes_to(:machine(name), @snapshot),
 
       // If it has gone, the plan was free to place one of its own under that name.
-      follows_from: if @fleet.machines.has(name) {
+      follows_from: if @fleet.has_machine(name) {
         []
       } else {
         listed(@forgone.effects_on(name).placed)

@@ -5,7 +5,9 @@ import ./history { Change, HostChange, MachineChange }
 import ./ledger { Ledger, Outcome, Rejection }
 import ./model { Host, Inventory, Proposal, Resource, Resources }
 import ./report
-import ./samples { HostName, barring_owner, carried_out, draw_plan, evictable, host, on, without }
+import ./samples {
+  HostName, barring_owner, carried_out, draw_plan, evictable, host, on, ownerless, without,
+}
 
 const nothing_to_blame = "no change since the snapshot is to blame"
 const races_per_seed = 30
@@ -17,6 +19,8 @@ data Race { seen: Ledger, current: Ledger, changes: List<Entry> }
 fn draw_race(edit rng: random.Rng) -> Race {
   var ledger = Ledger.new()
   for name in HostName.all { ledger.set_host(name.name, host(name.rack, 4, 4)) }
+
+  if rng.below(2) == 0 { ledger.replay(ownerless("a", on("h2", 3, 2, apart: "db"))) }
 
   // This keeps the changes from before the snapshot, which mustn't be blamed.
   if rng.below(2) == 0 { _ = ledger.take_snapshot("idle") }
@@ -141,6 +145,10 @@ test "a part that fails only because an earlier one did is pointed to it" (seed:
 // it is in `now`, after the `changes` since the snapshot.
 data Model { plan: [Part], answers: [Answer], seen: Inventory, now: Inventory, changes: [Entry] }
 
+fn has_name(inventory: Inventory, name: Str) -> Bool {
+  inventory.machines.has(name) or inventory.waiting.has(name)
+}
+
 fn Model.changes_to(self, name: Str, counts: fn(MachineChange) -> Bool) -> List<Entry> {
   @changes.filter(entry => entry.change is :machine(made) and made.name == name and counts(made))
 }
@@ -259,7 +267,7 @@ fn Model.blame(self, obstacle: Obstacle) -> Blame {
     }
     :shared_rack(clash) => @clash_blame(clash)
     :name_taken(name) => Blame {
-      spoilers: if @seen.machines.has(name) {
+      spoilers: if has_name(@seen, name) {
         []
       } else {
         @last_change(name, made => made.before is none)
@@ -272,10 +280,7 @@ fn Model.blame(self, obstacle: Obstacle) -> Blame {
     }
     :machine_changed(name) => Blame {
       spoilers: @changes_to(name, _ => true),
-      follows_from: @latest(
-        name,
-        proposal => proposal is :place(_) and not @now.machines.has(name),
-      ),
+      follows_from: @latest(name, proposal => proposal is :place(_) and not has_name(@now, name)),
     }
     :not_owner(_, _) | :no_host(_) => Blame {}
   }
@@ -296,7 +301,7 @@ fn Model.bad_names(self) -> List<Obstacle> {
     }
 
     match proposal {
-      :place(_) if @now.machines.has(name) => others.push(:name_taken(name))
+      :place(_) if has_name(@now, name) => others.push(:name_taken(name))
       :move(_) | :remove if not @now.machines.has(name) => others.push(:no_machine(name))
       :place(Placement { host, .. }) | :move(host) => if not @now.hosts.has(host) {
         others.push(:no_host(host))

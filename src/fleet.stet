@@ -1,6 +1,7 @@
-// The hosts and the machines that run on them. A Fleet that breaks a capacity or a separation rule
-// can't be built, whatever its callers ask for.
-import ./model { Batch, Fate, Host, Placement, Resource, Resources }
+// The hosts, the machines that run on them, and those that wait. A Fleet that breaks a capacity or
+// a separation rule can't be built, whatever its callers ask for.
+import ./model { Batch, Fate, Host, Placement, Resource, Resources, Waiting }
+import ./waitlist { Waitlist }
 
 // A rack has room for one machine with each separation label.
 pub data Seat { rack: Text, label: Text }
@@ -13,6 +14,7 @@ pub type HostRefusal = other_rack | below_load
 pub type Fleet {
   pub readonly hosts: Map<Text, Host> = Map(),
   pub readonly machines: Map<Text, Placement> = Map(),
+  pub readonly waiting: Waitlist = Waitlist.new(),
 
   // These are indexes of `machines`. The first two have an entry for each host.
   pub readonly loads: Map<Text, Resources> = Map(),
@@ -21,6 +23,9 @@ pub type Fleet {
 }
   // Every machine is on a known host.
   claim every _, placed in @machines { @hosts.has(placed.host) }
+
+  // A waiting machine is on none, so it's in no load and holds no seat.
+  claim every name, _ in @machines { not @waiting.has(name) }
 
   // A host's load is what its machines need, and that's within its capacity.
   claim every name, host in @hosts {
@@ -127,6 +132,9 @@ pub spec fn Fleet.has_seats_for(self, batch: Batch) -> Bool {
 }
 
 pub fn Fleet.new() -> Fleet { Fleet {} }
+
+// Whether a machine has this name, be it running or waiting.
+pub fn Fleet.has_machine(self, name: Str) -> Bool { @machines.has(name) or @waiting.has(name) }
 
 // How much of a known host's resource no machine is using.
 pub fn Fleet.free(self, host: Str, resource: Resource) -> Int {
@@ -277,7 +285,13 @@ fn Fleet.lift(edit self, name: Str) {
   release_seats(edit @seats, @hosts[host].rack, machine.apart)
 }
 
-// Puts a machine that has no host on one.
+// Adds a machine that waits, under a name that's free.
+pub fn Fleet.keep_waiting(edit self, name: Str, waiting: Waiting) {
+  if @has_machine(name) { fail Unfit {} }
+  @waiting.add(name, waiting)
+}
+
+// Puts a machine on a host, under a name that's free.
 pub fn Fleet.settle(edit self, name: Str, placement: Placement) {
   claim identical(@hosts, old @hosts)
   claim if succeeds { @machines.get(name) == placement }
@@ -285,7 +299,7 @@ pub fn Fleet.settle(edit self, name: Str, placement: Placement) {
     other == name or @machines.get(other) == (old @machines).get(other)
   }
 
-  claim succeeds == (not (old @machines).has(name) and (old self).could_add(placement))
+  claim succeeds == (not (old self).has_machine(name) and (old self).could_add(placement))
   claim if succeeds {
     every host: Text, resource: Resource {
       committed(@machines, host, resource)
@@ -295,7 +309,7 @@ pub fn Fleet.settle(edit self, name: Str, placement: Placement) {
 
   Placement { host, machine, .. } = placement
   Host { rack, .. } = @hosts.get(host) else fail Unfit {}
-  if @machines.has(name)
+  if @has_machine(name)
       or machine.size.memory > @free(host, :memory)
       or machine.size.cpus > @free(host, :cpus)
       or machine.apart.any(label => @seats.has(Seat { rack, label })) {

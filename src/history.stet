@@ -93,7 +93,10 @@ pub fn History.rewind(self, edit inventory: Inventory, to: Version) {
   while inventory.version > to {
     match @link(inventory.version).change {
       :host(change) => restore(edit inventory.hosts, change.name, change.before)
-      :machine(change) => restore(edit inventory.machines, change.name, change.before)
+      :machine(change) => {
+        restore(edit inventory.machines, change.name, change.before)
+        inventory.waiting.swap_remove(change.name)
+      }
     }
 
     inventory.version -= 1

@@ -6,7 +6,7 @@ import ./blame { Blame, Hindsight }
 import ./fleet { Fleet, committed, incoming, staying }
 import ./forgone { Forgone }
 import ./history { Change, Entry, History, HostChange, MachineChange }
-import ./model { Batch, Host, Inventory, Part, Resource, Version }
+import ./model { Batch, Eviction, Host, Inventory, Part, Resource, Version, Waiting }
 import ./rules {
   Course, Stage, fits, is_applied, is_fair_step, is_named, is_stale, keeps_its_word,
   spares_bystanders,
@@ -102,7 +102,12 @@ pub fn Ledger.drop_snapshot(edit self, scheduler: Str) {
 
 // The fleet as it is now.
 pub fn Ledger.inventory(self) -> Inventory {
-  Inventory { version: @history.version, hosts: @fleet.hosts, machines: @fleet.machines }
+  Inventory {
+    version: @history.version,
+    hosts: @fleet.hosts,
+    machines: @fleet.machines,
+    waiting: @fleet.waiting.by_name,
+  }
 }
 
 // The fleet as it was when the scheduler took its snapshot.
@@ -345,6 +350,7 @@ pub fn Ledger.restore(take checkpoint: Checkpoint) -> Ledger {
   var fleet = Fleet.new(), history = History.new(oldest)
   for name, host in inventory.hosts { fleet.set_host(name, host) }
   for name, placement in inventory.machines { fleet.settle(name, placement) }
+  for name, waiting in inventory.waiting { fleet.keep_waiting(name, waiting) }
   for change in take changes { history.add(change) }
   Ledger { fleet, history, snapshots }
 }
@@ -369,6 +375,7 @@ fn Ledger.apply_drop(edit self, scheduler: Str) {
 fn Ledger.apply_batch(edit self, scheduler: Str, batch: Batch) {
   claim if succeeds { notes_changes(old self, self) }
 
+  var victims = Map<Text, Waiting>()
   for name, fate in batch {
     invariant @history.version >= (old @history).version
     invariant every other: Text {
@@ -387,9 +394,15 @@ fn Ledger.apply_batch(edit self, scheduler: Str, batch: Batch) {
     if before != fate.placement() {
       @history.add(:machine(MachineChange { name, scheduler, before, fate }))
     }
+
+    if fate is :evicted and before is some(placed) and placed.owner is some(owner) {
+      eviction = Eviction { version: @history.version, scheduler, host: placed.host }
+      victims[name] = Waiting { machine: placed.machine, owner, eviction }
+    }
   }
 
   @fleet.apply(batch)
+  for name, waiting in victims { @fleet.keep_waiting(name, waiting) }
 }
 
 fn Ledger.trim_history(edit self) {

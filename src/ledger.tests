@@ -4,8 +4,8 @@ import ./fleet { Unfit }
 import ./model { Placement }
 import ./report
 import ./samples {
-  HostName, MachineName, Small, Wishes, draw_plan, host, is_legal, on, owned, part, part_of,
-  settled,
+  HostName, MachineName, Small, Wishes, draw_plan, host, is_legal, on, owned, ownerless, part,
+  part_of, settled,
 }
 
 // Three hosts with 4 of each resource, and a snapshot for the scheduler "me".
@@ -251,6 +251,7 @@ type Contest {
 fn Contest.new() -> Contest {
   var ledger = sample([("a", on("h1", 2, 1, apart: "db")), ("b", on("h3", 1, 2, priority: 1))])
   ledger.drop_snapshot("me")
+  ledger.replay(ownerless("c", on("h2", 1, 1)))
   var contest = Contest { now: ledger.inventory(), ledger }
   for scheduler in Scheduler.all { contest.take_snapshot(scheduler) }
   contest
@@ -258,6 +259,8 @@ fn Contest.new() -> Contest {
 
 fn Contest.take_snapshot(edit self, scheduler: Scheduler) {
   expect @ledger.take_snapshot(scheduler.name) == @now.version
+  expect @ledger.fleet.waiting.owned_by(scheduler.name)
+    == @now.waiting.filter((_, waiting) => waiting.owner == scheduler.name)
   (@seen[scheduler], @touched[scheduler]) = (@now, Set())
 }
 
@@ -327,7 +330,19 @@ fn Contest.follow(edit self, scheduler: Scheduler, proposed: Part, entries: [Ent
     @now.version += 1
     match change.fate {
       :runs(placement) => @now.machines[change.name] = placement
-      :removed | :evicted => _ = @now.machines.swap_remove(change.name)
+      :removed => _ = @now.machines.swap_remove(change.name)
+      :evicted => {
+        victim = @now.machines.swap_remove(change.name) else panic("only what runs is evicted")
+        if victim.owner is some(owner) {
+          eviction = Eviction {
+            version: @now.version,
+            scheduler: scheduler.name,
+            host: victim.host,
+          }
+
+          @now.waiting[change.name] = Waiting { machine: victim.machine, owner, eviction }
+        }
+      }
     }
 
     changed.add(change.name)
@@ -403,6 +418,14 @@ test "a checkpoint that breaks a rule is refused" {
   var overfull = copy good
   overfull.inventory.machines["b"] = on("h1", 1, 1)
   expect Ledger.restore(overfull) fails Unfit {}
+  var twice = copy good
+  twice.inventory.waiting["a"] = Waiting {
+    machine: on("h1", 1, 1).machine,
+    owner: "me",
+    eviction: Eviction { version: 1, scheduler: "other", host: "h1" },
+  }
+
+  expect Ledger.restore(twice) fails Unfit {}
   expect Ledger.restore(Checkpoint {
     ..good,
     snapshots: Map.of_pairs([("me", each(3, 5))]),

@@ -35,7 +35,15 @@ pub data Placement {
   owner: Text? = none,
 }
 
-// What a change does with one machine.
+// An evicted machine that's kept for its owner, on no host.
+pub data Waiting { machine: Machine, owner: Text, eviction: Eviction }
+
+// The change that made a machine wait. It outlasts the history, which only reaches back to the
+// oldest snapshot.
+pub data Eviction { version: Version, scheduler: Text, host: Text }
+
+// What a change does with one machine. An evicted one waits if it has an owner, and is otherwise
+// deleted.
 pub type Fate = runs(Placement) | removed | evicted
 
 // Changes to several machines, by name, that take effect at the same instant.
@@ -62,4 +70,9 @@ pub data Part {
 pub type Version = Int where it >= 0
 
 // The whole fleet at one version.
-pub data Inventory { version: Version, hosts: Map<Text, Host>, machines: Map<Text, Placement> }
+pub data Inventory {
+  version: Version,
+  hosts: Map<Text, Host>,
+  machines: Map<Text, Placement>,
+  waiting: Map<Text, Waiting> = Map(),
+}

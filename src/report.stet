@@ -3,9 +3,21 @@ import ./admission { Obstacle }
 import ./blame { Blame }
 import ./history { Entry, MachineChange }
 import ./ledger { Outcome }
-import ./model { Inventory, Machine, Part, Proposal, Version }
+import ./model { Inventory, Machine, Part, Proposal, Version, Waiting }
 
 pub fn snapshot(scheduler: Str, version: Version) -> Text { "snapshot {scheduler} at v{version}\n" }
+
+// Lists waiting machines, each with its eviction, oldest first.
+pub fn waiting(machines: Map<Text, Waiting>) -> Text {
+  var out = ""
+  for name in machines.keys().sorted_by(name => machines[name].eviction.version) {
+    Waiting { machine, owner, eviction } = machines[name]
+    out.add("  waiting {name} {machine_text(machine, owner)}\n")
+    out.add("    v{eviction.version} {eviction.scheduler} evicted {name} from {eviction.host}\n")
+  }
+
+  out
+}
 
 // The outcomes are those of the plan's parts, in order.
 pub fn commit(scheduler: Str, plan: [Part], outcomes: [Outcome]) -> Text {
@@ -41,7 +53,7 @@ fn add_blame(edit out: Text, plan: [Part], blame: Blame) {
   }
 }
 
-// Lists the hosts, each with its machines, in order of their names.
+// Lists the hosts, each with its machines, in order of their names, and then the waiting machines.
 pub fn inventory(inventory: Inventory) -> Text {
   machines = inventory.machines
   residents = machines.keys().sorted().group_by(name => copy machines[name].host)
@@ -59,6 +71,7 @@ pub fn inventory(inventory: Inventory) -> Text {
     }
   }
 
+  out.add(waiting(inventory.waiting))
   out
 }
 

@@ -134,7 +134,8 @@ pub spec fn fits(fleet: Fleet, scheduler: Str, part: Part, spared: Set<Text>) ->
 pub spec fn makes_sense(fleet: Fleet, scheduler: Str, part: Part) -> Bool {
   every name, proposal in part.proposals {
     match proposal {
-      :place(new) => not fleet.machines.has(name) and fleet.hosts.has(new.host)
+      :place(new) =>
+        not fleet.machines.has(name) and not fleet.waiting.has(name) and fleet.hosts.has(new.host)
       :move(host) => may_touch(fleet, scheduler, name) and fleet.hosts.has(host)
       :remove => may_touch(fleet, scheduler, name)
     }

@@ -1,6 +1,7 @@
 // Small worlds for generated tests, in which proposals often meet, and a slow check of the rules.
 import random
 import ./fleet { Fleet }
+import ./ledger { Event }
 import ./model { Host, Inventory, Machine, Part, Placement, Proposal, Resources }
 
 pub type MachineName = a | b | c | d | e | f
@@ -35,6 +36,11 @@ pub fn on(host: Str, memory: Int, cpus: Int, priority: Int = 0, apart: Str = "")
 
 pub fn owned(owner: Str, placement: Placement) -> Placement {
   Placement { ..placement, owner: Text(owner) }
+}
+
+// A placement as it was saved before there were owners.
+pub fn ownerless(name: Str, placement: Placement) -> Event {
+  :part_accepted("old", Map.of_pairs([(Text(name), :runs(placement))]))
 }
 
 pub fn Shape.on(self, host: HostName) -> Placement {
@@ -93,6 +99,15 @@ pub fn fleet_with(machines: [(Str, Placement)]) -> Fleet {
   fleet
 }
 
+pub fn inventory_of(fleet: Fleet) -> Inventory {
+  Inventory {
+    version: 0,
+    hosts: fleet.hosts,
+    machines: fleet.machines,
+    waiting: fleet.waiting.by_name,
+  }
+}
+
 // The spec's rules, worked out with no index or running total.
 pub fn is_legal(hosts: Map<Text, Host>, machines: Map<Text, Placement>) -> Bool {
   if machines.any((_, placed) => not hosts.has(placed.host)) { return false }
@@ -121,7 +136,8 @@ pub fn carried_out(now: Inventory, scheduler: Str, part: Part) -> Map<Text, Plac
   for name, proposal in part.proposals {
     if barring_owner(now, scheduler, name) is not none { return none }
     match proposal {
-      :place(placement) => if after.put(name, owned(scheduler, placement)) is not none {
+      :place(placement) => if after.put(name, owned(scheduler, placement)) is not none
+          or now.waiting.has(name) {
         return none
       }
       :move(host) => {

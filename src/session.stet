@@ -28,8 +28,10 @@ pub fn run(edit ledger: Ledger, statements: [Statement]) -> Transcript {
 fn perform(edit ledger: Ledger, action: Action, edit transcript: Transcript) {
   match action {
     :set_host(name, host) => ledger.set_host(name, host)
-    :snapshot(scheduler) =>
+    :snapshot(scheduler) => {
       transcript.text.add(report.snapshot(scheduler, ledger.take_snapshot(scheduler)))
+      transcript.text.add(report.waiting(ledger.fleet.waiting.owned_by(scheduler)))
+    }
     :commit(scheduler, plan) => {
       outcomes = ledger.commit(scheduler, plan)
       if outcomes.any(outcome => outcome is :rejected(_)) { transcript.has_rejections = true }

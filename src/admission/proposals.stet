@@ -102,7 +102,7 @@ fn resolve(fleet: Fleet, scheduler: Str, name: Str, proposal: Proposal) -> Fate 
 
   placement = match proposal {
     :place(placement) => {
-      if fleet.machines.has(name) { fail Obstacle.name_taken(name) }
+      if fleet.has_machine(name) { fail Obstacle.name_taken(name) }
       Placement { ..placement, owner: Text(scheduler) }
     }
     :move(host) => {
