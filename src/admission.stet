@@ -108,7 +108,7 @@ pub fn decide(fleet: Fleet, scheduler: Str, part: Part, spared: Set<Text>) -> Ve
   claim if result is :accepted(batch) {
     every name, proposal in part.proposals {
       batch.get(name) is some(fate)
-        and is_carried_out(scheduler, proposal, fleet.machines.get(name), fate.placement())
+        and is_carried_out(fleet, scheduler, name, proposal, fate.placement())
     }
   }
 
@@ -116,7 +116,7 @@ pub fn decide(fleet: Fleet, scheduler: Str, part: Part, spared: Set<Text>) -> Ve
   claim if result is :accepted(batch) {
     every name, fate in batch {
       part.proposals.has(name)
-        or (fate is :evicted and may_evict(fleet.machines, part, name) and not spared.has(name))
+        or (fate is :evicted and may_evict(fleet, part, name) and not spared.has(name))
     }
   }
 

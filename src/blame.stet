@@ -3,8 +3,8 @@
 import ./admission { Clash, Obstacle, Shortage }
 import ./fleet { Fleet }
 import ./forgone { Forgone, PartIndex }
-import ./history { Entry, History }
-import ./model { Part, Placement, Version }
+import ./history { Entry, History, MachineChange }
+import ./model { Part, Version }
 import ./rules { Stage }
 
 // What brought an obstacle about. Both lists are empty if it would be there without them.
@@ -32,11 +32,11 @@ pub fn Hindsight.blame(self, part: Part, obstacle: Obstacle) -> Blame {
 
   match obstacle {
     :name_taken(name) => Blame {
-      spoilers: listed(@cause(name, placement => placement is not none)),
+      spoilers: listed(@cause(name, change => change.had_machine())),
       follows_from: listed(@forgone.effects_on(name).removed),
     }
     :no_machine(name) => Blame {
-      spoilers: listed(@cause(name, placement => placement is none)),
+      spoilers: listed(@cause(name, change => not change.had_machine())),
       follows_from: listed(@forgone.effects_on(name).placed),
     }
     :machine_changed(name) => Blame {
@@ -49,7 +49,10 @@ pub fn Hindsight.blame(self, part: Part, obstacle: Obstacle) -> Blame {
         listed(@forgone.effects_on(name).placed)
       },
     }
-    :not_owner(_, _) => Blame {}
+
+    // Another commit's change would have made it a changed machine, so all that can be found here
+    // is this commit's eviction of it.
+    :not_owner(name, _) => Blame { spoilers: @history.changes_to(:machine(name), @snapshot) }
     :no_host(_) => Blame {}  // Hosts are never removed.
     :no_room(shortage) => @shortage_blame(part, shortage)
     :shared_rack(clash) => if part.proposals.has(clash.rival) {
@@ -71,12 +74,13 @@ fn listed<T>(take item: T?) -> List<T> {
 }
 
 // For a machine that's in the way now, returns the change that last put it there. That's none if it
-// was already in the way in the snapshot, even if it has left and come back.
-fn Hindsight.cause(self, name: Str, is_in_way: fn(Placement?) -> Bool) -> Entry? {
+// was already in the way in the snapshot, even if it has left and come back. `was_in_way` says
+// whether it was just before a change.
+fn Hindsight.cause(self, name: Str, was_in_way: fn(MachineChange) -> Bool) -> Entry? {
   var cause: Entry? = none
   for at, entry in @history.changes_to(:machine(name), @snapshot) {
     :machine(change) = entry.change else panic("a machine has only machine changes")
-    if not is_in_way(change.before) { cause = entry } else if at == 0 { return none }
+    if not was_in_way(change) { cause = entry } else if at == 0 { return none }
   }
 
   cause
@@ -84,8 +88,8 @@ fn Hindsight.cause(self, name: Str, is_in_way: fn(Placement?) -> Bool) -> Entry?
 
 fn Hindsight.clash_cause(self, clash: Clash) -> Entry? {
   rival = @fleet.machines[clash.rival].machine
-  @cause(clash.rival, placement => {
-    placement is some(placed)
+  @cause(clash.rival, change => {
+    change.before is some(placed)
       and placed.machine == rival
       and @fleet.hosts[placed.host].rack == clash.seat.rack
   })
@@ -105,8 +109,8 @@ fn Hindsight.shortage_blame(self, part: Part, shortage: Shortage) -> Blame {
     if taken == 0 or not shortage.counts(part, @spared, name, current.machine) { continue }
 
     // Its like took the same room, whoever owned that.
-    arrival = @cause(name, placement => {
-      placement is some(placed)
+    arrival = @cause(name, change => {
+      change.before is some(placed)
         and placed.host == current.host
         and placed.machine == current.machine
     })

@@ -3,7 +3,7 @@ import random
 import ./fleet { Seat }
 import ./history { Change, HostChange, MachineChange }
 import ./ledger { Ledger, Outcome, Rejection }
-import ./model { Host, Inventory, Proposal, Resource, Resources }
+import ./model { Host, Inventory, Placement, Proposal, Resource, Resources }
 import ./report
 import ./samples {
   HostName, barring_owner, carried_out, draw_plan, evictable, host, on, ownerless, without,
@@ -270,30 +270,37 @@ fn Model.blame(self, obstacle: Obstacle) -> Blame {
       spoilers: if has_name(@seen, name) {
         []
       } else {
-        @last_change(name, made => made.before is none)
+        @last_change(name, made => made.before is none and made.waited is none)
       },
       follows_from: @latest(name, proposal => proposal is :remove),
     }
     :no_machine(name) => Blame {
-      spoilers: if @seen.machines.has(name) { @last_change(name, _ => true) } else { [] },
+      spoilers: if has_name(@seen, name) { @last_change(name, _ => true) } else { [] },
       follows_from: @latest(name, proposal => proposal is :place(_)),
     }
     :machine_changed(name) => Blame {
       spoilers: @changes_to(name, _ => true),
       follows_from: @latest(name, proposal => proposal is :place(_) and not has_name(@now, name)),
     }
-    :not_owner(_, _) | :no_host(_) => Blame {}
+    :not_owner(name, _) => Blame {
+      spoilers: @changes_to(name, made => made.scheduler == "me" and made.fate is :evicted),
+    }
+    :no_host(_) => Blame {}
   }
+}
+
+// Whether another commit has changed the machine, and the plan has done no more than make it wait.
+fn Model.has_changed(self, name: Str) -> Bool {
+  others = @changes_to(name, made => made.scheduler != "me")
+  own = @changes_to(name, made => made.scheduler == "me")
+  not others.is_empty() and (own.is_empty() or @now.waiting.has(name))
 }
 
 // The reasons that the part's names give. A changed machine hides the others.
 fn Model.bad_names(self) -> List<Obstacle> {
   var changed = List<Obstacle>(), others = List<Obstacle>()
   for name, proposal in @judged().proposals {
-    last = @changes_to(name, _ => true).last()?.change
-    if proposal is not :place(_) and last is some(:machine(made)) and made.scheduler != "me" {
-      changed.push(:machine_changed(name))
-    }
+    if proposal is not :place(_) and @has_changed(name) { changed.push(:machine_changed(name)) }
 
     if proposal is not :place(_) and barring_owner(@now, "me", name) is some(owner) {
       others.push(:not_owner(name, owner))
@@ -302,7 +309,7 @@ fn Model.bad_names(self) -> List<Obstacle> {
 
     match proposal {
       :place(_) if has_name(@now, name) => others.push(:name_taken(name))
-      :move(_) | :remove if not @now.machines.has(name) => others.push(:no_machine(name))
+      :move(_) | :remove if not has_name(@now, name) => others.push(:no_machine(name))
       :place(Placement { host, .. }) | :move(host) => if not @now.hosts.has(host) {
         others.push(:no_host(host))
       }
@@ -437,7 +444,7 @@ test "the drawn races have every kind of reason, with every kind of cause that i
 
   var expected =
     Set.of<Text>(["changed: machine", "changed: part", "host: nothing", "memory: cut", "cpus: cut"])
-  expected.add("owner: nothing")
+  expected.extend(["owner: nothing", "owner: machine"])
   for reason in ["memory", "cpus", "rack", "taken", "missing"] {
     for cause in ["nothing", "part", "machine"] { expected.add("{reason}: {cause}") }
   }

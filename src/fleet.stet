@@ -263,7 +263,7 @@ pub fn Fleet.apply(edit self, batch: Batch) {
   }
 }
 
-// Takes a machine off its host, if it has one.
+// Takes a machine off its host or the waitlist, if it's on either.
 fn Fleet.lift(edit self, name: Str) {
   claim identical(@hosts, old @hosts)
   claim not @machines.has(name)
@@ -277,6 +277,7 @@ fn Fleet.lift(edit self, name: Str) {
     }
   }
 
+  @waiting.remove(name)
   Placement { host, machine, .. } = @machines.swap_remove(name) else return
   edit load = @loads[host]
   load.memory -= machine.size.memory

@@ -27,7 +27,7 @@ pub fn Forgone.effects_on(self, name: Str) -> Effects { @by_machine.get(name) el
 pub spec fn Forgone.links(self, name: Str, at: Int) -> Bool { @effects_on(name).has(at) }
 
 // A move is judged from where its machine is now. That stays right for as long as it's needed,
-// since only an accepted part can put the machine anywhere else.
+// since only an accepted part can put the machine anywhere else. A restart leaves no host.
 pub fn Forgone.note_rejected(edit self, fleet: Fleet, at: PartIndex, part: Part) {
   claim every name: Text, other: Int {
     if @links(name, other) {

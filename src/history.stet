@@ -1,9 +1,20 @@
 // The recent changes to the fleet. A snapshot is only a version, since undoing the changes after it
 // gives back what the scheduler saw.
-import ./model { Fate, Host, Inventory, Placement, Version }
+import ./model { Fate, Host, Inventory, Placement, Version, Waiting }
 
 pub data HostChange { name: Text, before: Host?, after: Host }
-pub data MachineChange { name: Text, scheduler: Text, before: Placement?, fate: Fate }
+
+pub data MachineChange {
+  name: Text,
+  scheduler: Text,
+  before: Placement?,
+  fate: Fate,
+  waited: Frozen<Waiting>? = none,  // what it was instead, if it was on no host
+}
+
+// Whether there was a machine of this name before the change.
+pub fn MachineChange.had_machine(self) -> Bool { @before is not none or @waited is not none }
+
 pub type Change = host(HostChange) | machine(MachineChange)
 
 // The change is shared, since any number of reasons may blame it.
@@ -95,7 +106,7 @@ pub fn History.rewind(self, edit inventory: Inventory, to: Version) {
       :host(change) => restore(edit inventory.hosts, change.name, change.before)
       :machine(change) => {
         restore(edit inventory.machines, change.name, change.before)
-        inventory.waiting.swap_remove(change.name)
+        restore(edit inventory.waiting, change.name, change.waited?.value)
       }
     }
 

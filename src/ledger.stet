@@ -48,6 +48,10 @@ data Transaction {
   snapshot: Version,
   start: Version,  // The changes after this one are the transaction's own.
 
+  // The plan's machines that other commits have changed. They're found before any part is tried,
+  // since an eviction of one would hide that change behind a later one.
+  changed: Set<Text>,
+
   // The machines of its accepted parts. Evicting one would leave a group half placed.
   spared: Set<Text> = Set(),
   forgone: Forgone = Forgone.new(),
@@ -161,7 +165,8 @@ pub fn Ledger.commit(edit self, scheduler: Str, plan: [Part]) -> List<Outcome> {
   }
 
   snapshot = @snapshots.get(scheduler) else fail NoSnapshot { scheduler }
-  var transaction = Transaction { scheduler, snapshot, start: @history.version }
+  changed = changed_machines(@history, snapshot, plan)
+  var transaction = Transaction { scheduler, snapshot, start: @history.version, changed }
   var outcomes = List<Outcome>()
   spec var course = Course { stages: [transaction.stage(@fleet)] }
   for at, part in plan {
@@ -170,7 +175,7 @@ pub fn Ledger.commit(edit self, scheduler: Str, plan: [Part]) -> List<Outcome> {
     invariant identical(@snapshots, old @snapshots)
     invariant transaction.scheduler == scheduler
     invariant transaction.snapshot == snapshot and transaction.start == (old @history).version
-    invariant transaction.tracks(old self, self) and transaction.accounts_for(old self, self)
+    invariant transaction.accounts_for(old self, self)
     invariant every name: Text {
       transaction.spared.has(name) == is_named(plan, outcomes, 0, name)
     }
@@ -188,7 +193,7 @@ pub fn Ledger.commit(edit self, scheduler: Str, plan: [Part]) -> List<Outcome> {
 
     spec before = transaction.stage(@fleet)
     prove if fits(@fleet, scheduler, part, transaction.spared) {
-      is_overtaken(@history, transaction, part)
+      is_overtaken(self, transaction, part)
         == is_stale(old self, scheduler, part, transaction.spared)
     }
 
@@ -229,7 +234,7 @@ fn Ledger.commit_part(edit self, edit transaction: Transaction, part: Part) -> O
   // commit has changed a machine that it moves or removes.
   claim (result is :accepted(_))
     == (fits(old @fleet, transaction.scheduler, part, old transaction.spared)
-      and not is_overtaken(old @history, old transaction, part))
+      and not is_overtaken(old self, old transaction, part))
 
   claim if result is :accepted(_) {
     is_applied(
@@ -258,7 +263,7 @@ fn Ledger.commit_part(edit self, edit transaction: Transaction, part: Part) -> O
     }
   }
 
-  stale = stale_proposals(@history, transaction, part)
+  stale = @stale_proposals(transaction, part)
   if not stale.is_empty() { return @rejected(transaction, part, stale) }
 
   match admission.decide(@fleet, transaction.scheduler, part, transaction.spared) {
@@ -302,19 +307,36 @@ fn Ledger.rejected(self, transaction: Transaction, part: Part, obstacles: [Obsta
   }))
 }
 
+// The machines that a plan moves or removes, and that have changed since the snapshot.
+fn changed_machines(history: History, snapshot: Version, plan: [Part]) -> Set<Text> {
+  var changed = Set<Text>()
+  for part in plan {
+    for name, proposal in part.proposals {
+      if proposal is not :place(_) and history.last_change(:machine(name)) > snapshot {
+        changed.add(name)
+      }
+    }
+  }
+
+  changed
+}
+
 // Finds the moves and removals of machines that another commit has changed since the snapshot.
 // By now, such a name may even belong to a different machine.
-fn stale_proposals(history: History, transaction: Transaction, part: Part) -> List<Obstacle> {
-  claim result.is_empty() == not is_overtaken(history, transaction, part)
+fn Ledger.stale_proposals(self, transaction: Transaction, part: Part) -> List<Obstacle> {
+  claim result.is_empty() == not is_overtaken(self, transaction, part)
 
   part.proposals.filter_map((name, proposal) => {
-    if proposal is :place(_) { return none }
-    changed = history.last_change(:machine(name))
-    if transaction.snapshot < changed <= transaction.start {
-      Obstacle.machine_changed(name)
-    } else {
-      none
+    if proposal is :place(_) or not transaction.changed.has(name) or transaction.spared.has(name) {
+      return none
     }
+
+    // One that this commit's eviction has deleted is just missing.
+    if not @fleet.has_machine(name) and @history.last_change(:machine(name)) > transaction.start {
+      return none
+    }
+
+    Obstacle.machine_changed(name)
   })
 }
 
@@ -389,10 +411,11 @@ fn Ledger.apply_batch(edit self, scheduler: Str, batch: Batch) {
     }
 
     before = copy @fleet.machines.get(name)
+    waited = @fleet.waiting.get(name).map(waiting => Frozen.of(copy waiting))
 
     // A move to the machine's own host is no change, and shouldn't spoil anyone's plan.
-    if before != fate.placement() {
-      @history.add(:machine(MachineChange { name, scheduler, before, fate }))
+    if before != fate.placement() or waited is not none {
+      @history.add(:machine(MachineChange { name, scheduler, before, fate, waited }))
     }
 
     if fate is :evicted and before is some(placed) and placed.owner is some(owner) {

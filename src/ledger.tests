@@ -1,7 +1,7 @@
 import bytes
 import random
 import ./fleet { Unfit }
-import ./model { Placement }
+import ./model { Placement, Proposal }
 import ./report
 import ./samples {
   HostName, MachineName, Small, Wishes, draw_plan, host, is_legal, on, owned, ownerless, part,
@@ -89,6 +89,60 @@ test "a machine belongs to the scheduler that placed it, whoever moves it" {
   expect ledger.accepts([move("a", "h2"), place("b", owned("other", on("h1", 1, 1)))])
     == [true, true]
   expect ledger.fleet.machines["a"].owner == "other" and ledger.fleet.machines["b"].owner == "me"
+}
+
+// "me" has a fresh snapshot, and its machine "x" has been evicted from h1, which is now full.
+fn sample_with_waiting(x: Placement) -> Ledger {
+  var ledger = sample()
+  expect ledger.accepts([place("x", x)]) == [true]
+  ledger.other_commits([place("high", on("h1", 4, 4, priority: 9), true)])
+  _ = ledger.take_snapshot("me")
+  ledger
+}
+
+test "a waiting machine takes no seat, and needs one to restart" {
+  var ledger = sample_with_waiting(on("h1", 1, 1, apart: "db"))
+  expect ledger.accepts([place("a", on("h2", 4, 4, apart: "db")), move("x", "h2"), move("x", "h3")])
+    == [true, false, true]
+  expect ledger.fleet.machines["x"] == owned("me", on("h3", 1, 1, apart: "db"))
+  expect ledger.inventory().waiting.is_empty()
+}
+
+test "a rejected group restarts nothing, and gives nothing up" {
+  var ledger = sample_with_waiting(on("h1", 1, 1))
+  before = ledger.inventory()
+  group = part([("x", each(Proposal.move("h2"), :remove)), ("a", :place(on("h1", 1, 1)))])
+  expect ledger.accepts([group]) == [false]
+  expect ledger.inventory() == before
+}
+
+test "a restart evicts by the waiting machine's priority, and is then spared" {
+  var ledger = sample_with_waiting(on("h1", 4, 4, priority: 1))
+  ledger.other_commits([place("equal", on("h2", 1, 1, priority: 1)), place("low", on("h3", 1, 1))])
+  plan = [move("x", "h2"), move("x", "h3"), place("a", on("h3", 1, 1, priority: 2))]
+  expect ledger.accepts(plan.map(step => Part { ..step, may_evict: true })) == [false, true, false]
+  expect ledger.inventory().waiting.keys() == ["low"]
+}
+
+test "a restart or a removal is a change, which an earlier snapshot doesn't show" {
+  var ledger = sample_with_waiting(on("h1", 1, 1))
+  seen = ledger.inventory()
+  _ = ledger.take_snapshot("late")
+  expect ledger.accepts([each(move("x", "h2"), remove("x"))]) == [true]
+  expect ledger.view("late") == seen
+  expect ledger.commit("late", [remove("x")])
+    is [:rejected([Rejection { obstacle: :machine_changed("x"), .. }])]
+}
+
+test "a plan's own eviction of a machine doesn't hide another commit's change to it" {
+  var ledger = sample()
+  expect ledger.accepts([place("x", on("h1", 4, 4))]) == [true]
+  _ = ledger.take_snapshot("me")
+  ledger.other_commits([move("x", "h2")])
+  plan = [place("a", on("h2", 1, 1, priority: 1), true), each(move("x", "h3"), remove("x"))]
+  [:accepted(_), :rejected([rejection])] = ledger.commit("me", plan) else panic("x was touched")
+  expect rejection.obstacle == :machine_changed("x")
+  expect rejection.blame.spoilers.map(entry => entry.version) == [5, 7]
 }
 
 test "a snapshot stays as it was, and holds the history until it's used up" {
@@ -193,11 +247,18 @@ test "a clash blames a rival that replaced a harmless machine of the same name" 
 }
 
 test "a move of a machine that the plan has evicted blames that eviction" {
-  var ledger = sample([("x", on("h1", 4, 4))])
+  var ledger = sample(), obstacle = Obstacle.not_owner("x", "other")
+  if each(true, false) {
+    ledger.other_commits([place("x", on("h1", 4, 4))])
+  } else {
+    ledger.replay(ownerless("x", on("h1", 4, 4)))
+    obstacle = :no_machine("x")
+  }
+
+  _ = ledger.take_snapshot("me")
   outcomes = ledger.commit("me", [place("a", on("h1", 1, 1, priority: 1), true), move("x", "h2")])
   [:accepted([_, eviction]), :rejected(rejections)] = outcomes else panic("x wasn't evicted")
-  expect rejections
-    == [Rejection { obstacle: :no_machine("x"), blame: Blame { spoilers: [eviction] } }]
+  expect rejections == [Rejection { obstacle, blame: Blame { spoilers: [eviction] } }]
 }
 
 fn memory_of(outcomes: List<Outcome>) -> Int {
@@ -245,7 +306,7 @@ type Contest {
   ledger: Ledger,
   now: Inventory,
   seen: Map<Scheduler, Inventory> = Map(),
-  touched: Map<Scheduler, Set<Text>> = Map(),  // the machines that another has been last to change
+  touched: Map<Scheduler, Set<Text>> = Map(),  // the machines that another has changed
 }
 
 fn Contest.new() -> Contest {
@@ -288,7 +349,7 @@ fn Contest.commit(edit self, scheduler: Scheduler, plan: [Part]) {
   var spared = Set<Text>()
   for at, proposed in plan {
     is_stale = proposed.proposals.any((name, proposal) => {
-      proposal is not :place(_) and @touched[scheduler].has(name)
+      proposal is not :place(_) and @touched[scheduler].has(name) and not spared.has(name)
     })
 
     after = if is_stale { none } else { settled(@now, scheduler.name, proposed, spared) }
@@ -296,6 +357,7 @@ fn Contest.commit(edit self, scheduler: Scheduler, plan: [Part]) {
       :accepted(entries) => {
         @follow(scheduler, proposed, entries)
         expect @now.machines == after
+        expect not @now.waiting.any((name, _) => proposed.proposals.has(name))
         spared.extend(proposed.proposals.keys())
       }
       :rejected(rejections) => {
@@ -324,7 +386,8 @@ fn Contest.follow(edit self, scheduler: Scheduler, proposed: Part, entries: [Ent
     :machine(change) = entry.change else panic("a commit changed a host")
     expect entry.version == @now.version + 1 and change.scheduler == scheduler.name
     expect change.before == @now.machines.get(change.name) and not changed.has(change.name)
-    expect change.before != change.fate.placement()
+    expect change.waited?.value == @now.waiting.swap_remove(change.name)
+    expect change.before != change.fate.placement() or change.waited is not none
     expect (change.fate is :evicted) == not proposed.proposals.has(change.name)
 
     @now.version += 1
@@ -348,8 +411,9 @@ fn Contest.follow(edit self, scheduler: Scheduler, proposed: Part, entries: [Ent
     changed.add(change.name)
   }
 
-  for other in Scheduler.all { @touched[other].add_all(changed) }
-  @touched[scheduler] = @touched[scheduler].difference(changed)
+  for other in Scheduler.all {
+    if other != scheduler { @touched[other].add_all(changed) }
+  }
 }
 
 test "competing schedulers get what still fits, and are told what spoiled the rest" (

@@ -56,7 +56,8 @@ pub fn Fate.placement(self) -> read Placement? {
   }
 }
 
-// What a scheduler asks for one machine. A move names the new host.
+// What a scheduler asks for one machine. A move names the new host, and restarts a machine
+// that's waiting.
 pub type Proposal = place(Placement) | move(Text) | remove
 
 // The unit that's accepted or rejected: a group, or an independent proposal by itself.

@@ -120,6 +120,8 @@ fn entry_text(entry: Entry) -> Text {
 
 fn machine_change_text(change: MachineChange) -> Text {
   match (change.before, change.fate) {
+    (none, :runs(after)) if change.waited is not none => "restarted {change.name} on {after.host}"
+    (none, :removed) if change.waited is not none => "removed {change.name}"
     (none, :runs(after)) => "placed {change.name} on {after.host}"
     (some(before), :runs(after)) => "moved {change.name} from {before.host} to {after.host}"
     (some(before), :removed) => "removed {change.name} from {before.host}"

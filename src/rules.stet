@@ -59,12 +59,7 @@ pub spec fn is_applied(scheduler: Str, part: Part, before: Stage, after: Stage) 
   identical(after.fleet.hosts, before.fleet.hosts) and every name: Text {
     after.spared.has(name) == (before.spared.has(name) or part.proposals.has(name))
       and if part.proposals.get(name) is some(proposal) {
-        is_carried_out(
-          scheduler,
-          proposal,
-          before.fleet.machines.get(name),
-          after.fleet.machines.get(name),
-        )
+        is_carried_out(before.fleet, scheduler, name, proposal, after.fleet.machines.get(name))
       } else {
         after.fleet.machines.get(name) == before.fleet.machines.get(name)
           or (before.fleet.machines.get(name) is some(victim)
@@ -75,49 +70,54 @@ pub spec fn is_applied(scheduler: Str, part: Part, before: Stage, after: Stage) 
   }
 }
 
-// Whether a machine's placement went from `before` to `after` as the proposal asked.
+// Whether a machine of this fleet ends up as the proposal asked.
 pub spec fn is_carried_out(
+  fleet: Fleet,
   scheduler: Str,
+  name: Str,
   proposal: Proposal,
-  before: Placement?,
   after: Placement?,
 ) -> Bool {
   match proposal {
-    :place(placement) => before is none
+    :place(placement) => not exists(fleet, name)
       and after == Placement { ..placement, owner: Text(scheduler) }
-    :move(host) => before is some(was) and after == Placement { ..was, host }
-    :remove => before is not none and after is none
+    :move(_) | :remove => exists(fleet, name) and after == destination(fleet, name, proposal)
   }
 }
 
-// Whether the part asked to evict, places or moves something, and all of that outranks this
-// machine.
-pub spec fn may_evict(machines: Map<Text, Placement>, part: Part, name: Str) -> Bool {
+pub spec fn exists(fleet: Fleet, name: Str) -> Bool {
+  fleet.machines.has(name) or fleet.waiting.has(name)
+}
+
+// Whether the part asked to evict, places, moves or restarts something, and all of that outranks
+// this machine.
+pub spec fn may_evict(fleet: Fleet, part: Part, name: Str) -> Bool {
   part.may_evict
-    and machines.get(name) is some(victim)
+    and fleet.machines.get(name) is some(victim)
     and not victim.machine.is_protected
     and (any _, proposal in part.proposals { proposal is not :remove })
     and every other, proposal in part.proposals {
-      match proposal {
-        :place(placement) => placement.machine.priority > victim.machine.priority
-        :move(_) =>
-          machines.get(other) is some(moved) and moved.machine.priority > victim.machine.priority
-        :remove => true
-      }
+      proposal is :remove
+        or (destination(fleet, other, proposal) is some(new)
+          and new.machine.priority > victim.machine.priority)
     }
 }
 
 // Whether the part neither names this machine nor may evict it. `spared` has the machines of its
 // commit's earlier accepted parts.
 pub spec fn must_stay(fleet: Fleet, part: Part, spared: Set<Text>, name: Str) -> Bool {
-  not part.proposals.has(name) and (spared.has(name) or not may_evict(fleet.machines, part, name))
+  not part.proposals.has(name) and (spared.has(name) or not may_evict(fleet, part, name))
 }
 
 // Where a proposal would put its machine.
 pub spec fn destination(fleet: Fleet, name: Str, proposal: Proposal) -> Placement? {
   match proposal {
     :place(placement) => placement
-    :move(host) => Placement { host, machine: (try fleet.machines.get(name)).machine }
+    :move(host) => if fleet.waiting.get(name) is some(waiting) {
+      Placement { host, machine: waiting.machine, owner: waiting.owner }
+    } else {
+      Placement { ..(try fleet.machines.get(name)), host }
+    }
     :remove => none
   }
 }
@@ -134,16 +134,16 @@ pub spec fn fits(fleet: Fleet, scheduler: Str, part: Part, spared: Set<Text>) ->
 pub spec fn makes_sense(fleet: Fleet, scheduler: Str, part: Part) -> Bool {
   every name, proposal in part.proposals {
     match proposal {
-      :place(new) =>
-        not fleet.machines.has(name) and not fleet.waiting.has(name) and fleet.hosts.has(new.host)
+      :place(new) => not exists(fleet, name) and fleet.hosts.has(new.host)
       :move(host) => may_touch(fleet, scheduler, name) and fleet.hosts.has(host)
       :remove => may_touch(fleet, scheduler, name)
     }
   }
 }
 
-// Whether the machine exists, and isn't another scheduler's protected one.
+// Whether the machine exists, and isn't another scheduler's waiting or protected one.
 pub spec fn may_touch(fleet: Fleet, scheduler: Str, name: Str) -> Bool {
+  if fleet.waiting.get(name) is some(waiting) { return waiting.owner == scheduler }
   fleet.machines.get(name) is some(placed)
     and (not placed.machine.is_protected or placed.owner is none or placed.owner == scheduler)
 }

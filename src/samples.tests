@@ -124,13 +124,14 @@ pub fn is_legal(hosts: Map<Text, Host>, machines: Map<Text, Placement>) -> Bool 
   }))
 }
 
-// The owner of a machine, if that's another scheduler and the machine is protected.
+// The owner of a machine, if that's another scheduler and the machine is waiting or protected.
 pub fn barring_owner(now: Inventory, scheduler: Str, name: Str) -> Text? {
+  if now.waiting.get(name) is some(waiting) and waiting.owner != scheduler { return waiting.owner }
   placed = try now.machines.get(name)
   if placed.machine.is_protected and placed.owner != scheduler { placed.owner } else { none }
 }
 
-// The machines once every proposal is carried out, or none if one of them makes no sense.
+// The running machines once every proposal is carried out, or none if one of them makes no sense.
 pub fn carried_out(now: Inventory, scheduler: Str, part: Part) -> Map<Text, Placement>? {
   var after = copy now.machines
   for name, proposal in part.proposals {
@@ -140,11 +141,13 @@ pub fn carried_out(now: Inventory, scheduler: Str, part: Part) -> Map<Text, Plac
           or now.waiting.has(name) {
         return none
       }
-      :move(host) => {
+      :move(host) => if now.waiting.get(name) is some(waiting) {
+        after[name] = owned(waiting.owner, Placement { host, machine: waiting.machine })
+      } else {
         edit placed = try after.get(name)
         placed.host = host
       }
-      :remove => _ = try after.swap_remove(name)
+      :remove => if not now.waiting.has(name) { _ = try after.swap_remove(name) }
     }
   }
 

@@ -31,3 +31,10 @@ pub fn Waitlist.add(edit self, name: Str, waiting: Waiting) {
   @by_name[name] = waiting
   @by_owner.get_or_insert(waiting.owner, Set()).add(name)
 }
+
+// Takes a machine off the list, if it's there.
+pub fn Waitlist.remove(edit self, name: Str) {
+  Waiting { owner, .. } = @by_name.swap_remove(name) else return
+  @by_owner[owner].swap_remove(name)
+  if @by_owner[owner].is_empty() { @by_owner.swap_remove(owner) }
+}

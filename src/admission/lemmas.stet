@@ -15,7 +15,7 @@ proof fn permit_follows_the_rule(
   require if permit.below is some(lowest) { is_lowest(lowest, arrivals) }
   claim every name, placed in fleet.machines {
     permit.covers(name, placed.machine)
-      == (may_evict(fleet.machines, part, name) and not permit.spared.has(name))
+      == (may_evict(fleet, part, name) and not permit.spared.has(name))
   }
 }
 

@@ -36,7 +36,7 @@ fn resolve_all(
       every done, asked in part.proposals {
         if part.proposals.position(done) is some(i) and i < at {
           batch.get(done) is some(fate)
-            and is_carried_out(scheduler, asked, fleet.machines.get(done), fate.placement())
+            and is_carried_out(fleet, scheduler, done, asked, fate.placement())
         }
       }
     }
@@ -71,7 +71,7 @@ fn resolve_all(
 spec fn is_resolved(fleet: Fleet, scheduler: Str, part: Part, batch: Batch) -> Bool {
   (every name, _ in batch { part.proposals.has(name) }) and every name, proposal in part.proposals {
     batch.get(name) is some(fate)
-      and is_carried_out(scheduler, proposal, fleet.machines.get(name), fate.placement())
+      and is_carried_out(fleet, scheduler, name, proposal, fate.placement())
   }
 }
 
@@ -105,12 +105,14 @@ fn resolve(fleet: Fleet, scheduler: Str, name: Str, proposal: Proposal) -> Fate 
       if fleet.has_machine(name) { fail Obstacle.name_taken(name) }
       Placement { ..placement, owner: Text(scheduler) }
     }
-    :move(host) => {
-      current = fleet.machines.get(name) else fail Obstacle.no_machine(name)
+    :move(host) => if fleet.machines.get(name) is some(current) {
       Placement { ..current, host }
+    } else {
+      waiting = fleet.waiting.get(name) else fail Obstacle.no_machine(name)
+      Placement { host, machine: waiting.machine, owner: waiting.owner }
     }
     :remove => {
-      if not fleet.machines.has(name) { fail Obstacle.no_machine(name) }
+      if not fleet.has_machine(name) { fail Obstacle.no_machine(name) }
       return :removed
     }
   }
@@ -121,6 +123,7 @@ fn resolve(fleet: Fleet, scheduler: Str, name: Str, proposal: Proposal) -> Fate 
 
 // The only scheduler that may move or remove a machine, or none if any may.
 fn reserved_for(fleet: Fleet, name: Str) -> Str? {
+  if fleet.waiting.get(name) is some(waiting) { return waiting.owner }
   placed = try fleet.machines.get(name)
   if placed.machine.is_protected { placed.owner } else { none }
 }

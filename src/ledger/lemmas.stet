@@ -3,23 +3,14 @@ part of ledger
 
 spec fn Transaction.stage(self, fleet: Fleet) -> Stage { Stage { fleet, spared: @spared } }
 
-// Whether the history still tells which machines other commits have changed.
-spec fn Transaction.tracks(self, first: Ledger, now: Ledger) -> Bool {
-  @start <= now.history.version and every name: Text {
-    if @spared.has(name) {
-      not @snapshot < now.history.last_change(:machine(name)) <= @start
-    } else {
-      not now.fleet.machines.has(name)
-        or now.history.last_change(:machine(name)) == first.history.last_change(:machine(name))
-    }
-  }
-}
-
-// The same as `is_stale`, in terms of the history as it is partway through a commit.
-spec fn is_overtaken(history: History, transaction: Transaction, part: Part) -> Bool {
+// The same as `is_stale`, in terms of the ledger as it is partway through a commit.
+spec fn is_overtaken(now: Ledger, transaction: Transaction, part: Part) -> Bool {
   any name, proposal in part.proposals {
     proposal is not :place(_)
-      and transaction.snapshot < history.last_change(:machine(name)) <= transaction.start
+      and transaction.changed.has(name)
+      and not transaction.spared.has(name)
+      and (now.fleet.has_machine(name)
+        or now.history.last_change(:machine(name)) <= transaction.start)
   }
 }
 
