@@ -37,6 +37,17 @@ const bob = """
   end
   """
 
+// Once ann's plan has evicted `low`, this puts it back in place of her own machine.
+const comeback = """
+  snapshot ann
+  commit ann
+    group back
+      remove a2
+      move low to h2
+    end
+  end
+  """
+
 // A checkpoint is only due once the log has grown by the size of the last one.
 const long: Text =
   "{bob}\n" + List.filled_by(20, i => "host x{i} rack=r3 memory=1 cpus=1\n").join("")
@@ -45,7 +56,14 @@ fn main_with_early_checkpoints() -> u8 { run_command_line(checkpoint_bytes: 1) }
 
 // Runs a test's commands on a machine that has the scripts above, and no store yet.
 fn with_scripts(early_checkpoints: Bool, scene: fn()) {
-  scripts = [("setup", setup), ("ann", ann), ("bob", bob), ("long", long), ("look", "show")]
+  scripts = [
+    ("setup", setup),
+    ("ann", ann),
+    ("bob", bob),
+    ("long", long),
+    ("look", "show"),
+    ("comeback", comeback),
+  ]
   files = scripts.map(((name, text)) => (name, text.bytes))
   if early_checkpoints {
     scenarios.run(main_with_early_checkpoints, autostart: false, files: files, scene)
@@ -189,6 +207,34 @@ fn log_has(path: Str, name: Str) -> Bool {
 
 test "whatever fails, the first script is stored whole or not at all" with scenarios {
   with_scripts(false, () => check_all_or_nothing("run db setup", reads: ["run db look"]))
+}
+
+test "whatever fails, a machine either goes on waiting or is restarted" with scenarios {
+  with_store(each(false, true), () => {
+    expect run_command("run db ann").stdout.contains("ann evicted low")
+    check_all_or_nothing("run db comeback", reads: ["show db", "show db bob"])
+  })
+}
+
+test "a restart and a plan that needs its room act as if one ran after the other" with scenarios {
+  with_store(false, () => {
+    expect run_command("run db ann").stdout.contains("ann evicted low")
+    write_file("grab", "commit bob\nplace b on h2 memory=6 cpus=1\nremove low\nend")
+    check_concurrent("run db comeback", "run db grab", reads: ["show db"])
+  })
+}
+
+test "a checkpoint keeps a machine's eviction when no snapshot needs that history" with scenarios {
+  with_store(true, () => {
+    expect run_command("run db", input: "abort ann\n{long}").exit_code == 0
+    expect log_has("db/ledger.0", "low")  // The checkpoint went there.
+    power_loss()
+    expect run_command("run db", input: "snapshot ann").stdout.lines() == [
+      "snapshot ann at v27",
+      "  waiting low memory=8 cpus=1 priority=0 owner=ann",
+      "    v6 bob evicted low from h2",
+    ]
+  })
 }
 
 // A scheduler that's told that nothing was stored will plan those machines again.

@@ -1,5 +1,6 @@
 #!/bin/sh
-# Takes 100,000 machines on 2,000 hosts through placement, rejection, eviction and checkpoints.
+# Takes 100,000 machines on 2,000 hosts through placement, rejection, eviction, restarts and
+# checkpoints.
 set -eu
 
 # Prints a line for each host and each slot on it, with the host's number for %h and the slot's for %s.
@@ -46,3 +47,26 @@ expect_count 50000 'web evicted'
 expect_count 2000 'memory=200/200 cpus=50/50$'
 expect_count 50000 'machine v.* priority=\(2[5-9]\|[34][0-9]\) '
 expect_count 50000 'machine w'
+expect_count 50000 '^  waiting v.* owner=batch$'
+
+# Everything of batch's that still runs is evicted too.
+{
+  printf 'snapshot web\ncommit web\n'
+  each_slot 1 'place x%h on h%h memory=100 cpus=25 priority=99 evict'
+  echo end
+} | "$PROGRAM" run db > out
+expect_count 50000 'web evicted'
+
+# Looking through the 100,000 waiting machines for each of these would take far too long.
+yes 'snapshot web' | head -n 300000 | "$PROGRAM" run db > out
+expect_count 300000 '^snapshot web'
+expect_count 0 'waiting'
+
+{
+  each_slot 1 'host h%h rack=r%h memory=400 cpus=100'
+  printf 'snapshot batch\ncommit batch\n'
+  each_slot 50 'move v%h-%s to h%h'
+  printf 'end\nsnapshot batch\n'
+} | "$PROGRAM" run db > out
+expect_count 100000 '^  waiting'
+expect_count 100000 'batch restarted'
