@@ -108,6 +108,7 @@ pub fn decide(fleet: Fleet, scheduler: Str, part: Part, spared: Set<Text>) -> Ve
   claim if result is :accepted(batch) {
     every name, proposal in part.proposals {
       batch.get(name) is some(fate)
+        and fate is not :evicted
         and is_carried_out(fleet, scheduler, name, proposal, fate.placement())
     }
   }

@@ -177,7 +177,7 @@ pub spec fn Fleet.needs(self, names: [Text], resource: Resource) -> Int {
 
 // Adds a host, or gives one a new capacity.
 pub fn Fleet.set_host(edit self, name: Str, host: Host) {
-  claim identical(@machines, old @machines)
+  claim identical(@machines, old @machines) and identical(@waiting, old @waiting)
   claim if succeeds { @hosts.get(name) == host } else { identical(self, old self) }
 
   if @hosts.get(name) is some(known) {
@@ -202,6 +202,13 @@ pub fn Fleet.apply(edit self, batch: Batch) {
     }
   }
 
+  // None of its machines is left waiting. It's up to the caller to keep those that it evicts.
+  claim if succeeds {
+    every name: Text {
+      @waiting.get(name) == if batch.has(name) { none } else { (old @waiting).get(name) }
+    }
+  }
+
   // It only fails if the batch would break a rule.
   claim if (old self).has_room_for(batch) and (old self).has_seats_for(batch) { succeeds }
 
@@ -220,9 +227,10 @@ pub fn Fleet.apply(edit self, batch: Batch) {
 
     invariant every other: Text {
       if batch.has(other) and not _rest.has(other) {
-        not @machines.has(other)
+        not @has_machine(other)
       } else {
         @machines.get(other) == (old @machines).get(other)
+          and @waiting.get(other) == (old @waiting).get(other)
       }
     }
 
@@ -246,6 +254,10 @@ pub fn Fleet.apply(edit self, batch: Batch) {
       }
     }
 
+    invariant every other: Text {
+      @waiting.get(other) == if batch.has(other) { none } else { (old @waiting).get(other) }
+    }
+
     :runs(placement) = fate else continue
     prove if (old self).has_room_for(batch) and @hosts.get(placement.host) is some(known) {
       every resource: Resource {
@@ -266,9 +278,11 @@ pub fn Fleet.apply(edit self, batch: Batch) {
 // Takes a machine off its host or the waitlist, if it's on either.
 fn Fleet.lift(edit self, name: Str) {
   claim identical(@hosts, old @hosts)
-  claim not @machines.has(name)
+  claim not @has_machine(name)
   claim every other: Text {
-    other == name or @machines.get(other) == (old @machines).get(other)
+    other == name
+      or (@machines.get(other) == (old @machines).get(other)
+        and @waiting.get(other) == (old @waiting).get(other))
   }
 
   claim every batch: Batch, host: Text, resource: Resource {
@@ -288,13 +302,20 @@ fn Fleet.lift(edit self, name: Str) {
 
 // Adds a machine that waits, under a name that's free.
 pub fn Fleet.keep_waiting(edit self, name: Str, waiting: Waiting) {
+  claim identical(@hosts, old @hosts) and identical(@machines, old @machines)
+  claim succeeds == not (old self).has_machine(name)
+  claim if succeeds { @waiting.get(name) == waiting }
+  claim every other: Text {
+    other == name or @waiting.get(other) == (old @waiting).get(other)
+  }
+
   if @has_machine(name) { fail Unfit {} }
   @waiting.add(name, waiting)
 }
 
 // Puts a machine on a host, under a name that's free.
 pub fn Fleet.settle(edit self, name: Str, placement: Placement) {
-  claim identical(@hosts, old @hosts)
+  claim identical(@hosts, old @hosts) and identical(@waiting, old @waiting)
   claim if succeeds { @machines.get(name) == placement }
   claim every other: Text {
     other == name or @machines.get(other) == (old @machines).get(other)

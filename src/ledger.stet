@@ -6,10 +6,10 @@ import ./blame { Blame, Hindsight }
 import ./fleet { Fleet, committed, incoming, staying }
 import ./forgone { Forgone }
 import ./history { Change, Entry, History, HostChange, MachineChange }
-import ./model { Batch, Eviction, Host, Inventory, Part, Resource, Version, Waiting }
+import ./model { Batch, Eviction, Fate, Host, Inventory, Part, Resource, Version, Waiting }
 import ./rules {
-  Course, Stage, fits, is_applied, is_fair_step, is_named, is_stale, keeps_its_word,
-  spares_bystanders,
+  Course, Stage, fits, is_applied, is_fair_step, is_named, is_stale, is_kept, is_unchanged,
+  keeps_its_word, loses_nothing, respects_owners, spares_bystanders,
 }
 
 // What became of one part of a plan.
@@ -72,6 +72,7 @@ pub fn Ledger.set_host(edit self, name: Str, host: Host) {
 
   // A change to a host is never a change to a machine.
   claim identical(@fleet.machines, (old @fleet).machines)
+  claim identical(@fleet.waiting, (old @fleet).waiting)
   claim every scheduler: Text, machine: Text {
     @has_changed(scheduler, machine) == (old self).has_changed(scheduler, machine)
   }
@@ -145,6 +146,10 @@ pub fn Ledger.commit(edit self, scheduler: Str, plan: [Part]) -> List<Outcome> {
   claim if succeeds { keeps_its_word(scheduler, plan, result, @fleet) }
   claim if succeeds { spares_bystanders(plan, result, old @fleet, @fleet) }
 
+  // Nobody loses a machine by its eviction, or has a waiting or protected one touched by another.
+  claim if succeeds { loses_nothing(plan, result, old @fleet, @fleet) }
+  claim if succeeds { respects_owners(scheduler, old @fleet, @fleet) }
+
   // The other schedulers' snapshots stay, and go stale for each machine that it changed, and
   // for no other unless an accepted part named it.
   claim every other: Text {
@@ -154,8 +159,7 @@ pub fn Ledger.commit(edit self, scheduler: Str, plan: [Part]) -> List<Outcome> {
   claim if succeeds {
     every other, _ in @snapshots {
       every name: Text {
-        if (old self).has_changed(other, name)
-            or @fleet.machines.get(name) != (old @fleet).machines.get(name) {
+        if (old self).has_changed(other, name) or not is_unchanged(old @fleet, @fleet, name) {
           @has_changed(other, name)
         } else {
           not @has_changed(other, name) or is_named(plan, result, 0, name)
@@ -168,12 +172,13 @@ pub fn Ledger.commit(edit self, scheduler: Str, plan: [Part]) -> List<Outcome> {
   changed = changed_machines(@history, snapshot, plan)
   var transaction = Transaction { scheduler, snapshot, start: @history.version, changed }
   var outcomes = List<Outcome>()
+  spec first_changed = transaction.changed
   spec var course = Course { stages: [transaction.stage(@fleet)] }
   for at, part in plan {
     invariant course.is_fair(old self, scheduler, plan, outcomes)
     invariant identical(course.stages[outcomes.size], transaction.stage(@fleet))
     invariant identical(@snapshots, old @snapshots)
-    invariant transaction.scheduler == scheduler
+    invariant transaction.scheduler == scheduler and identical(transaction.changed, first_changed)
     invariant transaction.snapshot == snapshot and transaction.start == (old @history).version
     invariant transaction.accounts_for(old self, self)
     invariant every name: Text {
@@ -182,6 +187,8 @@ pub fn Ledger.commit(edit self, scheduler: Str, plan: [Part]) -> List<Outcome> {
 
     invariant keeps_its_word(scheduler, plan, outcomes, @fleet)
     invariant spares_bystanders(plan, outcomes, old @fleet, @fleet)
+    invariant loses_nothing(plan, outcomes, old @fleet, @fleet)
+    invariant respects_owners(scheduler, old @fleet, @fleet)
     invariant outcomes.size == at and points_back(course, plan, outcomes)
     invariant every name: Text, earlier: Int {
       if transaction.forgone.links(name, earlier) {
@@ -309,6 +316,15 @@ fn Ledger.rejected(self, transaction: Transaction, part: Part, obstacles: [Obsta
 
 // The machines that a plan moves or removes, and that have changed since the snapshot.
 fn changed_machines(history: History, snapshot: Version, plan: [Part]) -> Set<Text> {
+  claim every name in result { history.last_change(:machine(name)) > snapshot }
+  claim every part in plan {
+    every name, proposal in part.proposals {
+      if proposal is not :place(_) and history.last_change(:machine(name)) > snapshot {
+        result.has(name)
+      }
+    }
+  }
+
   var changed = Set<Text>()
   for part in plan {
     for name, proposal in part.proposals {
@@ -396,6 +412,17 @@ fn Ledger.apply_drop(edit self, scheduler: Str) {
 
 fn Ledger.apply_batch(edit self, scheduler: Str, batch: Batch) {
   claim if succeeds { notes_changes(old self, self) }
+  claim if succeeds {
+    every name: Text {
+      if not batch.has(name) {
+        @fleet.waiting.get(name) == (old @fleet).waiting.get(name)
+      } else if batch[name] is :evicted and (old @fleet).machines.get(name) is some(victim) {
+        is_kept(scheduler, victim, @fleet.waiting.get(name))
+      } else {
+        not @fleet.waiting.has(name)
+      }
+    }
+  }
 
   var victims = Map<Text, Waiting>()
   for name, fate in batch {
@@ -403,10 +430,20 @@ fn Ledger.apply_batch(edit self, scheduler: Str, batch: Batch) {
     invariant every other: Text {
       if batch.get(other) is some(done)
           and not _rest.has(other)
-          and @fleet.machines.get(other) != done.placement() {
+          and (@fleet.machines.get(other) != done.placement() or @fleet.waiting.has(other)) {
         @history.last_change(:machine(other)) > (old @history).version
       } else {
         @history.last_change(:machine(other)) == (old @history).last_change(:machine(other))
+      }
+    }
+
+    invariant every other: Text {
+      if batch.get(other) == Fate.evicted
+          and not _rest.has(other)
+          and @fleet.machines.get(other) is some(victim) {
+        is_kept(scheduler, victim, victims.get(other))
+      } else {
+        not victims.has(other)
       }
     }
 
@@ -425,7 +462,21 @@ fn Ledger.apply_batch(edit self, scheduler: Str, batch: Batch) {
   }
 
   @fleet.apply(batch)
-  for name, waiting in victims { @fleet.keep_waiting(name, waiting) }
+  spec applied = @fleet
+  for name, waiting in victims {
+    invariant identical(@fleet.hosts, applied.hosts)
+      and identical(@fleet.machines, applied.machines)
+    invariant every other: Text {
+      @fleet.waiting.get(other)
+        == if victims.has(other) and not _rest.has(other) {
+          victims.get(other)
+        } else {
+          applied.waiting.get(other)
+        }
+    }
+
+    @fleet.keep_waiting(name, waiting)
+  }
 }
 
 fn Ledger.trim_history(edit self) {

@@ -2,7 +2,7 @@
 // that makes the decisions.
 import ./fleet { Fleet, collide, share }
 import ./ledger { Ledger, Outcome }
-import ./model { Part, Placement, Proposal, Resource }
+import ./model { Part, Placement, Proposal, Resource, Waiting }
 
 // What a part of a plan meets. `spared` has the machines of the accepted parts before it.
 pub spec data Stage { fleet: Fleet, spared: Set<Text> }
@@ -60,14 +60,31 @@ pub spec fn is_applied(scheduler: Str, part: Part, before: Stage, after: Stage) 
     after.spared.has(name) == (before.spared.has(name) or part.proposals.has(name))
       and if part.proposals.get(name) is some(proposal) {
         is_carried_out(before.fleet, scheduler, name, proposal, after.fleet.machines.get(name))
+          and not after.fleet.waiting.has(name)
       } else {
-        after.fleet.machines.get(name) == before.fleet.machines.get(name)
+        is_unchanged(before.fleet, after.fleet, name)
           or (before.fleet.machines.get(name) is some(victim)
             and not after.fleet.machines.has(name)
+            and is_kept(scheduler, victim, after.fleet.waiting.get(name))
             and not must_stay(before.fleet, part, before.spared, name)
             and not after.fleet.could_add(victim))
       }
   }
+}
+
+// Whether a machine runs, waits or is missing just as it did.
+pub spec fn is_unchanged(before: Fleet, after: Fleet, name: Str) -> Bool {
+  after.machines.get(name) == before.machines.get(name)
+    and after.waiting.get(name) == before.waiting.get(name)
+}
+
+// Whether a machine that the scheduler has evicted waits as it was, or is gone if it has no owner.
+pub spec fn is_kept(scheduler: Str, victim: Placement, after: Waiting?) -> Bool {
+  waiting = after else return victim.owner is none
+  waiting.owner == victim.owner
+    and waiting.machine == victim.machine
+    and waiting.eviction.scheduler == scheduler
+    and waiting.eviction.host == victim.host
 }
 
 // Whether a machine of this fleet ends up as the proposal asked.
@@ -217,7 +234,7 @@ pub spec fn keeps_its_word(
           :place(placement) => after.machines.get(name)
             == Placement { ..placement, owner: Text(scheduler) }
           :move(host) => after.machines.get(name)?.host == host
-          :remove => not after.machines.has(name)
+          :remove => not exists(after, name)
         }
       }
     }
@@ -239,4 +256,28 @@ pub spec fn spares_bystanders(
         and before.machines.get(name)?.machine.is_protected == false
         and any at, outcome in outcomes { outcome is :accepted(_) and plan[at].may_evict })
   }
+}
+
+// Whether each machine that no accepted part names still waits if it did, and still runs or waits
+// for the same owner if it had one.
+pub spec fn loses_nothing(plan: [Part], outcomes: [Outcome], before: Fleet, after: Fleet) -> Bool {
+  every name: Text {
+    is_named(plan, outcomes, 0, name)
+      or is_unchanged(before, after, name)
+      or (before.machines.get(name) is some(placed)
+        and after.waiting.get(name)?.owner == placed.owner
+        and (placed.owner is none or after.waiting.get(name)?.machine == placed.machine))
+  }
+}
+
+// Whether the other schedulers' waiting and protected machines are all as they were.
+pub spec fn respects_owners(scheduler: Str, before: Fleet, after: Fleet) -> Bool {
+  (every name, waiting in before.waiting.by_name {
+    waiting.owner == scheduler or after.waiting.get(name) == waiting
+  })
+    and every name, placed in before.machines {
+      if placed.machine.is_protected and placed.owner is some(owner) and owner != scheduler {
+        after.machines.get(name) == placed
+      }
+    }
 }

@@ -35,7 +35,8 @@ proof fn racks_follow_the_rule(
 
   claim are_apart(fleet, arrivals, permit, batch) == keeps_apart(fleet, part, permit.spared)
   prove every name, proposal in part.proposals {
-    batch[name].placement() == destination(fleet, name, proposal)
+    batch[name].placement()?.host == destination(fleet, name, proposal)?.host
+      and batch[name].placement()?.machine == destination(fleet, name, proposal)?.machine
   }
 }
 

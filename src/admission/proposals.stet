@@ -36,6 +36,7 @@ fn resolve_all(
       every done, asked in part.proposals {
         if part.proposals.position(done) is some(i) and i < at {
           batch.get(done) is some(fate)
+            and fate is not :evicted
             and is_carried_out(fleet, scheduler, done, asked, fate.placement())
         }
       }
@@ -71,6 +72,7 @@ fn resolve_all(
 spec fn is_resolved(fleet: Fleet, scheduler: Str, part: Part, batch: Batch) -> Bool {
   (every name, _ in batch { part.proposals.has(name) }) and every name, proposal in part.proposals {
     batch.get(name) is some(fate)
+      and fate is not :evicted
       and is_carried_out(fleet, scheduler, name, proposal, fate.placement())
   }
 }

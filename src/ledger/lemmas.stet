@@ -17,7 +17,7 @@ spec fn is_overtaken(now: Ledger, transaction: Transaction, part: Part) -> Bool 
 // Whether the machines that differ between the two, and no others, have a new last change.
 spec fn notes_changes(before: Ledger, after: Ledger) -> Bool {
   after.history.version >= before.history.version and every name: Text {
-    if after.fleet.machines.get(name) == before.fleet.machines.get(name) {
+    if is_unchanged(before.fleet, after.fleet, name) {
       after.history.last_change(:machine(name)) == before.history.last_change(:machine(name))
     } else {
       after.history.last_change(:machine(name)) > before.history.version
@@ -27,9 +27,9 @@ spec fn notes_changes(before: Ledger, after: Ledger) -> Bool {
 
 // Whether the machines with a new last change are those that the transaction has changed.
 spec fn Transaction.accounts_for(self, first: Ledger, now: Ledger) -> Bool {
-  every name: Text {
+  @start <= now.history.version and every name: Text {
     if now.history.last_change(:machine(name)) == first.history.last_change(:machine(name)) {
-      now.fleet.machines.get(name) == first.fleet.machines.get(name)
+      is_unchanged(first.fleet, now.fleet, name)
     } else {
       now.history.last_change(:machine(name)) > @start
         and (@spared.has(name)
