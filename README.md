@@ -1,6 +1,6 @@
 # fleet
 
-A durable placement store for several schedulers that share one fleet of hosts. Each scheduler plans from a private snapshot. When it commits, the store rechecks memory, processors and rack separation against the fleet as it is now, and evicts lower-priority machines where the plan permits. It stores the parts that still fit, and returns the others with the changes that spoiled them.
+A durable placement store for several schedulers that share one fleet of hosts. Each scheduler plans from a private snapshot. When it commits, the store rechecks memory, processors and rack separation against the fleet as it is now, and evicts lower-priority machines where the plan permits. It stores the parts that still fit, and returns the others with the changes that spoiled them. An evicted machine waits for the scheduler that owns it.
 
     stet build                          # writes tmp/main
     tmp/main run STORE [SCRIPT]         # runs a script, or standard input
@@ -53,7 +53,7 @@ commit web: 2 accepted, 1 rejected
     v7 web evicted crunch from h2
 ```
 
-The group no longer fits on h1, so it places nothing and leaves `crunch` alone. `cache` is accepted though h1 has changed, and `api` evicts `crunch`. Snapshots are stored too, so each statement could have come from its own run of the command. Runs on one store wait their turn.
+The group no longer fits on h1, so it places nothing and leaves `crunch` alone. `cache` is accepted though h1 has changed, and `api` evicts `crunch`, which then waits for `batch`. Snapshots are stored too, so each statement could have come from its own run of the command. Runs on one store wait their turn.
 
 ## Scripts
 A line holds one statement. `#` starts a comment, and indentation means nothing.
@@ -61,7 +61,7 @@ A line holds one statement. `#` starts a comment, and indentation means nothing.
 | Statement | What it does |
 |-|-|
 | `host NAME rack=R memory=N cpus=N` | Adds a host, or changes its capacity. It can't shrink below its load, or change its rack. |
-| `snapshot SCHEDULER` | Gives the scheduler a snapshot of the fleet, in place of any that it had. |
+| `snapshot SCHEDULER` | Gives the scheduler a snapshot of the fleet, in place of any that it had, and lists its waiting machines. |
 | `show [SCHEDULER]` | Prints the fleet and the open snapshots, or what that scheduler's snapshot holds. |
 | `commit SCHEDULER` … `end` | Tries each part of the plan in order, and uses up the snapshot. |
 | `abort SCHEDULER` | Drops the snapshot. |
@@ -71,11 +71,11 @@ Each part of a plan is one of these:
 | Part | What it proposes |
 |-|-|
 | `place NAME on HOST memory=N cpus=N [priority=N] [apart=LABEL,…] [protected] [evict]` | A new machine. Its priority is 0 unless it's given. Machines that share a label never share a rack. |
-| `move NAME to HOST [evict]` | A new host for a machine. |
-| `remove NAME` | The end of a machine. |
+| `move NAME to HOST [evict]` | A new host for a machine, or the restart of a waiting one. |
+| `remove NAME` | The end of a machine, whether it's running or waiting. |
 | `group NAME [evict]` … `end` | Several of the above, which succeed together. It's judged by the state that it leaves, so it can swap machines between full hosts. |
 
-A part with `evict` may evict machines that are in its way, if they aren't `protected` and have a lower priority than all that it places or moves.
+A part with `evict` may evict machines that are in its way, if they aren't `protected` and have a lower priority than all that it places, moves or restarts.
 
 | Exit code | Meaning |
 |-|-|
@@ -86,6 +86,21 @@ A part with `evict` may evict machines that are in its way, if they aren't `prot
 | 4 | The report was lost, or the disk failed in a way that leaves the outcome unknown. `show` tells which state the store is in. |
 
 Any other code, as after a kill or running out of memory, leaves the outcome unknown too.
+
+## Owners and waiting machines
+A machine belongs to the scheduler whose commit placed it, whoever moves it later, and `show` ends its line with `owner=SCHEDULER`. Only its owner may move or remove a machine that's protected or waiting. Anybody may move or remove the others.
+
+An evicted machine waits on no host. It keeps its name, size, priority, labels and owner, but takes no room and keeps nobody out of a rack. Each `snapshot` lists that scheduler's waiting machines, oldest eviction first, and `show` lists everybody's after the last host. After the example above:
+
+```text
+snapshot batch at v7
+  waiting crunch memory=12 cpus=4 priority=0 owner=batch
+    v7 web evicted crunch from h2
+```
+
+It never restarts by itself. `move crunch to HOST [evict]` restarts it, and is judged as a new placement would be. `remove crunch` gives it up, and frees its name.
+
+A store from before there were owners still opens. Its machines have none, so anybody may move or remove them, and eviction deletes them. Once this release has stored a machine there, the earlier one refuses that store.
 
 ## Why a part was rejected
 Each reason lists the changes since the snapshot that spoiled the part, and then the earlier rejected parts of the commit that it follows from, once each and in plan order. Parts count from 1, accepted ones included. A reason that lists nothing says `no change since the snapshot is to blame`.
@@ -106,6 +121,8 @@ Each reason lists the changes since the snapshot that spoiled the part, and then
 | A taken name | removed that machine |
 | A missing machine, or a changed one that has gone | placed it |
 
+`machine NAME belongs to OWNER` follows from no part, and is only spoiled by the machine's eviction in the same commit. A waiting machine hasn't gone.
+
 An unknown host counts as elsewhere, and why the earlier part was rejected doesn't matter. For each machine the latest such part is listed, or none if an accepted part has named the machine since. A shortage lists its changes and parts only if it would vanish without all of the blamed arrivals, the cuts in capacity and these machines together, counting each machine once.
 
 Evictions that an earlier part might have made aren't traced. So a part that counted on one may be told that nothing is to blame. So may a move of a machine that the plan failed to replace under the same name, if the old one's size, labels or priority are what's in the way.
@@ -113,7 +130,7 @@ Evictions that an earlier part might have made aren't traced. So a part that cou
 ## How it's stored
 The folder holds a checksummed write-ahead log, which a checkpoint replaces as it grows. A script's changes are one record, which is synced before anything is printed. Changes are kept back to the oldest open snapshot, so abort a snapshot that won't be used.
 
-Each run loads the whole fleet. That takes up to about 0.5 s and 200 MB for 100,000 machines, and 7 s and 2 GB for a million, so at that size put many commits in one script.
+Each run loads the whole fleet. That takes up to about 0.8 s and 200 MB for 100,000 machines, and 10 s and 2 GB for a million, so at that size put many commits in one script. Waiting machines count toward that, but once they're loaded, a snapshot only takes time for its scheduler's own.
 
 A part that's short of room, or has to evict, takes time for each machine on that host. A rejection also looks through the changes to that host and those machines since the snapshot. So 100,000 rejections on hosts of 500 machines take about 10 s.
 
@@ -121,11 +138,16 @@ A part that's short of room, or has to evict, takes time for each machine on tha
 Proved for every input, of the engine in memory:
 - No host is committed beyond its memory or processors, and no two machines that share a label share a rack. These two rules are checked on every placement, including those loaded from the disk. It's proved that nothing gets past that check, and that an accepted part never fails it.
 - A commit answers every part of its plan, and judges each on the fleet that the parts before it left. It uses up the snapshot, and without one it changes nothing.
-- A part is accepted exactly when its names make sense, it fits now if it evicts all that it may, and it doesn't move or remove a machine that has changed since the snapshot. That covers placements, moves, removals and groups.
+- A part is accepted exactly when its names make sense, it fits now if it evicts all that it may, and it doesn't move or remove a machine that has changed since the snapshot, or another scheduler's protected or waiting one. That covers placements, moves, restarts, removals and groups.
 - A change to a host never makes a machine count as changed. Another scheduler's commit does so for each machine that it changes, and for no other unless an accepted part names it.
-- A rejected part changes nothing, so it evicts nothing. An accepted part has every one of its proposals carried out.
+- A rejected part changes nothing, so it evicts and restarts nothing. An accepted part has every one of its proposals carried out.
 - A part changes no other machine, except to evict an unprotected one of lower priority, when it asked to evict. No machine that it evicts could be put back beside those that it leaves.
-- A plan never evicts what it has placed or moved. Each machine ends up where the last accepted part that names it said.
+- A placed machine belongs to the scheduler that committed it, and a move or a restart changes nothing but its host.
+- An evicted machine that has an owner waits, with the same size, priority, labels and owner. No commit changes it after that unless an accepted part of its owner's names it.
+- A waiting machine is on no host, so it adds to no load and keeps nobody out of a rack.
+- A commit leaves the other schedulers' protected and waiting machines as they were.
+- Asked for a scheduler's waiting machines, the engine gives all of them and no others. That a snapshot prints them, and in which order, is only tested.
+- A plan never evicts what it has placed, moved or restarted. Each machine ends up where the last accepted part that names it said.
 - A reason never follows from a part unless that's an earlier, rejected part of the same commit, which names the rival, the taken or missing machine, or a machine on the short host that the shortage counts as staying.
 
 Proved of the command: a report is only printed after the events that the store took from the engine, if there were any, have been appended to the log as one record. That those are all of the script's events is only tested.
@@ -133,13 +155,14 @@ Proved of the command: a report is only printed after the events that the store 
 The proofs take Stet's libraries on trust, and say nothing of a run that panics. Deciding whether a part fits is proved not to panic, if memory lasts. For the rest of a commit that's only tested, and a panic there would store nothing.
 
 Only tested:
-- Which victims are chosen when there's a choice, which changes an accepted part lists, and what a snapshot shows. Several schedulers commit generated plans from stale snapshots, beside a slow model.
+- Which victims are chosen when there's a choice, which changes an accepted part lists, the version of a waiting machine's eviction, and what a snapshot shows. Several schedulers commit generated plans from stale snapshots, beside a slow model.
 - That a rejection gives the right reasons, and that each lists exactly the changes and the earlier parts that the rules call for. The reports of generated plans are compared with a slow model.
 - That a host is added or resized whenever that's allowed, and leaves the other hosts alone.
 - That a commit's answers take memory in proportion to its report.
 - Reading scripts, running their statements in order, and the wording of reports.
-- That the saved events and checkpoints rebuild the same fleet, snapshots and history.
+- That the saved events and checkpoints rebuild the same fleet, waiting machines, snapshots and history, and that a store from before owners opens.
+- That 100,000 waiting machines don't slow another scheduler's snapshots.
 - That a script is stored whole or not at all, and stays stored, and that the exit code says which. The tests kill the command, cut the power and fail the disk at its file operations, and race commands against each other.
 
 ## The code
-In src/, `fleet` holds the state and its two rules, and `admission` decides one part. `ledger` runs commits and snapshots, with `history`, `blame` and `forgone`, which remembers what a commit's rejected parts would have done. `store` keeps the ledger on disk. `script`, `session`, `report` and `main` make up the command. `rules` has the terms that the claims use, and NOTES.md has the decisions that the spec left open.
+In src/, `fleet` holds the state and its two rules, with the waiting machines in `waitlist`, and `admission` decides one part. `ledger` runs commits and snapshots, with `history`, `blame` and `forgone`, which remembers what a commit's rejected parts would have done. `store` keeps the ledger on disk. `script`, `session`, `report` and `main` make up the command. `rules` has the terms that the claims use, and NOTES.md has the decisions that the spec left open.

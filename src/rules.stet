@@ -126,7 +126,7 @@ pub spec fn must_stay(fleet: Fleet, part: Part, spared: Set<Text>, name: Str) ->
   not part.proposals.has(name) and (spared.has(name) or not may_evict(fleet, part, name))
 }
 
-// Where a proposal would put its machine.
+// Where a proposal would put its machine. A new machine has no owner here yet.
 pub spec fn destination(fleet: Fleet, name: Str, proposal: Proposal) -> Placement? {
   match proposal {
     :place(placement) => placement
