@@ -27,12 +27,11 @@ The owner has settled these six readings of the spec:
 
 The rest:
 - To make room, candidates are kept from the highest priority down, and then in order of name, as long as they fit. The rest are evicted. So a small machine may stay where a larger one of higher priority goes.
-- A machine belongs to the scheduler whose commit placed it, whoever moves it later. A scheduler is whoever uses its name, so that's how to clear up after one that has been retired.
-- An evicted machine waits on no host, and keeps its name, until its owner restarts it with `move` or gives it up with `remove`. Its eviction, restart and removal each count as a change to it.
-- A machine from a store that predates owners has none, and never gets one. Anybody may move or remove it, even if it's protected, and eviction deletes it.
+- A scheduler is whoever uses its name. So to clear a retired scheduler's waiting or protected machines, commit under that name.
+- A waiting machine's eviction, restart and removal each count as a change to it.
+- A machine from a store that predates owners never gets one, even if it's moved. Once a commit has evicted it, that commit's later parts find it missing, even if it had changed since the snapshot.
 - A commit never evicts a machine that it has itself placed, moved or restarted. It may restart a machine of its own that it has just evicted.
-- Only its owner may move or remove a waiting or protected machine. Anybody may move or remove the others.
-- `machine NAME belongs to OWNER` ranks as a missing machine does. It's spoiled by the machine's eviction if the same commit made that, and otherwise by nothing, and it follows from no part.
+- `machine NAME belongs to OWNER` has the same place among the reasons as a missing machine, and that move's unknown host isn't mentioned.
 - A plan is checked against the fleet as it is now, so it can use room that its snapshot didn't have.
 - A shortage blames each machine that has arrived since the snapshot, still takes that resource and can't be evicted, and each cut in the host's capacity if it's smaller than it was. That may include the plan's own earlier parts. README.md says when those are listed.
 - For a host that was added after the snapshot, cuts count from its first capacity.
