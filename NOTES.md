@@ -15,6 +15,8 @@ None.
 9. Eviction never loses a machine that I own. It's listed at each of my snapshots, through crashes and checkpoints, until I restart or remove it.
 10. No other scheduler moves or removes my protected or waiting machine.
 11. A waiting machine takes no room, and a rejected group restarts nothing.
+12. Changing a host's rack never moves, evicts or alters a machine.
+13. A host's new rack survives crashes and checkpoints, and a snapshot that I took before it still shows the old one.
 
 ## Other rules that a user would notice
 The owner has settled these six readings of the spec:
@@ -34,14 +36,18 @@ The rest:
 - `machine NAME belongs to OWNER` has the same place among the reasons as a missing machine, and that move's unknown host isn't mentioned.
 - A plan is checked against the fleet as it is now, so it can use room that its snapshot didn't have.
 - A shortage blames each machine that has arrived since the snapshot, still takes that resource and can't be evicted, and each cut in the host's capacity if it's smaller than it was. That may include the plan's own earlier parts. README.md says when those are listed.
-- For a host that was added after the snapshot, cuts count from its first capacity.
-- A shared rack blames the change that last brought the rival into the rack, a taken name the one that last took it, and a missing machine the change that last freed its name. A restart is an arrival, but doesn't take a name. None is blamed if the snapshot already had that same rival in the rack, had the name taken, or lacked the machine. A changed machine blames all of its changes since the snapshot.
+- For a host that was added after the snapshot, cuts count from its first capacity, and new racks from its first rack.
+- A taken name blames the change that last took it, and a missing machine the change that last freed its name. A restart is an arrival, but doesn't take a name. None is blamed if the snapshot already had the name taken, or lacked the machine. A changed machine blames all of its changes since the snapshot.
+- A shared rack blames the change that last brought the rival into the rack, which may be its host's new rack, and the one that last brought the part's own host there. Neither is blamed if the snapshot already had that same rival, or that host, in the rack.
+- A rack's name is never to blame. So hosts that shared a rack in the snapshot, and still do, count as having been in it all along. The part's host isn't blamed if the rival came in on a host that shared its old rack. And a rival that shared that rack in the snapshot blames nothing, unless the plan has tried to move it.
+- If the plan chose the rival's host too, in the same part or an accepted one, the racks that are blamed are those two hosts' new ones, unless they shared a rack in the snapshot. The same goes for a rejected move that would now have left the rival in the rack, if nothing else is to blame.
 - A machine that's replaced by its like, with the same name and host, isn't blamed for a shortage or a shared rack, even if the new one has another owner.
 - If another commit has removed a machine, a plan may place a new one under that name, and then move or remove it.
 - A shortage isn't traced through a machine that the part itself names, since the part decides where that one goes.
 - A part that moves or removes a changed machine is rejected for that alone, even if its own commit has since made the machine wait. One with an unknown or taken name, or a machine that it may not touch, isn't checked for room or racks.
 - A group names each machine once, and can't hold another group. An empty group is accepted.
 - A move to the machine's own host, or a `host` line that changes nothing, succeeds and isn't a change.
+- A `host` line is refused if its new rack would break rule 2, whatever the machines' priorities. Each line is judged by itself, so two hosts with rival machines trade racks by way of a third name.
 - Hosts are never removed. To retire one, empty it and set its capacity to 0.
 - Memory and processors are whole numbers from 0 to 2^63 - 1, in any unit. A priority may be negative.
 - A name is any word without `=`, `,`, `#` or a control character, and its case matters.
