@@ -2,7 +2,7 @@
 // about the scheduler's snapshot, so a change that left enough room can't count against a part.
 part admission/proposals, admission/racks, admission/room, admission/lemmas
 
-import ./fleet { Fleet, Seat, collide, committed, incoming, share, staying }
+import ./fleet { Clash, Fleet, Seat, collide, committed, incoming, share, staying }
 import ./model { Batch, Fate, Machine, Part, Placement, Proposal, Resource, Resources }
 import ./rules {
   Stage, destination, fits, has_room, is_carried_out, keeps_apart, kept, makes_sense, may_evict,
@@ -47,9 +47,6 @@ pub data Shortage {
 pub fn Shortage.counts(self, part: Part, spared: Set<Text>, name: Str, machine: Machine) -> Bool {
   not part.proposals.has(name) and not Permit { below: @evicts_below, spared }.covers(name, machine)
 }
-
-// The machine would be in the same rack as a rival with the same label.
-pub data Clash { machine: Text, rival: Text, seat: Seat }
 
 // A machine that the part places or moves, and where it goes.
 data Arrival { name: Text, placement: Placement }

@@ -1,7 +1,7 @@
 // Finds what put an obstacle in a part's way: changes since the snapshot, and earlier parts of its
 // own plan that were rejected.
-import ./admission { Clash, Obstacle, Shortage }
-import ./fleet { Fleet }
+import ./admission { Obstacle, Shortage }
+import ./fleet { Clash, Fleet }
 import ./forgone { Forgone, PartIndex }
 import ./history { Entry, History, MachineChange }
 import ./model { Part, Version }

@@ -6,10 +6,13 @@ import ./waitlist { Waitlist }
 // A rack has room for one machine with each separation label.
 pub data Seat { rack: Text, label: Text }
 
+// The machine would be in the same rack as a rival with the same label.
+pub data Clash { machine: Text, rival: Text, seat: Seat }
+
 // The change would have broken one of the fleet's rules.
 pub data Unfit {}
 
-pub type HostRefusal = other_rack | below_load
+pub type HostRefusal = below_load | shared_rack(Clash)
 
 pub type Fleet {
   pub readonly hosts: Map<Text, Host> = Map(),
@@ -175,20 +178,35 @@ pub spec fn Fleet.needs(self, names: [Text], resource: Resource) -> Int {
   })
 }
 
-// Adds a host, or gives one a new capacity.
+// Adds a host, or gives one a new rack or capacity. Its machines stay on it.
 pub fn Fleet.set_host(edit self, name: Str, host: Host) {
   claim identical(@machines, old @machines) and identical(@waiting, old @waiting)
   claim if succeeds { @hosts.get(name) == host } else { identical(self, old self) }
 
   if @hosts.get(name) is some(known) {
-    if known.rack != host.rack { fail HostRefusal.other_rack }
     if not holds(host.capacity, @loads[name]) { fail HostRefusal.below_load }
+    if known.rack != host.rack {
+      if @clash_in(host.rack, name) is some(clash) { fail HostRefusal.shared_rack(clash) }
+      move_seats(edit @seats, @machines, @residents[name], known.rack, host.rack)
+    }
   } else {
     @loads[name] = Resources { memory: 0, cpus: 0 }
     @residents[name] = Set()
   }
 
   @hosts[name] = host
+}
+
+// Finds a machine of a known host that has a rival in another rack.
+fn Fleet.clash_in(self, rack: Str, host: Str) -> Clash? {
+  for machine in @residents[host] {
+    for label in @machines[machine].machine.apart {
+      seat = Seat { rack, label }
+      if @seats.get(seat) is some(rival) { return Clash { machine, rival, seat } }
+    }
+  }
+
+  none
 }
 
 // Every machine of the batch leaves before any arrives, so two can trade places on full hosts. A
@@ -368,6 +386,20 @@ fn release_seats(edit seats: Map<Seat, Text>, rack: Str, labels: [Text]) {
   }
 
   for label in labels { seats.swap_remove(Seat { rack, label }) }
+}
+
+// Gives these machines their seats in one rack, in place of those in another.
+fn move_seats(
+  edit seats: Map<Seat, Text>,
+  machines: Map<Text, Placement>,
+  names: Set<Text>,
+  from: Str,
+  to: Str,
+) {
+  for name in names {
+    release_seats(edit seats, from, machines[name].machine.apart)
+    take_seats(edit seats, to, machines[name].machine.apart, name)
+  }
 }
 
 fn holds(capacity: Resources, load: Resources) -> Bool {

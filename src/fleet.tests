@@ -47,9 +47,33 @@ test "a machine that leaves frees its room and its seats" {
   expect fleet.seats.is_empty() and fleet.machines_on("h1").is_empty()
 }
 
-test "a host can shrink to its load, but no further, and stays in its rack" {
+test "a host can shrink to its load, but no further" {
   var fleet = sample()
   fleet.set_host("h1", host("r1", 4, 2))
   expect fleet.set_host("h1", each(host("r1", 3, 2), host("r1", 4, 1))) fails :below_load
-  expect fleet.set_host("h1", host("r2", 4, 2)) fails :other_rack
+}
+
+test "a host takes its machines' seats to its new rack, and leaves its neighbors'" {
+  var fleet = sample()
+  fleet.apply(Map.of_pairs([("b", runs("h2", 1, 1, ["web"]))]))
+  machines = copy fleet.machines
+  rack = each("r2", "r9")
+  fleet.set_host("h1", host(rack, 4, 2))
+  expect fleet.hosts["h1"] == host(rack, 4, 2) and fleet.machines == machines
+  expect fleet.seats
+    == Map.of_pairs([(Seat { rack, label: "db" }, "a"), (Seat { rack: "r1", label: "web" }, "b")])
+}
+
+test "a host can't take a machine into its rival's rack, or shrink below its load on the way" {
+  var fleet = sample()
+  fleet.apply(Map.of_pairs([("b", runs("h3", 1, 1, ["web", "db"]))]))
+  before = copy fleet
+  expect fleet.set_host("h3", host("r1", 9, 9)) fails :shared_rack(Clash {
+    machine: "b",
+    rival: "a",
+    seat: Seat { rack: "r1", label: "db" },
+  })
+
+  expect fleet.set_host("h1", host("r9", 3, 2)) fails :below_load
+  expect fleet == before
 }

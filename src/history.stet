@@ -4,6 +4,9 @@ import ./model { Fate, Host, Inventory, Placement, Version, Waiting }
 
 pub data HostChange { name: Text, before: Host?, after: Host }
 
+// Whether it took the host from one rack to another, which adding a host doesn't.
+pub fn HostChange.changes_rack(self) -> Bool { @before is some(host) and host.rack != @after.rack }
+
 pub data MachineChange {
   name: Text,
   scheduler: Text,

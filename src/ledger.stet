@@ -66,7 +66,7 @@ pub spec fn Ledger.has_changed(self, scheduler: Str, machine: Str) -> Bool {
   @snapshots.get(scheduler) is some(snapshot) and @history.last_change(:machine(machine)) > snapshot
 }
 
-// Adds a host, or gives one a new capacity.
+// Adds a host, or gives one a new rack or capacity.
 pub fn Ledger.set_host(edit self, name: Str, host: Host) {
   claim if succeeds { @fleet.hosts.get(name) == host } else { identical(self, old self) }
 

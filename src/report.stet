@@ -1,6 +1,7 @@
 // Words the engine's answers.
 import ./admission { Obstacle }
 import ./blame { Blame }
+import ./fleet { Clash }
 import ./history { Entry, MachineChange }
 import ./ledger { Outcome }
 import ./model { Inventory, Machine, Part, Proposal, Version, Waiting }
@@ -104,15 +105,20 @@ fn obstacle_text(obstacle: Obstacle) -> Text {
     :machine_changed(name) => "machine {name} has changed since the snapshot"
     :no_host(name) => "there's no host {name}"
     :no_room(short) => "{short.host} is short of {short.resource.name}: {short.needed} needed, {short.available} available"
-    :shared_rack(clash) => "{clash.machine} would share rack {clash.seat.rack} with {clash.rival}, and both are apart={clash.seat.label}"
+    :shared_rack(clash) => clash_text(clash)
   }
+}
+
+pub fn clash_text(clash: Clash) -> Text {
+  "{clash.machine} would share rack {clash.seat.rack} with {clash.rival}, and both are apart={clash.seat.label}"
 }
 
 fn entry_text(entry: Entry) -> Text {
   match entry.change {
     :host(change) => {
       capacity = change.after.capacity
-      "v{entry.version} host {change.name} was set to memory={capacity.memory} cpus={capacity.cpus}"
+      rack: Text = if change.changes_rack() { "rack={change.after.rack} " } else { "" }
+      "v{entry.version} host {change.name} was set to {rack}memory={capacity.memory} cpus={capacity.cpus}"
     }
     :machine(change) => "v{entry.version} {change.scheduler} {machine_change_text(change)}"
   }

@@ -14,8 +14,8 @@ pub fn run(edit ledger: Ledger, statements: [Statement]) -> Transcript {
     perform(edit ledger, action, edit transcript) catch e {
       message: Text = match e {
         NoSnapshot(missing) => "{missing.scheduler} has no snapshot"
-        HostRefusal(:other_rack) => "a host can't change its rack"
         HostRefusal(:below_load) => "the host's machines need more than that"
+        HostRefusal(:shared_rack(clash)) => report.clash_text(clash)
       }
 
       fail ScriptError { line, message }

@@ -109,14 +109,27 @@ test "a statement that can't be run stops the script" {
   expect transcript(
     "snapshot s\nabort s\n{each("commit s\nend", "abort s", "show s")}"
   ) fails ScriptError { line: 5, message: "s has no snapshot" }
-  expect transcript("host h1 rack=r2 memory=8 cpus=4") fails ScriptError {
-    line: 3,
-    message: "a host can't change its rack",
-  }
-
   expect transcript(
     "snapshot s\ncommit s\nplace a on h1 memory=2 cpus=2\nend\nhost h1 rack=r1 memory=1 cpus=4"
   ) fails ScriptError { line: 7, message: "the host's machines need more than that" }
+}
+
+test "a new rack is refused if it would bring rivals together, but not if one of them waits" {
+  rivals = """
+    snapshot s
+    commit s
+      place a on h1 memory=8 cpus=1 apart=db
+      place b on h2 memory=1 cpus=1 priority=9 apart=db
+    end
+    """
+  joining = "host h2 rack=r1 memory=8 cpus=4"
+  expect transcript("{rivals}\n{joining}") fails ScriptError {
+    line: 8,
+    message: "b would share rack r1 with a, and both are apart=db",
+  }
+
+  eviction = "snapshot s\ncommit s\nplace c on h1 memory=1 cpus=1 priority=1 evict\nend"
+  expect transcript("{rivals}\n{eviction}\n{joining}\nshow").text.contains("host h2 rack=r1")
 }
 
 // Commits `placed`, and then `plan` from a snapshot that `rival` has made stale. Returns the lines
