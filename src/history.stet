@@ -33,6 +33,9 @@ pub type History {
   pub readonly version: Version,
   links: Deque<Link>,  // The last one is for `version`.
   latest: Map<Subject, Version>,
+
+  // The changes that gave each host a new rack, in order. A list goes when its last is forgotten.
+  rack_changes: Map<Text, List<Version>> = Map(),
 }
   claim every _, version in @latest { version <= @version }
 
@@ -61,6 +64,10 @@ pub fn History.add(edit self, take change: Change) {
 
   @version += 1
   previous = @latest.put(change.subject(), @version) else 0
+  if change is :host(made) and made.changes_rack() {
+    @rack_changes.get_or_insert(made.name, []).push(@version)
+  }
+
   @links.push_back(Link { change: Frozen.of(change), previous })
 }
 
@@ -76,6 +83,9 @@ pub fn History.forget_through(edit self, version: Version) {
     link = @links.pop_front() else panic("a version is never in the future")
     subject = link.change.subject()
     if @latest[subject] == @oldest() { @latest.swap_remove(subject) }
+    if subject is :host(name) and @rack_changes.get(name)?.last() == @oldest() {
+      @rack_changes.swap_remove(name)
+    }
   }
 }
 
@@ -100,6 +110,24 @@ pub fn History.changes_to(self, subject: Subject, since: Version) -> List<Entry>
 
   entries.reverse()
   entries
+}
+
+// Of the changes after `since`, up to and including `through`, the last that gave a host a new
+// rack.
+pub fn History.last_rack_change(self, host: Str, since: Version, through: Version) -> Entry? {
+  versions = try @rack_changes.get(host)
+  version = try versions[..versions.partition_point(it => it <= through)].last()
+  if version > since { Entry { version, change: @link(version).change } } else { none }
+}
+
+// The rack that a host had at a version, or its first if it was added later. That's none if it has
+// had no other since.
+pub fn History.former_rack(self, host: Str, version: Version) -> Str? {
+  versions = try @rack_changes.get(host)
+  next = try versions.get(versions.partition_point(it => it <= version))
+  :host(HostChange { before: some(before), .. }) =
+    @link(next).change else panic("only a known host changes its rack")
+  before.rack
 }
 
 // Takes the current inventory back to an earlier version.

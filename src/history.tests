@@ -1,7 +1,7 @@
-import ./samples { HostName, MachineName, Small, host, on }
+import ./samples { HostName, MachineName, RackName, Small, host, on }
 
 type Step =
-  | set_host(HostName, Small)
+  | set_host(HostName, RackName, Small)
   | run(MachineName, HostName)
   | remove(MachineName)
   | forget(Small)
@@ -14,10 +14,11 @@ test "any version that's kept can be brought back, with its subjects' changes" (
       :forget(kept) => {
         history.forget_through(max(now.version - kept, 0))
         expect history.links.size <= kept and history.latest.size <= kept
+        expect history.rack_changes.size <= kept
         continue
       }
-      :set_host(name, size) => {
-        after = host(name.rack, size, size)
+      :set_host(name, rack, size) => {
+        after = host(rack.name, size, size)
         :host(HostChange { name: name.name, before: now.hosts.put(name.name, after), after })
       }
       :run(name, target) => {
@@ -44,6 +45,21 @@ test "any version that's kept can be brought back, with its subjects' changes" (
     for subject in [Subject.machine("a"), :machine("b"), :host("h1")] {
       expect history.changes_to(subject, version)
         == all[version..].filter(entry => entry.change.subject() == subject)
+    }
+
+    // The racks of h1 from that version on, or from when it was added.
+    racks = past[version..].filter_map(inventory => copy inventory.hosts.get("h1")?.rack)
+    has_moved = racks.any(rack => rack != racks[0])
+    expect history.former_rack("h1", version) == if has_moved { racks.first() } else { none }
+
+    var last: Entry? = none
+    for through in version + 1..=now.version {
+      if past[through - 1].hosts.get("h1") is some(before)
+          and before.rack != past[through].hosts["h1"].rack {
+        last = all[through - 1]
+      }
+
+      expect history.last_rack_change("h1", version, through) == last
     }
   }
 }

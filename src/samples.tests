@@ -13,6 +13,8 @@ pub table HostName | rack: Str {
   h3               | "r2"
 }
 
+pub type RackName = r1 | r2 | r3
+
 pub table Labels | apart: Str {
   plain          | ""
   also_plain     | ""
