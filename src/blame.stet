@@ -4,7 +4,7 @@ import ./admission { Obstacle, Shortage }
 import ./fleet { Clash, Fleet }
 import ./forgone { Forgone, PartIndex }
 import ./history { Entry, History, MachineChange }
-import ./model { Part, Version }
+import ./model { Part, Placement, Version }
 import ./rules { Stage }
 
 // What brought an obstacle about. Both lists are empty if it would be there without them.
@@ -55,14 +55,7 @@ pub fn Hindsight.blame(self, part: Part, obstacle: Obstacle) -> Blame {
     :not_owner(name, _) => Blame { spoilers: @history.changes_to(:machine(name), @snapshot) }
     :no_host(_) => Blame {}  // Hosts are never removed.
     :no_room(shortage) => @shortage_blame(part, shortage)
-    :shared_rack(clash) => if part.proposals.has(clash.rival) {
-      Blame {}
-    } else {
-      Blame {
-        spoilers: listed(@clash_cause(clash)),
-        follows_from: listed(@forgone.effects_on(clash.rival).left_rack),
-      }
-    }
+    :shared_rack(clash) => @clash_blame(part, clash)
   }
 }
 
@@ -79,20 +72,104 @@ fn listed<T>(take item: T?) -> List<T> {
 fn Hindsight.cause(self, name: Str, was_in_way: fn(MachineChange) -> Bool) -> Entry? {
   var cause: Entry? = none
   for at, entry in @history.changes_to(:machine(name), @snapshot) {
-    :machine(change) = entry.change else panic("a machine has only machine changes")
-    if not was_in_way(change) { cause = entry } else if at == 0 { return none }
+    if not was_in_way(machine_change(entry)) { cause = entry } else if at == 0 { return none }
   }
 
   cause
 }
 
-fn Hindsight.clash_cause(self, clash: Clash) -> Entry? {
-  rival = @fleet.machines[clash.rival].machine
-  @cause(clash.rival, change => {
-    change.before is some(placed)
-      and placed.machine == rival
-      and @fleet.hosts[placed.host].rack == clash.seat.rack
-  })
+fn machine_change(entry: Entry) -> read MachineChange {
+  :machine(change) = entry.change else panic("a machine has only machine changes")
+  change
+}
+
+// Blames what brought the rival and the part's host into one rack.
+fn Hindsight.clash_blame(self, part: Part, clash: Clash) -> Blame {
+  target = host_for(part, clash.machine)
+  if part.proposals.has(clash.rival) {
+    return Blame { spoilers: @joining(target, host_for(part, clash.rival)) }
+  }
+
+  (arrival, origin) = @rack_arrival(clash.rival, target)
+  var spoilers = listed(arrival)
+  if @spared.has(clash.rival) {
+    // The plan chose the rival's host, so it doesn't matter where the rival was before.
+    spoilers.retain(entry => entry.change is :machine(_))
+    spoilers.append(@joining(target, @fleet.machines[clash.rival].host))
+  } else if not @shared_a_rack(target, origin) {
+    spoilers.append(listed(@new_rack(target)))
+  }
+
+  spoilers.sort_by_int(entry => entry.version)
+  Blame { spoilers, follows_from: listed(@forgone.effects_on(clash.rival).left_rack) }
+}
+
+fn host_for(part: Part, machine: Str) -> Str {
+  match part.proposals[machine] {
+    :place(placement) => placement.host
+    :move(host) => host
+    :remove => panic("a machine that's removed has no rival")
+  }
+}
+
+// Returns the change that last brought a rival into the target's rack, and the host that it came in
+// on. There's no such change if the snapshot had it in that rack, or in the target's old one.
+fn Hindsight.rack_arrival(self, name: Str, target: Str) -> (Entry?, Text) {
+  rival = @fleet.machines[name]
+  changes = @history.changes_to(:machine(name), @snapshot)
+  seen: read Placement? = if changes.is_empty() { rival } else { machine_change(changes[0]).before }
+  if seen is some(placed)
+      and placed.machine == rival.machine
+      and (@shared_a_rack(placed.host, target) or @was_in_rack(placed.host, target, @snapshot)) {
+    return (none, placed.host)
+  }
+
+  // This follows the rival back from host to host, for as long as it was in the rack.
+  var host = copy rival.host, until = @history.version
+  for entry in reverse changes {
+    if @host_arrival(host, target, entry.version, until) is some(found) { return (found, host) }
+    some(before) = machine_change(entry).before else return (entry, host)
+    if not @was_in_rack(before.host, target, entry.version) { return (entry, host) }
+    (host, until) = (before.host, entry.version)
+  }
+
+  (@host_arrival(host, target, @snapshot, until), host)
+}
+
+// For a host that was in the target's rack at `until`, the change after `since` that put it there.
+fn Hindsight.host_arrival(self, host: Str, target: Str, since: Version, until: Version) -> Entry? {
+  if @stays_with(host, target) { none } else { @history.last_rack_change(host, since, until) }
+}
+
+// Whether a host counts as having been, at that version, in the rack that the target is in now.
+fn Hindsight.was_in_rack(self, host: Str, target: Str, version: Version) -> Bool {
+  @rack_at(host, version) == @fleet.hosts[target].rack or @stays_with(host, target)
+}
+
+// Whether two hosts shared a rack in the snapshot and still do, whatever it's called.
+fn Hindsight.stays_with(self, host: Str, other: Str) -> Bool {
+  @fleet.hosts[host].rack == @fleet.hosts[other].rack and @shared_a_rack(host, other)
+}
+
+// The changes that brought two hosts into the rack that they share, if the snapshot had them apart.
+fn Hindsight.joining(self, host: Str, other: Str) -> List<Entry> {
+  if @shared_a_rack(host, other) { return [] }
+  (listed(@new_rack(host)) + listed(@new_rack(other))).sorted_by(entry => entry.version)
+}
+
+// The change that last gave a host its rack, unless the snapshot had it there.
+fn Hindsight.new_rack(self, host: Str) -> Entry? {
+  if @rack_at(host, @snapshot) == @fleet.hosts[host].rack { return none }
+  @history.last_rack_change(host, @snapshot, @history.version)
+}
+
+// Whether the snapshot had two hosts in one rack.
+fn Hindsight.shared_a_rack(self, host: Str, other: Str) -> Bool {
+  @rack_at(host, @snapshot) == @rack_at(other, @snapshot)
+}
+
+fn Hindsight.rack_at(self, host: Str, version: Version) -> Str {
+  @history.former_rack(host, version) else @fleet.hosts[host].rack
 }
 
 // Blames the blockers that have arrived, the changes that shrank the host, and the rejected parts

@@ -1,11 +1,11 @@
 import bytes
 import random
-import ./fleet { Unfit }
+import ./fleet { HostRefusal, Unfit }
 import ./model { Placement, Proposal }
 import ./report
 import ./samples {
-  HostName, MachineName, Small, Wishes, draw_plan, host, is_legal, on, owned, ownerless, part,
-  part_of, settled,
+  HostName, MachineName, RackName, Small, Wishes, draw_plan, host, is_legal, on, owned, ownerless,
+  part, part_of, settled,
 }
 
 // Three hosts with 4 of each resource, and a snapshot for the scheduler "me".
@@ -294,7 +294,11 @@ test "outcomes take memory in proportion to their report" (seed: Int) {
 
 type Scheduler = ann | bob | cy
 type Plan = List<(Wishes, Bool)> where it.size <= 5
-type Step = commit(Scheduler, Plan) | resize(HostName, Small, Small)
+
+type Step =
+  | commit(Scheduler, Plan)
+  | resize(HostName, Small, Small)
+  | rerack(HostName, RackName, Small)
 
 fn parts_of(plan: Plan) -> List<Part> {
   plan.map(((wishes, may_evict)) => part_of(wishes, may_evict))
@@ -326,12 +330,23 @@ fn Contest.take_snapshot(edit self, scheduler: Scheduler) {
 }
 
 fn Contest.resize(edit self, name: HostName, memory: Int, cpus: Int) {
-  var hosts = copy @now.hosts
-  hosts[name.name] = host(name.rack, memory, cpus)
-  if not is_legal(hosts, @now.machines) {
-    expect @ledger.set_host(name.name, hosts[name.name]) fails :below_load
+  @set_host(name, host(@now.hosts[name.name].rack, memory, cpus))
+}
+
+fn Contest.rerack(edit self, name: HostName, rack: RackName, memory: Int) {
+  @set_host(name, host(rack.name, memory, @now.hosts[name.name].capacity.cpus))
+}
+
+fn Contest.set_host(edit self, name: HostName, wanted: Host) {
+  var hosts = copy @now.hosts, resized = copy @now.hosts
+  hosts[name.name] = wanted
+  resized[name.name].capacity = wanted.capacity
+  if not is_legal(resized, @now.machines) {
+    expect @ledger.set_host(name.name, wanted) fails :below_load
+  } else if not is_legal(hosts, @now.machines) {
+    expect @ledger.set_host(name.name, wanted) fails :shared_rack(_)
   } else {
-    @ledger.set_host(name.name, hosts[name.name])
+    @ledger.set_host(name.name, wanted)
     if hosts != @now.hosts {
       @now = Inventory { ..@now, hosts, version: @now.version + 1 }
     }
@@ -424,6 +439,7 @@ test "competing schedulers get what still fits, and are told what spoiled the re
     match step {
       :commit(scheduler, plan) => contest.commit(scheduler, parts_of(plan))
       :resize(name, memory, cpus) => contest.resize(name, memory + 2, cpus + 2)
+      :rerack(name, rack, memory) => contest.rerack(name, rack, memory + 2)
     }
   }
 }
@@ -434,13 +450,19 @@ test "the same holds in a long contest, with long plans" (seed: Int) {
   for _ in 0..100 {
     contest.commit(Scheduler.all[rng.below(3)], draw_plan(edit rng, 1 + rng.below(12)))
     contest.resize(HostName.all[rng.below(3)], 2 + rng.below(4), 2 + rng.below(3))
+    contest.rerack(HostName.all[rng.below(3)], RackName.all[rng.below(3)], 2 + rng.below(4))
   }
 }
 
 fn Ledger.take_step(edit self, step: Step) -> List<Outcome> {
   match step {
     :resize(name, memory, cpus) => {
-      @set_host(name.name, host(name.rack, memory + 2, cpus + 2)) catch :below_load {}
+      rack = copy @fleet.hosts[name.name].rack
+      @set_host(name.name, host(rack, memory + 2, cpus + 2)) catch :below_load {}
+      []
+    }
+    :rerack(name, rack, memory) => {
+      @set_host(name.name, host(rack.name, memory + 2, 4)) catch HostRefusal(_) {}
       []
     }
     :commit(scheduler, plan) => {

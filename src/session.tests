@@ -331,3 +331,89 @@ test "evicted machines wait, oldest first, and each snapshot lists its scheduler
     """
   expect transcript(source).text.ends_with("{expected}\n")
 }
+
+// The plan is from a snapshot at v5, in which h1 and h3 are in r1, h2 and h4 are in r2, and `db` is
+// on h1. Returns the lines under its reasons, without the capacities.
+fn rack_blame(changes: [Str], plan: Str) -> List<Text> {
+  var source = """
+    host h3 rack=r1 memory=8 cpus=4
+    host h4 rack=r2 memory=8 cpus=4
+    snapshot me
+    commit me
+      place db on h1 memory=1 cpus=1 apart=db
+    end
+    snapshot me
+    """
+  for change in changes {
+    source.add(
+      if change.starts_with("host") {
+        "\n{change} memory=8 cpus=4"
+      } else {
+        "\nsnapshot you\ncommit you\n{change}\nend"
+      }
+    )
+  }
+
+  text = transcript("{source}\ncommit me\n{plan}\nend").text
+  expect text.contains("would share rack")
+  causes = text.lines().filter(line => line.starts_with("      "))
+  causes.map(line => Text(line.trim().trim_suffix(" memory=8 cpus=4")))
+}
+
+fn placing(name: Str, host: Str, label: Str) -> Text {
+  "place {name} on {host} memory=1 cpus=1 apart={label}"
+}
+
+fn racked(version: Int, host: Str, rack: Str) -> Text {
+  "spoiled by v{version} host {host} was set to rack={rack}"
+}
+
+test "a shared rack blames the last new rack of the rival's host, the part's, or both" {
+  plan = placing("a", "h2", "db")
+  expect rack_blame(["host h1 rack=r2"], plan) == [racked(6, "h1", "r2")]
+  expect rack_blame(["host h2 rack=r9", "host h2 rack=r1"], plan) == [racked(7, "h2", "r1")]
+  expect rack_blame(["host h2 rack=r9", "host h3 rack=r9", "host h1 rack=r9"], plan)
+    == [racked(6, "h2", "r9"), racked(8, "h1", "r9")]
+}
+
+test "a shared rack doesn't blame a later change of capacity" {
+  plan = placing("a", "h2", "db")
+  expect rack_blame(["host h1 rack=r2 memory=9 cpus=4 #", "host h1 rack=r2"], plan)
+    == ["{racked(6, "h1", "r2")} memory=9 cpus=4"]
+}
+
+test "a rack that's renamed, or left and rejoined, isn't blamed" {
+  changes: List<Str> = each(
+    ["host h1 rack=r9", "host h3 rack=r9"],
+    ["host h1 rack=r9", "host h1 rack=r1"],
+    ["host h3 rack=r9", "host h3 rack=r1"],
+  )
+  host = each("h1", "h3")
+  expect rack_blame(changes, placing("a", host, "db")) == [nothing]
+  rival = placing("b", "h1", "web")
+  expect rack_blame([rival, changes[0], changes[1]], placing("a", host, "web"))
+    == ["spoiled by v6 you placed b on h1"]
+}
+
+test "a rival's move is judged by the racks that its hosts had then" {
+  plan = placing("a", "h2", "db")
+  expect rack_blame(["move db to h4", "host h1 rack=r2"], plan)
+    == ["spoiled by v6 you moved db from h1 to h4"]
+  expect rack_blame(["host h1 rack=r2", "move db to h4", "host h1 rack=r1"], plan)
+    == [racked(6, "h1", "r2")]
+}
+
+test "a rival that has arrived is blamed beside the new rack of the part's host" {
+  expect rack_blame(["host h2 rack=r1", placing("b", "h3", "web")], placing("a", "h2", "web"))
+    == [racked(6, "h2", "r1"), "spoiled by v7 you placed b on h3"]
+}
+
+test "a plan that keeps its own machines apart is told which new rack undid that" {
+  (host, rack) = each(("h1", "r2"), ("h2", "r1"))
+  change = "host {host} rack={rack}"
+  pair = "{placing("a", "h1", "web")}\n{placing("b", "h2", "web")}"
+  expect rack_blame([change], "group g\n{pair}\nend") == [racked(6, host, rack)]
+  expect rack_blame([change], pair) == [racked(6, host, rack), "spoiled by v7 me placed a on h1"]
+  expect rack_blame(["host h2 rack=r1"], "move db to h2\n{placing("a", "h3", "db")}")
+    == [racked(6, "h2", "r1")]
+}
