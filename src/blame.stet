@@ -100,8 +100,14 @@ fn Hindsight.clash_blame(self, part: Part, clash: Clash) -> Blame {
     spoilers.append(listed(@new_rack(target)))
   }
 
+  // A rejected move that wouldn't leave the rack now may have been meant to.
+  effects = @forgone.effects_on(clash.rival)
+  if spoilers.is_empty() and effects.left_rack is none and effects.moved_to is some(host) {
+    spoilers = @joining(target, host)
+  }
+
   spoilers.sort_by_int(entry => entry.version)
-  Blame { spoilers, follows_from: listed(@forgone.effects_on(clash.rival).left_rack) }
+  Blame { spoilers, follows_from: listed(effects.left_rack) }
 }
 
 fn host_for(part: Part, machine: Str) -> Str {

@@ -1,12 +1,13 @@
 // Commits whole plans from stale snapshots, and checks what the report says under each reason.
 import random
-import ./fleet { Seat }
+import ./fleet { HostRefusal, Seat }
 import ./history { Change, HostChange, MachineChange }
 import ./ledger { Ledger, Outcome, Rejection }
 import ./model { Host, Inventory, Placement, Proposal, Resource, Resources }
 import ./report
 import ./samples {
-  HostName, barring_owner, carried_out, draw_plan, evictable, host, on, ownerless, without,
+  HostName, RackName, barring_owner, carried_out, draw_plan, evictable, host, on, ownerless,
+  without,
 }
 
 const nothing_to_blame = "no change since the snapshot is to blame"
@@ -34,21 +35,33 @@ fn draw_race(edit rng: random.Rng) -> Race {
   seen = copy ledger
 
   var changes = List<Entry>()
+  reracks = [0, 0, 1, 2][rng.below(4)]  // in each round
   for _ in 0..2 + rng.below(4) {
     _ = ledger.take_snapshot("other")
     changes.append(changes_in(ledger.commit("other", draw_plan(edit rng, 3 + rng.below(3)))))
 
     // The last of these is new since the snapshot.
-    (name, rack) = [("h1", "r1"), ("h2", "r1"), ("h3", "r2"), ("h4", "r2")][rng.below(4)]
-    before = copy ledger.fleet.hosts.get(name)
-    resized = host(rack, 2 + rng.below(4), 2 + rng.below(4))
-    ledger.set_host(name, resized) catch :below_load { continue }
-    if before == resized { continue }
-    change = Change.host(HostChange { name, before, after: resized })
-    changes.push(Entry { version: ledger.history.version, change: Frozen.of(change) })
+    (name, first_rack) = [("h1", "r1"), ("h2", "r1"), ("h3", "r2"), ("h4", "r2")][rng.below(4)]
+    rack = Text(ledger.fleet.hosts.get(name)?.rack else first_rack)
+    set_host(edit ledger, name, host(rack, 2 + rng.below(4), 2 + rng.below(4)), edit changes)
+
+    for _ in 0..reracks {
+      moved = ledger.fleet.hosts.keys()[rng.below(ledger.fleet.hosts.size)]
+      wanted = Host { ..ledger.fleet.hosts[moved], rack: RackName.all[rng.below(3)].name }
+      set_host(edit ledger, moved, wanted, edit changes)
+    }
   }
 
   Race { seen, current: ledger, changes }
+}
+
+// Notes the change, if it's allowed and is one.
+fn set_host(edit ledger: Ledger, name: Str, after: Host, edit changes: List<Entry>) {
+  before = copy ledger.fleet.hosts.get(name)
+  ledger.set_host(name, after) catch HostRefusal(_) { return }
+  if before == after { return }
+  change = Change.host(HostChange { name, before, after })
+  changes.push(Entry { version: ledger.history.version, change: Frozen.of(change) })
 }
 
 fn changes_in(outcomes: [Outcome]) -> List<Entry> {
@@ -172,22 +185,27 @@ fn Model.latest(self, name: Str, would_help: fn(Proposal) -> Bool) -> List<PartI
 
 fn Model.judged(self) -> read Part { @plan[@plan.size - 1] }
 
-// The machines that there would be if the part were carried out, and evicted all that it may.
-fn Model.remaining(self) -> Map<Text, Placement> {
+// The machines of the accepted parts before it.
+fn Model.spared(self) -> Set<Text> {
   var spared = Set<Text>()
   for at in 0..@plan.size - 1 {
     if @answers[at].is_accepted { spared.extend(@plan[at].proposals.keys()) }
   }
 
-  wanted = carried_out(@now, "me", @judged()) else panic("the part's names make sense")
-  without(wanted, evictable(wanted, @judged(), spared))
+  spared
 }
 
-// What a host had in the snapshot, or else when it was added.
-fn Model.first_capacity(self, host: Str) -> Resources {
-  if @seen.hosts.get(host) is some(known) { return known.capacity }
+// The machines that there would be if the part were carried out, and evicted all that it may.
+fn Model.remaining(self) -> Map<Text, Placement> {
+  wanted = carried_out(@now, "me", @judged()) else panic("the part's names make sense")
+  without(wanted, evictable(wanted, @judged(), @spared()))
+}
+
+// A host as it was in the snapshot, or else when it was added.
+fn Model.first(self, host: Str) -> Host {
+  if @seen.hosts.get(host) is some(known) { return known }
   for entry in @changes {
-    if entry.change is :host(made) and made.name == host { return made.after.capacity }
+    if entry.change is :host(made) and made.name == host { return made.after }
   }
 
   panic("{host} was never added")
@@ -195,7 +213,7 @@ fn Model.first_capacity(self, host: Str) -> Resources {
 
 // The changes that cut a host's resource, if it has less than it had.
 fn Model.cuts(self, host: Str, resource: Resource) -> List<Entry> {
-  var cuts = List<Entry>(), had = @first_capacity(host).of(resource)
+  var cuts = List<Entry>(), had = @first(host).capacity.of(resource)
   if @now.hosts[host].capacity.of(resource) >= had { return [] }
   for entry in @changes {
     if entry.change is :host(made) and made.name == host {
@@ -229,7 +247,7 @@ fn Model.shortage_blame(self, short: Shortage) -> Blame? {
   }
 
   capacity = max(
-    @first_capacity(short.host).of(short.resource),
+    @first(short.host).capacity.of(short.resource),
     @now.hosts[short.host].capacity.of(short.resource),
   )
   if load > capacity { return none }
@@ -238,24 +256,83 @@ fn Model.shortage_blame(self, short: Shortage) -> Blame? {
 
 fn Model.rack_of(self, host: Str) -> Text? { @now.hosts.get(host)?.rack }
 
-fn Model.clash_blame(self, clash: Clash) -> Blame {
-  if @judged().proposals.has(clash.rival) { return Blame {} }
-  was_there = @seen.machines.get(clash.rival) is some(was)
-    and was.machine == @now.machines[clash.rival].machine
-    and @rack_of(was.host) == clash.seat.rack
+fn Model.were_together(self, host: Str, other: Str) -> Bool {
+  @first(host).rack == @first(other).rack
+}
 
-  Blame {
-    spoilers: if was_there {
-      []
-    } else {
-      @last_change(clash.rival, made => {
-        not (made.before is some(was) and @rack_of(was.host) == clash.seat.rack)
-      })
-    },
-    follows_from: @latest(clash.rival, proposal => {
-      proposal is :remove or (proposal is :move(target) and @rack_of(target) != clash.seat.rack)
-    }),
+// The last new rack of each of two hosts that the snapshot had apart, if that isn't its first.
+fn Model.new_racks(self, host: Str, other: Str) -> List<Entry> {
+  if @were_together(host, other) { return [] }
+  [host, other].filter(name => @first(name).rack != @rack_of(name)).filter_map(name => {
+    copy @changes.last_where(entry => {
+      entry.change is :host(made) and made.name == name and made.before?.rack != made.after.rack
+    })
+  })
+}
+
+// Whether a fleet had that same rival in the rack, or on a host that has kept the target company.
+fn Model.is_in_rack(self, then: Inventory, clash: Clash, target: Str) -> Bool {
+  then.machines.get(clash.rival) is some(was)
+    and was.machine == @now.machines[clash.rival].machine
+    and (then.hosts[was.host].rack == clash.seat.rack
+      or (@were_together(was.host, target) and @rack_of(was.host) == clash.seat.rack))
+}
+
+// Replays the changes, to find the last one that put the rival in the rack.
+fn Model.arrival_blame(self, clash: Clash, target: Str) -> List<Entry> {
+  if @seen.machines.get(clash.rival) is some(was)
+      and was.machine == @now.machines[clash.rival].machine
+      and (@were_together(was.host, target) or @first(was.host).rack == clash.seat.rack) {
+    return @new_racks(target, was.host).filter(entry => is_about(entry, target))
   }
+
+  var then = copy @seen, blamed = List<Entry>()
+  for entry in @changes {
+    was_in_rack = @is_in_rack(then, clash, target)
+    match entry.change {
+      :host(made) => then.hosts[made.name] = made.after
+      :machine(made) => match made.fate {
+        :runs(placement) => then.machines[made.name] = placement
+        :removed | :evicted => _ = then.machines.swap_remove(made.name)
+      }
+    }
+
+    if not was_in_rack and @is_in_rack(then, clash, target) {
+      racks = @new_racks(target, then.machines[clash.rival].host)
+      blamed = racks.filter(change => is_about(change, target)) + [entry]
+    }
+  }
+
+  blamed
+}
+
+fn is_about(entry: Entry, host: Str) -> Bool { entry.change is :host(made) and made.name == host }
+
+fn Model.clash_blame(self, clash: Clash) -> Blame {
+  remaining = @remaining()
+  (target, rivals_host) = (remaining[clash.machine].host, remaining[clash.rival].host)
+  if @judged().proposals.has(clash.rival) {
+    return Blame { spoilers: @new_racks(target, rivals_host).sorted_by(entry => entry.version) }
+  }
+
+  var spoilers = @arrival_blame(clash, target)
+  if @spared().has(clash.rival) {
+    spoilers =
+      spoilers.filter(entry => entry.change is :machine(_)) + @new_racks(target, rivals_host)
+  }
+
+  follows_from = @latest(clash.rival, proposal => {
+    proposal is :remove or (proposal is :move(host) and @rack_of(host) != clash.seat.rack)
+  })
+
+  if spoilers.is_empty()
+      and follows_from.is_empty()
+      and @latest(clash.rival, proposal => proposal is :move(_)) is [at]
+      and @plan[at].proposals[clash.rival] is :move(host) {
+    spoilers = @new_racks(target, host)
+  }
+
+  Blame { spoilers: spoilers.sorted_by(entry => entry.version), follows_from }
 }
 
 fn Model.blame(self, obstacle: Obstacle) -> Blame {
@@ -437,14 +514,15 @@ test "the drawn races have every kind of reason, with every kind of cause that i
       if blame == Blame {} { met.add("{reason}: nothing") }
       if not blame.follows_from.is_empty() { met.add("{reason}: part") }
       for entry in blame.spoilers {
-        met.add(if entry.change is :host(_) { "{reason}: cut" } else { "{reason}: machine" })
+        met.add(if entry.change is :host(_) { "{reason}: host" } else { "{reason}: machine" })
       }
     }
   }
 
-  var expected =
-    Set.of<Text>(["changed: machine", "changed: part", "host: nothing", "memory: cut", "cpus: cut"])
-  expected.extend(["owner: nothing", "owner: machine"])
+  var expected = Set.of<Text>([
+    "changed: machine", "changed: part", "host: nothing", "memory: host", "cpus: host",
+  ])
+  expected.extend(["owner: nothing", "owner: machine", "rack: host"])
   for reason in ["memory", "cpus", "rack", "taken", "missing"] {
     for cause in ["nothing", "part", "machine"] { expected.add("{reason}: {cause}") }
   }

@@ -11,6 +11,7 @@ pub data Effects {
   removed: PartIndex? = none,
   left_host: PartIndex? = none,  // It would have been removed, or moved to another host.
   left_rack: PartIndex? = none,  // The same for its rack.
+  moved_to: Text? = none,        // the host that the latest move was to
 }
 
 pub spec fn Effects.has(self, at: Int) -> Bool {
@@ -41,6 +42,7 @@ pub fn Forgone.note_rejected(edit self, fleet: Fleet, at: PartIndex, part: Part)
       :place(_) => effects.placed = at
       :remove => effects = Effects { ..effects, removed: at, left_host: at, left_rack: at }
       :move(target) => if fleet.machines.get(name) is some(current) {
+        effects.moved_to = target
         if target != current.host { effects.left_host = at }
         if fleet.hosts.get(target)?.rack != fleet.hosts[current.host].rack {
           effects.left_rack = at

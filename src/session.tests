@@ -417,3 +417,12 @@ test "a plan that keeps its own machines apart is told which new rack undid that
   expect rack_blame(["host h2 rack=r1"], "move db to h2\n{placing("a", "h3", "db")}")
     == [racked(6, "h2", "r1")]
 }
+
+test "a rejected move explains a shared rack only if it would leave the rack as it is now" {
+  full = "place full on h2 memory=8 cpus=1"
+  plan = "move db to h2\n{placing("a", "h3", "db")}"
+  shortage = "spoiled by v6 you placed full on h2"
+  expect rack_blame([full, "host h2 rack=r9"], plan)
+    == [shortage, "follows from rejected part 1: move db to h2"]
+  expect rack_blame([full, "host h2 rack=r1"], plan) == [shortage, racked(7, "h2", "r1")]
+}
