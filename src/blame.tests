@@ -17,7 +17,7 @@ const races_per_seed = 30
 // are noted as they're made, and not taken from the ledger's history.
 data Race { seen: Ledger, current: Ledger, changes: List<Entry> }
 
-fn draw_race(edit rng: random.Rng) -> Race {
+fn draw_race(edit rng: random.Rng, changes_racks: Bool = true) -> Race {
   var ledger = Ledger.new()
   for name in HostName.all { ledger.set_host(name.name, host(name.rack, 4, 4)) }
 
@@ -35,7 +35,7 @@ fn draw_race(edit rng: random.Rng) -> Race {
   seen = copy ledger
 
   var changes = List<Entry>()
-  reracks = [0, 0, 1, 2][rng.below(4)]  // in each round
+  reracks = if changes_racks { [0, 0, 1, 2][rng.below(4)] } else { 0 }  // in each round
   for _ in 0..2 + rng.below(4) {
     _ = ledger.take_snapshot("other")
     changes.append(changes_in(ledger.commit("other", draw_plan(edit rng, 3 + rng.below(3)))))
@@ -151,6 +151,31 @@ test "a part that fails only because an earlier one did is pointed to it" (seed:
       [:rejected(_), :rejected(rejections)] = ledger.commit("me", plan) else continue
       expect rejections.all(rejection => rejection.blame.follows_from == [0])
     }
+  }
+}
+
+// What each reason of each part lists, apart from the versions.
+fn causes(take ledger: Ledger, plan: [Part]) -> List<List<(List<Change>, List<PartIndex>)>> {
+  ledger.commit("me", plan).map(outcome => {
+    :rejected(rejections) = outcome else return []
+    rejections.map(
+      it => (it.blame.spoilers.map(entry => entry.change.value), it.blame.follows_from)
+    )
+  })
+}
+
+// This knows nothing of the rules for blame.
+test "giving every rack another name changes no verdict and no blame" (seed: Int) {
+  var rng = random.new(seed)
+  for _ in 0..races_per_seed {
+    race = draw_race(edit rng, changes_racks: false)
+    var renamed = copy race.current
+    for name, known in race.current.fleet.hosts {
+      renamed.set_host(name, Host { ..known, rack: "new-{known.rack}" })
+    }
+
+    plan = draw_plan(edit rng, 16)
+    expect causes(renamed, plan) == causes(race.current, plan)
   }
 }
 
