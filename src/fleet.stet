@@ -134,6 +134,20 @@ pub spec fn Fleet.has_seats_for(self, batch: Batch) -> Bool {
   }
 }
 
+// Whether a host's machines would fit its new capacity, and have no rival in its new rack.
+pub spec fn Fleet.could_set(self, name: Str, host: Host) -> Bool {
+  (every resource: Resource {
+    committed(@machines, name, resource) <= host.capacity.of(resource)
+  })
+    and every _, own in @machines {
+      every _, other in @machines {
+        if own.host == name and other.host != name and @hosts.get(other.host)?.rack == host.rack {
+          every label in own.machine.apart { not other.machine.apart.has(label) }
+        }
+      }
+    }
+}
+
 pub fn Fleet.new() -> Fleet { Fleet {} }
 
 // Whether a machine has this name, be it running or waiting.
@@ -182,6 +196,11 @@ pub spec fn Fleet.needs(self, names: [Text], resource: Resource) -> Int {
 pub fn Fleet.set_host(edit self, name: Str, host: Host) {
   claim identical(@machines, old @machines) and identical(@waiting, old @waiting)
   claim if succeeds { @hosts.get(name) == host } else { identical(self, old self) }
+  claim every other: Text {
+    other == name or @hosts.get(other) == (old @hosts).get(other)
+  }
+
+  claim succeeds == (old self).could_set(name, host)
 
   if @hosts.get(name) is some(known) {
     if not holds(host.capacity, @loads[name]) { fail HostRefusal.below_load }
@@ -199,7 +218,21 @@ pub fn Fleet.set_host(edit self, name: Str, host: Host) {
 
 // Finds a machine of a known host that has a rival in another rack.
 fn Fleet.clash_in(self, rack: Str, host: Str) -> Clash? {
-  for machine in @residents[host] {
+  proved require @hosts.has(host)
+  claim (result is none) == every _, placed in @machines {
+    if placed.host == host {
+      every label in placed.machine.apart { not @seats.has(Seat { rack, label }) }
+    }
+  }
+
+  names = @machines_on(host)
+  for machine in names {
+    invariant every done, placed in @machines {
+      if placed.host == host and not _rest.has(done) {
+        every label in placed.machine.apart { not @seats.has(Seat { rack, label }) }
+      }
+    }
+
     for label in @machines[machine].machine.apart {
       seat = Seat { rack, label }
       if @seats.get(seat) is some(rival) { return Clash { machine, rival, seat } }
@@ -396,7 +429,38 @@ fn move_seats(
   from: Str,
   to: Str,
 ) {
+  proved require from != to
+  proved require every name in names {
+    machines.get(name) is some(placed)
+      and every label in placed.machine.apart { seats.get(Seat { rack: from, label }) == name }
+  }
+
+  proved require every seat, name in seats {
+    machines.get(name) is some(placed) and placed.machine.apart.has(seat.label)
+  }
+
+  claim every seat: Seat {
+    if (old seats).get(Seat { rack: from, label: seat.label }) is some(name)
+        and names.has(name)
+        and (seat.rack == from or seat.rack == to) {
+      if seat.rack == to { seats.get(seat) == name } else { not seats.has(seat) }
+    } else {
+      seats.get(seat) == (old seats).get(seat)
+    }
+  }
+
   for name in names {
+    invariant every seat: Seat {
+      if (old seats).get(Seat { rack: from, label: seat.label }) is some(done)
+          and names.has(done)
+          and not _rest.has(done)
+          and (seat.rack == from or seat.rack == to) {
+        if seat.rack == to { seats.get(seat) == done } else { not seats.has(seat) }
+      } else {
+        seats.get(seat) == (old seats).get(seat)
+      }
+    }
+
     release_seats(edit seats, from, machines[name].machine.apart)
     take_seats(edit seats, to, machines[name].machine.apart, name)
   }

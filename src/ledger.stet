@@ -69,6 +69,10 @@ pub spec fn Ledger.has_changed(self, scheduler: Str, machine: Str) -> Bool {
 // Adds a host, or gives one a new rack or capacity.
 pub fn Ledger.set_host(edit self, name: Str, host: Host) {
   claim if succeeds { @fleet.hosts.get(name) == host } else { identical(self, old self) }
+  claim succeeds == (old @fleet).could_set(name, host)
+  claim every other: Text {
+    other == name or @fleet.hosts.get(other) == (old @fleet).hosts.get(other)
+  }
 
   // A change to a host is never a change to a machine.
   claim identical(@fleet.machines, (old @fleet).machines)
