@@ -60,7 +60,7 @@ A line holds one statement. `#` starts a comment, and indentation means nothing.
 
 | Statement | What it does |
 |-|-|
-| `host NAME rack=R memory=N cpus=N` | Adds a host, or changes its capacity. It can't shrink below its load, or change its rack. |
+| `host NAME rack=R memory=N cpus=N` | Adds a host, or changes its rack or capacity, as one change. Its machines stay on it, unchanged. It can't shrink below its load, or join a rack where a machine shares a label with one of its own. |
 | `snapshot SCHEDULER` | Gives the scheduler a snapshot of the fleet, in place of any that it had, and lists its waiting machines. |
 | `show [SCHEDULER]` | Prints the fleet and the open snapshots, or what that scheduler's snapshot holds. |
 | `commit SCHEDULER` … `end` | Tries each part of the plan in order, and uses up the snapshot. |
@@ -114,6 +114,8 @@ Each reason lists the changes since the snapshot that spoiled the part, and then
       follows from rejected part 1: move old to h2
 ```
 
+A host's new rack is listed as `v5 host h1 was set to rack=r2 memory=8 cpus=8`, and a change that left its rack alone has no `rack=`. A shared rack blames a new rack that brought the two machines together, be it that of the part's host or the rival's. Renaming a rack that both hosts were already in isn't blamed. NOTES.md has the exact cases.
+
 | Reason | It follows from a part that would have |
 |-|-|
 | A shortage | removed or moved off that host a machine that takes the resource and can't be evicted |
@@ -123,20 +125,21 @@ Each reason lists the changes since the snapshot that spoiled the part, and then
 
 `machine NAME belongs to OWNER` follows from no part, and is only spoiled by the machine's eviction in the same commit. A waiting machine hasn't gone.
 
-An unknown host counts as elsewhere, and why the earlier part was rejected doesn't matter. For each machine the latest such part is listed, or none if an accepted part has named the machine since. A shortage lists its changes and parts only if it would vanish without all of the blamed arrivals, the cuts in capacity and these machines together, counting each machine once.
+Racks are as they are at the commit, an unknown host counts as elsewhere, and why the earlier part was rejected doesn't matter. For each machine the latest such part is listed, or none if an accepted part has named the machine since. A shortage lists its changes and parts only if it would vanish without all of the blamed arrivals, the cuts in capacity and these machines together, counting each machine once.
 
 Evictions that an earlier part might have made aren't traced. So a part that counted on one may be told that nothing is to blame. So may a move of a machine that the plan failed to replace under the same name, if the old one's size, labels or priority are what's in the way.
 
 ## How it's stored
-The folder holds a checksummed write-ahead log, which a checkpoint replaces as it grows. A script's changes are one record, which is synced before anything is printed. Changes are kept back to the oldest open snapshot, so abort a snapshot that won't be used.
+The folder holds a checksummed write-ahead log, which a checkpoint replaces as it grows. A script's changes are one record, which is synced before anything is printed. Changes are kept back to the oldest open snapshot, so abort a snapshot that won't be used. Once a host has changed its rack, an earlier release may refuse the store.
 
 Each run loads the whole fleet. That takes up to about 0.8 s and 200 MB for 100,000 machines, and 10 s and 2 GB for a million, so at that size put many commits in one script. Waiting machines count toward that, but once they're loaded, a snapshot only takes time for its scheduler's own.
 
-A part that's short of room, or has to evict, takes time for each machine on that host. A rejection also looks through the changes to that host and those machines since the snapshot. So 100,000 rejections on hosts of 500 machines take about 10 s.
+A part that's short of room, or has to evict, takes time for each machine on that host. A rejection also looks through the changes to that host and those machines since the snapshot. So 100,000 rejections on hosts of 500 machines take about 10 s. Giving a host a new rack takes time for each of its machines.
 
 ## What's proved, and what's tested
 Proved for every input, of the engine in memory:
-- No host is committed beyond its memory or processors, and no two machines that share a label share a rack. These two rules are checked on every placement, including those loaded from the disk. It's proved that nothing gets past that check, and that an accepted part never fails it.
+- No host is committed beyond its memory or processors, and no two machines that share a label share a rack. These two rules are checked on every placement and every change to a host, including those loaded from the disk. It's proved that nothing gets past that check, and that an accepted part never fails it.
+- A host is added, resized or given a new rack exactly when its machines fit it, and share no label with another host's in that rack. That changes no other host and no machine, running or waiting. A refusal changes nothing.
 - A commit answers every part of its plan, and judges each on the fleet that the parts before it left. It uses up the snapshot, and without one it changes nothing.
 - A part is accepted exactly when its names make sense, it fits now if it evicts all that it may, and it doesn't move or remove a machine that has changed since the snapshot, or another scheduler's protected or waiting one. That covers placements, moves, restarts, removals and groups.
 - A change to a host never makes a machine count as changed. Another scheduler's commit does so for each machine that it changes, and for no other unless an accepted part names it.
@@ -157,11 +160,11 @@ The proofs take Stet's libraries on trust, and say nothing of a run that panics.
 Only tested:
 - Which victims are chosen when there's a choice, which changes an accepted part lists, the version of a waiting machine's eviction, and what a snapshot shows. Several schedulers commit generated plans from stale snapshots, beside a slow model.
 - That a rejection gives the right reasons, and that each lists exactly the changes and the earlier parts that the rules call for. The reports of generated plans are compared with a slow model.
-- That a host is added or resized whenever that's allowed, and leaves the other hosts alone.
+- Which reason a refused `host` line gives, and that a line makes one change, or none if it changes nothing.
 - That a commit's answers take memory in proportion to its report.
 - Reading scripts, running their statements in order, and the wording of reports.
-- That the saved events and checkpoints rebuild the same fleet, waiting machines, snapshots and history, and that a store from before owners opens.
-- That 100,000 waiting machines don't slow another scheduler's snapshots.
+- That the saved events and checkpoints rebuild the same fleet, racks, waiting machines, snapshots and history, and that a store from before owners opens.
+- That 100,000 waiting machines don't slow another scheduler's snapshots, and that a host's 200,000 changes of rack don't slow rejections for a shared rack.
 - That a script is stored whole or not at all, and stays stored, and that the exit code says which. The tests kill the command, cut the power and fail the disk at its file operations, and race commands against each other.
 
 ## The code
