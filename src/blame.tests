@@ -154,13 +154,11 @@ test "a part that fails only because an earlier one did is pointed to it" (seed:
   }
 }
 
-// What each reason of each part lists, apart from the versions.
-fn causes(take ledger: Ledger, plan: [Part]) -> List<List<(List<Change>, List<PartIndex>)>> {
+// What each reason of each part lists.
+fn blames(take ledger: Ledger, plan: [Part]) -> List<List<Blame>> {
   ledger.commit("me", plan).map(outcome => {
     :rejected(rejections) = outcome else return []
-    rejections.map(
-      it => (it.blame.spoilers.map(entry => entry.change.value), it.blame.follows_from)
-    )
+    rejections.map(rejection => rejection.blame)
   })
 }
 
@@ -169,13 +167,14 @@ test "giving every rack another name changes no verdict and no blame" (seed: Int
   var rng = random.new(seed)
   for _ in 0..races_per_seed {
     race = draw_race(edit rng, changes_racks: false)
-    var renamed = copy race.current
+    var renamed = copy race.current, control = copy race.current
     for name, known in race.current.fleet.hosts {
       renamed.set_host(name, Host { ..known, rack: "new-{known.rack}" })
+      control.set_host("unused-{name}", known)  // This keeps the versions in step.
     }
 
     plan = draw_plan(edit rng, 16)
-    expect causes(renamed, plan) == causes(race.current, plan)
+    expect blames(renamed, plan) == blames(control, plan)
   }
 }
 
