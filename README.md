@@ -137,23 +137,26 @@ Each run loads the whole fleet. That takes up to about 0.8 s and 200 MB for 100,
 A part that's short of room, or has to evict, takes time for each machine on that host. A rejection also looks through the changes to that host and those machines since the snapshot. So 100,000 rejections on hosts of 500 machines take about 10 s. Giving a host a new rack takes time for each of its machines.
 
 ## What's proved, and what's tested
-Proved for every input, of the engine in memory:
+These rules are proved for every input, of the engine in memory. That the next run loads the same state from the disk is only tested.
 - No host is committed beyond its memory or processors, and no two machines that share a label share a rack. These two rules are checked on every placement and every change to a host, including those loaded from the disk. It's proved that nothing gets past that check, and that an accepted part never fails it.
 - A host is added, resized or given a new rack exactly when its machines fit it, and share no label with another host's in that rack. That changes no other host and no machine, running or waiting. A refusal changes nothing.
 - A commit answers every part of its plan, and judges each on the fleet that the parts before it left. It uses up the snapshot, and without one it changes nothing.
-- A part is accepted exactly when its names make sense, it fits now if it evicts all that it may, and it doesn't move or remove a machine that has changed since the snapshot, or another scheduler's protected or waiting one. That covers placements, moves, restarts, removals and groups.
-- A change to a host never makes a machine count as changed. Another scheduler's commit does so for each machine that it changes, and for no other unless an accepted part names it.
+- A part, single or group, is accepted exactly when all of these hold:
+  - Its hosts exist, and its new machines' names are free.
+  - Each machine that it moves, restarts or removes exists, hasn't been changed by another commit since the snapshot, and isn't another scheduler's protected or waiting one.
+  - It has room and keeps rivals in different racks, once all that it may evict is out of the way.
+- A machine counts as changed once another scheduler's commit has left it different. A change to its host never counts, nor does a commit that neither evicts it nor names it in an accepted part.
 - A rejected part changes nothing, so it evicts and restarts nothing. An accepted part has every one of its proposals carried out.
 - A part changes no other machine, except to evict an unprotected one of lower priority, when it asked to evict. No machine that it evicts could be put back beside those that it leaves.
 - A placed machine belongs to the scheduler that committed it, and a move or a restart changes nothing but its host.
-- An evicted machine that has an owner waits, with the same size, priority, labels and owner. No commit changes it after that unless an accepted part of its owner's names it.
+- An evicted machine that has an owner waits, with the same size, priority, labels and owner. It goes on waiting, unchanged, until its owner restarts or removes it.
 - A waiting machine is on no host, so it adds to no load and keeps nobody out of a rack.
 - A commit leaves the other schedulers' protected and waiting machines as they were.
 - Asked for a scheduler's waiting machines, the engine gives all of them and no others. That a snapshot prints them, and in which order, is only tested.
 - A plan never evicts what it has placed, moved or restarted. Each machine ends up where the last accepted part that names it said.
-- A reason never follows from a part unless that's an earlier, rejected part of the same commit, which names the rival, the taken or missing machine, or a machine on the short host that the shortage counts as staying.
+- `follows from` points only to an earlier, rejected part of the same commit, and one that names a machine which the reason is about: the rival, the taken or missing machine, or one that stays on the host that's short of room. That the part would have helped is only tested, and so is every `spoiled by` line.
 
-Proved of the command: a report is only printed after the events that the store took from the engine, if there were any, have been appended to the log as one record. That those are all of the script's events is only tested.
+Proved of the command: any changes that the engine hands over for saving are written to the log, as one record, before the report is printed. That it hands over all of the script's changes is only tested.
 
 The proofs take Stet's libraries on trust, and say nothing of a run that panics. Deciding whether a part fits is proved not to panic, if memory lasts. For the rest of a commit that's only tested, and a panic there would store nothing.
 
