@@ -70,3 +70,25 @@ Each of these was tried. README.md or NOTES.md allows it, but it could hurt a us
 - A store replaced during a run, one inside another, links to the store, its files and the script, a file size limit, a full output device, and `show` piped into `run`.
 - The largest and smallest numbers, keywords and non-ASCII text as names, CRLF, and 20,000 labels on a machine.
 - 100,000 placements, evictions, restarts, commits, rejections, open snapshots and moves in one group, and a million placements. Each took under 5 s.
+
+## 2027-01-07, second review, at c0f8cee
+No new bug. The code hasn't changed since the review above, so its two bugs are still open.
+
+### For the owner to decide
+Each of these was tried. README.md or NOTES.md allows it, but it could hurt a user.
+- **A no-break space, as in pasted text, becomes part of a name.** With U+00A0 as the space in `apart=db protected`, the machine is accepted, and its line in `show` looks just like a protected one's. But it shares a rack with another `db` machine, and another scheduler can remove it. One after `rack=r1` moves the host to a new rack that looks the same, so rivals are then accepted on both. Should names with such spaces be refused?
+- **A commit may evict a machine that still fits when the commit ends.** A host with memory 10 holds `small` (2, priority 0) and `big` (8, priority 1). One plan places machines of 2 and then 6, each with `priority=5 evict`. Both old machines are evicted, and `small` waits though 2 is free. As a group, the same two evict only `big`. Is rule 5's "only if that's needed" meant for a part, or for the commit?
+- **Aborting a forgotten snapshot doesn't bring the cost back down.** Leave one open over 2 million moves of 1,000 machines, and then abort it. The store stays at 160 MB, and every run, even `show`, takes 0.7 s and 1.3 GB, until about 1.2 million more moves bring a checkpoint. Without that snapshot the store is 40 KB. README.md's advice to abort, and its 200 MB for 100,000 machines, don't warn of this.
+- **Rejections from an old snapshot cost far more than README.md's 10 s.** If the 500 machines on each host arrived after the snapshot, every shortage lists them all. Then 100,000 rejections take 36 s and 9 GB, and print 4.7 GB. From a fresh snapshot they take 9 s and 160 MB.
+- **A host's new rack isn't listed if a rival is then placed on it.** After my snapshot, h2 joins h1's rack and gets a rival. My part on h1 blames only "placed a on h2", though my snapshot has h2 in another rack. The first review lists the opposite order.
+- **A cut that was undone is still blamed.** Set a host's memory from 16 to 0, back to 16, and then to 12. A part that needs 14 blames the cut to 0 as well as the cut to 12.
+- **A plan is blamed for an eviction that another commit forced on it.** Plan `place d on h1 … evict` and `remove c`, where `c` is another scheduler's, and `d` fits beside it in the snapshot. If h1 then fills up, `d` evicts `c`, and the removal is rejected with `machine c belongs to …`. Only my own eviction is listed, and `c` is left waiting.
+- **A script whose lines end in a bare CR does nothing if it begins with a comment.** It prints nothing, and its exit code is 0.
+
+### Tried, with no bug found
+- 727,000 small plans that fit their snapshots and were then spoiled. A separately written model agreed on every verdict. Blame was compared with cause, by replaying each history with every subset of its changes. The differences were sorted into kinds, and the shortest case of many kinds was read, not of all. Those came down to the rules in NOTES.md, the gaps in these two reviews, and bug 2.
+- 400 random stores written by builds of three earlier commits (2fc9532, 8ca14f8 and e0a7fd8), with checkpoints and open snapshots. The present build showed the same fleet and snapshots. Further statements gave the same reports in one run as in a run each, with checkpoints between some. Afterward, the earlier build either showed the same or refused the store, and did it no harm.
+- A checkpointed store of 60,000 machines, with each file lost, zeroed, cut and with bits flipped. Also copies whose two files came from different moments, across a checkpoint too. Each was refused, or opened at a version that it had really had.
+- 1,500 runs on one store, whose log stayed small, and a checkpoint of 2 GB.
+- A stalled reader of `show`, and a stalled sender of a script. Neither held up another run.
+- Closed standard streams, a script from a pipe's path, empty and non-UTF-8 paths, schedulers named like options, and a folder that already held somebody else's `ledger.0` or `ledger.1`.
