@@ -1075,3 +1075,30 @@ test "a new rack and a plan that needs the old one act as if one ran after the o
     check_concurrent("run db rerack", "run db ann", reads: ["show db"])
   })
 }
+
+// Runs a script where there's no store yet, and checks that it doesn't even make one.
+fn expect_refusal(source: Str, message: Str) {
+  with_scripts(false, () => {
+    expect run_command("run db", input: source)
+      == CommandResult { exit_code: 2, stderr: "fleet: {message}. Nothing was stored\n" }
+    expect run_command("show db").stderr == "fleet: there's no store in db\n"
+  })
+}
+
+const stray_hash = "`#` only starts a comment at the start of a line, or after a space or a tab"
+
+test "a `#` inside a label refuses the script" with scenarios {
+  source = """
+    host h1 rack=r1 memory=8 cpus=8
+    snapshot web
+    commit web
+      place a on h1 memory=1 cpus=1 apart=db#1 protected
+    end
+    """
+  expect_refusal(source, "line 4: {stray_hash}")
+}
+
+test "so does a `#` inside a rack, or right after a number" with scenarios {
+  line = each("host h2 memory=8 cpus=8 rack=r#2", "host h2 rack=r2 memory=8 cpus=8# note")
+  expect_refusal("host h1 rack=r1 memory=8 cpus=8\n{line}\n", "line 2: {stray_hash}")
+}
