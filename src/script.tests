@@ -83,3 +83,23 @@ test "a damaged script is read, or refused at one of its lines" (position: u16, 
   if new_byte is some(byte) { source[index] = byte } else { source.truncate(index) }
   _ = parse(source) catch e { expect 1 <= e.line <= 15 }
 }
+
+test "wherever a `#` is put, it either comments out whole words or refuses its line" {
+  var lines = every_statement.lines().map(line => Text(line))
+  index = each(0..lines.size)
+  line = copy lines[index]
+  at = each(0..=line.size)
+  kept: Text = "{line[..at]}{each("", "\t", "\r", "\u{c}")}"
+
+  lines[index] = kept
+  without_comment = lines.join("\n")
+  lines[index] = "{kept}#{line[at..]}"
+  source = lines.join("\n")
+
+  if kept.is_empty() or kept.ends_with(" ") or kept.ends_with("\t") or kept.has('#') {
+    expect mistake(source) == mistake(without_comment)
+    if mistake(source) == "none" { expect parse(source) == parse(without_comment) }
+  } else {
+    expect mistake(source).starts_with("{index + 1}: `#` only starts a comment")
+  }
+}
