@@ -56,7 +56,7 @@ commit web: 2 accepted, 1 rejected
 The group no longer fits on h1, so it places nothing and leaves `crunch` alone. `cache` is accepted though h1 has changed, and `api` evicts `crunch`, which then waits for `batch`. Snapshots are stored too, so each statement could have come from its own run of the command. Runs on one store wait their turn.
 
 ## Scripts
-A line holds one statement. `#` starts a comment, and indentation means nothing.
+A line holds one statement, and indentation means nothing. `#` starts a comment at the start of a line, or after a space or a tab. Anywhere else outside a comment, as in `apart=db#1` or `cpus=8# note`, it's a mistake, and the script is refused.
 
 | Statement | What it does |
 |-|-|

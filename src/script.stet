@@ -47,7 +47,15 @@ fn decode(source: [u8]) -> Str {
 fn Reader.next(edit self) -> List<Text>? {
   while @lines.get(@number) is some(line) {
     @number += 1
-    words = line.cut('#').0.words().map(word => Text(word))
+    (code, comment) = line.cut('#')
+    words = code.words().map(word => Text(word))
+    if comment is not none and code.bytes.last() is some(before) and before is not (' ' | '\t') {
+      fail ScriptError {
+        line: @number,
+        message: "`#` only starts a comment at the start of a line, or after a space or a tab",
+      }
+    }
+
     if not words.is_empty() { return words }
   }
 
