@@ -1102,3 +1102,41 @@ test "so does a `#` inside a rack, or right after a number" with scenarios {
   line = each("host h2 memory=8 cpus=8 rack=r#2", "host h2 rack=r2 memory=8 cpus=8# note")
   expect_refusal("host h1 rack=r1 memory=8 cpus=8\n{line}\n", "line 2: {stray_hash}")
 }
+
+fn hidden(code_point: Str) -> Text {
+  "{code_point} is a special space or an invisible character, so delete it or type a plain space"
+}
+
+test "a no-break space after a label refuses the script" with scenarios {
+  source = """
+    host h1 rack=r1 memory=8 cpus=8
+    snapshot web
+    commit web
+      place c on h1 memory=1 cpus=1 apart=db\u{a0}protected
+    end
+    """
+  expect_refusal(source, "line 4: {hidden("U+00A0")}")
+}
+
+test "so does a zero-width space after a rack" with scenarios {
+  source = "host h1 rack=r1 memory=8 cpus=8\nhost h3 rack=r1\u{200b} memory=8 cpus=8\n"
+  expect_refusal(source, "line 2: {hidden("U+200B")}")
+}
+
+test "a comment may hold such a space or a `#`, and a name needn't be ASCII" with scenarios {
+  source = """
+    \u{feff}# see ticket#7,\u{a0}pasted
+    host h9 rack=zürich memory=8 cpus=8 #new\u{200b}#2
+    snapshot web
+    commit web\t# one machine
+      place a on h9 memory=1 cpus=1 apart=db protected
+    end
+    """
+  expected = """
+    snapshot web at v1
+    commit web: 1 accepted, 0 rejected
+      accepted place a on h9
+        v2 web placed a on h9
+    """
+  with_scripts(false, () => expect_run(source, 0, expected))
+}
