@@ -103,3 +103,34 @@ test "wherever a `#` is put, it either comments out whole words or refuses its l
     expect mistake(source).starts_with("{index + 1}: `#` only starts a comment")
   }
 }
+
+// Unicode's white space beyond ASCII, and then the three that have no width.
+const hidden_codes = """
+  0085 00A0 1680 2000 2001 2002 2003 2004 2005 2006 2007 2008 2009 200A 2028 2029 202F 205F 3000
+  200B 2060 FEFF
+  """
+
+test "wherever a hidden space is put, it either changes nothing or is refused by name" {
+  code = each(hidden_codes.words().list())
+  number = code.parse_digits(16) else panic("the codes are hexadecimal")
+  space = Char.of(u32(number)) else panic("the codes are characters")
+  mark = each("", "\u{feff}")
+  for at in 0..=every_statement.size {
+    before: Text = "{mark}{every_statement[..at]}"
+    source = "{before}{space}{every_statement[at..]}"
+    lines = before.split('\n').list()
+    if lines[lines.size - 1].has('#') or (code == "FEFF" and before.is_empty()) {
+      expect parse(source) == parse(every_statement)
+    } else {
+      expect mistake(source).starts_with("{lines.size}: U+{code} ")
+    }
+  }
+}
+
+test "any other printable character beyond ASCII may be in a name" {
+  for number in 0x80..=0xffff {
+    c = Char.of(u32(number)) else continue
+    if c.is_unsafe_to_print() or hidden_codes.contains(number.hex(4).upper_ascii()) { continue }
+    expect parse("abort s{c}") == [Statement { line: 1, action: :abort("s{c}") }]
+  }
+}
