@@ -50,7 +50,7 @@ The rest:
 - A `host` line is refused if its new rack would break rule 2, whatever the machines' priorities. Each line is judged by itself, so two hosts with rival machines trade racks by way of a third name.
 - Hosts are never removed. To retire one, empty it and set its capacity to 0.
 - Memory and processors are whole numbers from 0 to 2^63 - 1, in any unit. A priority may be negative.
-- A name is any word without `=`, `,`, `#` or a control character, and its case matters.
+- A name is any word without `=`, `,`, `#`, a control character or a hidden space, and its case matters.
 - A commit that's sent again is refused with exit code 2, since its snapshot is used up, unless the scheduler has taken another.
 - The store's files are private to the user who made them. `show` needs to write there too, since it repairs the log after a crash.
 - A damaged log is refused and left as it is. But one that has lost its end, as in a partial copy, can't be told from a crash. It opens without its last scripts, and may say so on standard error.

@@ -58,6 +58,8 @@ The group no longer fits on h1, so it places nothing and leaves `crunch` alone. 
 ## Scripts
 A line holds one statement, and indentation means nothing. `#` starts a comment at the start of a line, or after a space or a tab. Anywhere else outside a comment, as in `apart=db#1` or `cpus=8# note`, it's a mistake, and the script is refused.
 
+Pasted text may hold hidden spaces: Unicode's white space beyond ASCII, such as the no-break space U+00A0, and also U+200B, U+2060 and U+FEFF. Outside a comment they're mistakes too, and the message gives the code point. The script may begin with one U+FEFF. Other names beyond ASCII are legal, and **other look-alikes aren't caught**. So a Cyrillic `а`, or a zero-width joiner, makes a different name, rack or label.
+
 | Statement | What it does |
 |-|-|
 | `host NAME rack=R memory=N cpus=N` | Adds a host, or changes its rack or capacity, as one change. Its machines stay on it, unchanged. It can't shrink below its load, or join a rack where a machine shares a label with one of its own. |

@@ -18,6 +18,7 @@ data Mistake { message: Text }
 type Reader { lines: List<Str>, number: Size = 0 }
 
 pub fn parse(source: [u8]) -> List<Statement> {
+  // `lines` drops the byte order mark, if the script begins with one.
   var reader = Reader { lines: decode(source).lines() }, statements = List<Statement>()
   while reader.next() is some(words) {
     line = reader.number
@@ -32,15 +33,13 @@ pub fn parse(source: [u8]) -> List<Statement> {
 }
 
 fn decode(source: [u8]) -> Str {
-  text = source.utf8() else {
+  source.utf8() else {
     valid_lines = source.split('\n').list().find_where(line => line.utf8() is none)
     fail ScriptError {
       line: (valid_lines else panic("some line is invalid")) + 1,
       message: "the line isn't UTF-8",
     }
   }
-
-  text.trim_prefix("\u{feff}")
 }
 
 // Returns the words of the next line that has any, leaving out its comment.
@@ -49,6 +48,7 @@ fn Reader.next(edit self) -> List<Text>? {
     @number += 1
     (code, comment) = line.cut('#')
     words = code.words().map(word => Text(word))
+    if not code.is_ascii() { @refuse_hidden_spaces(words) }
     if comment is not none and code.bytes.last() is some(before) and before is not (' ' | '\t') {
       fail ScriptError {
         line: @number,
@@ -66,6 +66,22 @@ fn Reader.next(edit self) -> List<Text>? {
 fn Reader.next_in_block(edit self, opened_at: Int) -> List<Text>? {
   words = @next() else fail ScriptError { line: opened_at, message: "this has no `end`" }
   if words is ["end"] { none } else { words }
+}
+
+// Whether a character looks like a space, or like nothing, but doesn't separate words.
+fn is_hidden_space(c: Char) -> Bool {
+  (c > '\u{7f}' and c.is_space()) or c is '\u{200b}' | '\u{2060}' | '\u{feff}'
+}
+
+fn Reader.refuse_hidden_spaces(self, words: [Text]) {
+  for word in words {
+    space = word.chars.first_where(is_hidden_space) else continue
+    code_point = "U+{Int(space).hex(4).upper_ascii()}"
+    fail ScriptError {
+      line: @number,
+      message: "{code_point} is a special space or an invisible character, so delete it or type a plain space",
+    }
+  }
 }
 
 fn Reader.action(edit self, words: [Text]) -> Action {
