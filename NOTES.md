@@ -51,6 +51,7 @@ The rest:
 - Hosts are never removed. To retire one, empty it and set its capacity to 0.
 - Memory and processors are whole numbers from 0 to 2^63 - 1, in any unit. A priority may be negative.
 - A name is any word without `=`, `,`, `#`, a control character or a hidden space, and its case matters.
+- A name with a hidden space can be used if the store has it when the script begins, for that kind of thing. The store has a scheduler that has a snapshot or owns a machine, and a machine that runs, waits or has gone since the oldest open snapshot. `place` and `group` never give such a name, even to replace a machine that had it.
 - A commit that's sent again is refused with exit code 2, since its snapshot is used up, unless the scheduler has taken another.
 - The store's files are private to the user who made them. `show` needs to write there too, since it repairs the log after a crash.
 - A damaged log is refused and left as it is. But one that has lost its end, as in a partial copy, can't be told from a crash. It opens without its last scripts, and may say so on standard error.

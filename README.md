@@ -60,6 +60,8 @@ A line holds one statement, and indentation means nothing. `#` starts a comment 
 
 Pasted text may hold hidden spaces: Unicode's white space beyond ASCII, such as the no-break space U+00A0, and also U+200B, U+2060 and U+FEFF. Outside a comment they're mistakes too, and the message gives the code point. The script may begin with one U+FEFF. Other names beyond ASCII are legal, and **other look-alikes aren't caught**. So a Cyrillic `а`, or a zero-width joiner, makes a different name, rack or label.
 
+A store from an earlier release may have names with hidden spaces. A script can still call such a host, machine or scheduler by its name, but can't give one to anything new. Nor can it write such a rack or label, so to resize a host in such a rack, rename the rack on all of its hosts in one script.
+
 | Statement | What it does |
 |-|-|
 | `host NAME rack=R memory=N cpus=N` | Adds a host, or changes its rack or capacity, as one change. Its machines stay on it, unchanged. It can't shrink below its load, or join a rack where a machine shares a label with one of its own. |

@@ -1118,8 +1118,9 @@ test "a no-break space after a label refuses the script" with scenarios {
   expect_refusal(source, "line 4: {hidden("U+00A0")}")
 }
 
-test "so does a zero-width space after a rack" with scenarios {
-  source = "host h1 rack=r1 memory=8 cpus=8\nhost h3 rack=r1\u{200b} memory=8 cpus=8\n"
+test "so does a zero-width space after a rack or a new host" with scenarios {
+  words = each("h3 rack=r1\u{200b}", "h3\u{200b} rack=r1")
+  source = "host h1 rack=r1 memory=8 cpus=8\nhost {words} memory=8 cpus=8\n"
   expect_refusal(source, "line 2: {hidden("U+200B")}")
 }
 
@@ -1139,4 +1140,86 @@ test "a comment may hold such a space or a `#`, and a name needn't be ASCII" wit
         v2 web placed a on h9
     """
   with_scripts(false, () => expect_run(source, 0, expected))
+}
+
+// The release that allowed hidden spaces wrote this log, in which every name but h2 and r2 has one.
+// `web` owns `a` and `b`, `batch` owns the waiting `low`, and `idle` has only a snapshot.
+const old_names_store = embed "old_names_store/"
+
+fn with_old_names(scene: fn()) {
+  with_scripts(false, () => {
+    for (name, contents) in old_names_store { write_file("db/{name}", contents) }
+    scene()
+  })
+}
+
+test "what already has a hidden space in its name can still be called by it" with scenarios {
+  source = """
+    host h\u{a0}1 rack=r1 memory=9 cpus=8
+    snapshot batch\u{2060}
+    commit batch\u{2060}
+      move low\u{feff} to h\u{a0}1
+      place c on h\u{a0}1 memory=1 cpus=1
+    end
+    snapshot web\u{a0}
+    commit web\u{a0}
+      remove a\u{200b}
+      remove b\u{3000}
+    end
+    snapshot web\u{a0}
+    abort web\u{a0}
+    """
+  expected = """
+    snapshot batch\u{2060} at v7
+      waiting low\u{feff} memory=8 cpus=1 priority=0 owner=batch\u{2060}
+        v5 web\u{a0} evicted low\u{feff} from h2
+    commit batch\u{2060}: 2 accepted, 0 rejected
+      accepted move low\u{feff} to h\u{a0}1
+        v8 batch\u{2060} restarted low\u{feff} on h\u{a0}1
+      accepted place c on h\u{a0}1
+        v9 batch\u{2060} placed c on h\u{a0}1
+    snapshot web\u{a0} at v9
+    commit web\u{a0}: 2 accepted, 0 rejected
+      accepted remove a\u{200b}
+        v10 web\u{a0} removed a\u{200b} from h2
+      accepted remove b\u{3000}
+        v11 web\u{a0} removed b\u{3000} from h2
+    snapshot web\u{a0} at v11
+    """
+  stale_report = """
+    commit idle\u{a0}: 0 accepted, 1 rejected
+      rejected remove b\u{3000}
+        machine b\u{3000} has changed since the snapshot
+          spoiled by v11 web\u{a0} removed b\u{3000} from h2
+    """
+  with_old_names(() => {
+    seen = run_command("show db idle\u{a0}")
+    expect seen.exit_code == 0 and run_command("run db", input: "show idle\u{a0}") == seen
+    expect_run(source, 0, expected)
+    expect_run("commit idle\u{a0}\nremove b\u{3000}\nend", 1, stale_report)
+    expect run_command("run db", input: "snapshot {each("idle", "web")}\u{a0}").exit_code == 2
+  })
+}
+
+test "those names excuse no other hidden space" with scenarios {
+  (source, code_point) = each(
+    ("\nhost h\u{a0}2 rack=r1 memory=8 cpus=8", "U+00A0"),
+    ("\nhost web\u{a0} rack=r1 memory=8 cpus=8", "U+00A0"),
+    ("\nhost h\u{a0}1 rack=r\u{200b} memory=8 cpus=8", "U+200B"),
+    ("\nsnapshot a\u{200b}", "U+200B"),
+    ("commit idle\u{a0}\nplace a\u{200b} on h2 memory=1 cpus=1\nend", "U+200B"),
+    ("commit idle\u{a0}\nplace c on h2 memory=1 cpus=1 apart=db\u{a0}\nend", "U+00A0"),
+    ("commit idle\u{a0}\nmove b\u{3000} to h2\u{a0}evict\nend", "U+00A0"),
+    ("commit idle\u{a0}\nremove b\u{200b}\nend", "U+200B"),
+    ("commit idle\u{a0}\ngroup a\u{200b}\nend\nend", "U+200B"),
+  )
+  with_old_names(() => {
+    before = run_command("show db")
+    expect run_command("run db", input: source) == CommandResult {
+      exit_code: 2,
+      stderr: "fleet: line 2: {hidden(code_point)}. Nothing was stored\n",
+    }
+
+    expect run_command("show db") == before
+  })
 }

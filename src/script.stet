@@ -10,16 +10,25 @@ pub type Action =
 
 pub data Statement { line: Int, action: Action }
 
-pub data ScriptError { line: Int, message: Text }
+pub data ScriptError {
+  line: Int,
+  message: Text,
+  may_be_known_name: Bool = false,  // It's about a word that `KnownNames` could allow.
+}
+
+// The names that a store already has. A script may use these even if they hold a hidden space,
+// which an earlier release allowed.
+pub type KnownNames = Set<(NameKind, Text)>
+pub type NameKind = host | machine | scheduler
 
 // What's wrong with the line that was read last.
 data Mistake { message: Text }
 
-type Reader { lines: List<Str>, number: Size = 0 }
+type Reader { lines: List<Str>, known: read KnownNames, number: Size = 0 }
 
-pub fn parse(source: [u8]) -> List<Statement> {
+pub fn parse(source: [u8], known: KnownNames = Set()) -> List<Statement> {
   // `lines` drops the byte order mark, if the script begins with one.
-  var reader = Reader { lines: decode(source).lines() }, statements = List<Statement>()
+  var reader = Reader { lines: decode(source).lines(), known }, statements = List<Statement>()
   while reader.next() is some(words) {
     line = reader.number
     action = reader.action(words) catch Mistake(mistake) {
@@ -74,13 +83,27 @@ fn is_hidden_space(c: Char) -> Bool {
 }
 
 fn Reader.refuse_hidden_spaces(self, words: [Text]) {
-  for word in words {
+  for at, word in words {
     space = word.chars.first_where(is_hidden_space) else continue
+    kind = kind_named(words[0], at)
+    if kind is some(named) and @known.has((named, word)) { continue }
+
     code_point = "U+{Int(space).hex(4).upper_ascii()}"
     fail ScriptError {
       line: @number,
       message: "{code_point} is a special space or an invisible character, so delete it or type a plain space",
+      may_be_known_name: kind is not none,
     }
+  }
+}
+
+// What a line's word calls by name, if that may exist already. A placed machine is always new.
+fn kind_named(keyword: Str, position: Int) -> NameKind? {
+  match (keyword, position) {
+    ("host", 1) | ("place" | "move", 3) => :host
+    ("move" | "remove", 1) => :machine
+    ("snapshot" | "commit" | "abort" | "show", 1) => :scheduler
+    else => none
   }
 }
 

@@ -108,10 +108,10 @@ test "show gives the fleet, or a scheduler's snapshot of it" {
 test "a statement that can't be run stops the script" {
   expect transcript(
     "snapshot s\nabort s\n{each("commit s\nend", "abort s", "show s")}"
-  ) fails ScriptError { line: 5, message: "s has no snapshot" }
+  ) fails ScriptError { line: 5, message: "s has no snapshot", .. }
   expect transcript(
     "snapshot s\ncommit s\nplace a on h1 memory=2 cpus=2\nend\nhost h1 rack=r1 memory=1 cpus=4"
-  ) fails ScriptError { line: 7, message: "the host's machines need more than that" }
+  ) fails ScriptError { line: 7, message: "the host's machines need more than that", .. }
 }
 
 test "a new rack is refused if it would bring rivals together, but not if one of them waits" {
@@ -126,6 +126,7 @@ test "a new rack is refused if it would bring rivals together, but not if one of
   expect transcript("{rivals}\n{joining}") fails ScriptError {
     line: 8,
     message: "b would share rack r1 with a, and both are apart=db",
+    ..,
   }
 
   eviction = "snapshot s\ncommit s\nplace c on h1 memory=1 cpus=1 priority=1 evict\nend"
