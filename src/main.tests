@@ -1223,3 +1223,79 @@ test "those names excuse no other hidden space" with scenarios {
     expect run_command("show db") == before
   })
 }
+
+// The rival `a` is on h2, in another rack than h1, when `web` takes its snapshot at v3.
+const rival_elsewhere = """
+  host h1 rack=r1 memory=8 cpus=8
+  host h2 rack=r2 memory=8 cpus=8
+  snapshot batch
+  commit batch
+    place a on h2 memory=1 cpus=1 apart=db
+  end
+  snapshot web
+  """
+
+test "renaming a rack doesn't hide the new rack that spoiled a plan" with scenarios {
+  changes = """
+    host h2 rack=r1 memory=8 cpus=8
+    host h1 rack=east memory=8 cpus=8
+    host h2 rack=east memory=8 cpus=8
+    """
+  plan = """
+    commit web
+      place b on h1 memory=1 cpus=1 apart=db
+      group pair
+        place c on h1 memory=1 cpus=1 apart=cache
+        place d on h2 memory=1 cpus=1 apart=cache
+      end
+    end
+    """
+  expected = """
+    commit web: 0 accepted, 2 rejected
+      rejected place b on h1
+        b would share rack east with a, and both are apart=db
+          spoiled by v4 host h2 was set to rack=r1 memory=8 cpus=8
+      rejected group pair
+        d would share rack east with c, and both are apart=cache
+          spoiled by v4 host h2 was set to rack=r1 memory=8 cpus=8
+    """
+  expect_last_report([rival_elsewhere, changes, plan], expected)
+}
+
+test "renumbering racks doesn't hide a rival's move" with scenarios {
+  changes = """
+    snapshot batch
+    commit batch
+      move a to h1
+    end
+    host h2 rack=r3 memory=8 cpus=8
+    host h1 rack=r2 memory=8 cpus=8
+    """
+  plan = "commit web\nplace b on h1 memory=1 cpus=1 apart=db\nend"
+  expected = """
+    commit web: 0 accepted, 1 rejected
+      rejected place b on h1
+        b would share rack r2 with a, and both are apart=db
+          spoiled by v4 batch moved a from h2 to h1
+    """
+  expect_last_report([rival_elsewhere, changes, plan], expected)
+}
+
+test "a host that leaves and comes back is blamed for its return, though the rack is then renamed"
+    with scenarios {
+  changes = """
+    host h2 rack=r1 memory=8 cpus=8
+    host h2 rack=r2 memory=8 cpus=8
+    host h2 rack=r1 memory=8 cpus=8
+    host h1 rack=east memory=8 cpus=8
+    host h2 rack=east memory=8 cpus=8
+    """
+  plan = "commit web\nplace b on h1 memory=1 cpus=1 apart=db\nend"
+  expected = """
+    commit web: 0 accepted, 1 rejected
+      rejected place b on h1
+        b would share rack east with a, and both are apart=db
+          spoiled by v6 host h2 was set to rack=r1 memory=8 cpus=8
+    """
+  expect_last_report([rival_elsewhere, changes, plan], expected)
+}
