@@ -6,7 +6,7 @@ import ./ledger { Ledger, Outcome, Rejection }
 import ./model { Host, Inventory, Placement, Proposal, Resource, Resources }
 import ./report
 import ./samples {
-  HostName, RackName, barring_owner, carried_out, draw_plan, evictable, host, on, ownerless,
+  HostName, RackName, barring_owner, carried_out, draw_plan, evictable, host, on, ownerless, part,
   without,
 }
 
@@ -53,6 +53,54 @@ fn draw_race(edit rng: random.Rng, changes_racks: Bool = true) -> Race {
   }
 
   Race { seen, current: ledger, changes }
+}
+
+// A race in which there's room for everything, and most changes are to racks. Without `regroups`,
+// the racks are only renamed.
+fn draw_rack_race(edit rng: random.Rng, regroups: Bool = true) -> Race {
+  var ledger = Ledger.new(), changes = List<Entry>()
+  for name in HostName.all { ledger.set_host(name.name, roomy_host(edit rng)) }
+  ledger.replay(ownerless("rival", on("h2", 1, 1, apart: "db")))
+  if rng.below(2) == 0 { _ = ledger.take_snapshot("idle") }
+  ledger.set_host("h1", roomy_host(edit rng))  // This may begin a renaming before the snapshot.
+  _ = ledger.take_snapshot("me")
+  seen = copy ledger
+
+  for _ in 0..1 + rng.below(10) {
+    name = ["h1", "h2", "h3", "h4"][rng.below(4)]
+    match rng.below(4) {
+      0 => rename_a_rack(edit rng, edit ledger, edit changes)
+      1 => {
+        var proposals: List<Proposal> = [:move(name)]
+        if rng.below(4) == 0 { proposals = [:remove, :place(on(name, 1, 1, apart: "db"))] }
+        plan = proposals.map(proposal => part([("rival", proposal)]))
+        _ = ledger.take_snapshot("other")
+        changes.append(changes_in(ledger.commit("other", plan)))
+      }
+      else => if regroups {
+        set_host(edit ledger, name, roomy_host(edit rng), edit changes)
+      }
+    }
+  }
+
+  Race { seen, current: ledger, changes }
+}
+
+fn roomy_host(edit rng: random.Rng) -> Host { host(RackName.all[rng.below(3)].name, 50, 50) }
+
+// Gives a rack a name that's free now, though it may have been another's. Its hosts go in any
+// order, and the first may need a second try.
+fn rename_a_rack(edit rng: random.Rng, edit ledger: Ledger, edit changes: List<Entry>) {
+  hosts = copy ledger.fleet.hosts
+  racks = hosts.values().map(known => copy known.rack)
+  free = ["r1", "r2", "r3", "r4", "r5", "r6"].filter(name => not racks.has(name))
+  (from, to) = (racks[rng.below(racks.size)], free[rng.below(2)])
+  var steps = hosts.keys().filter(name => hosts[name].rack == from).map(name => (copy name, to))
+  rng.shuffle(edit steps)
+  if rng.below(4) == 0 { steps.insert(0, (copy steps[0].0, "mistyped")) }
+  for (name, rack) in steps {
+    set_host(edit ledger, name, Host { ..hosts[name], rack }, edit changes)
+  }
 }
 
 // Notes the change, if it's allowed and is one.
@@ -175,6 +223,43 @@ test "giving every rack another name changes no verdict and no blame" (seed: Int
 
     plan = draw_plan(edit rng, 16)
     expect blames(renamed, plan) == blames(control, plan)
+  }
+}
+
+// Makes the changes to machines. In place of each change to a host, it adds one that nothing uses,
+// which keeps the versions in step.
+fn leaving_hosts_alone(take ledger: Ledger, changes: [Entry]) -> Ledger {
+  for entry in changes {
+    ledger.replay(match entry.change {
+      :host(_) => :host_set("unused-{entry.version}", host("unused", 0, 0))
+      :machine(made) => :part_accepted(made.scheduler, Map.of_pairs([(made.name, made.fate)]))
+    })
+  }
+
+  ledger
+}
+
+test "whatever spoiled a plan, renaming or renumbering racks afterward changes no blame" (
+  seed: Int,
+) {
+  var rng = random.new(seed)
+  for round in 0..races_per_seed {
+    race = if round % 3 == 0 { draw_race(edit rng) } else { draw_rack_race(edit rng) }
+    var renamed = copy race.current, renamings = List<Entry>()
+    for _ in 0..1 + rng.below(4) { rename_a_rack(edit rng, edit renamed, edit renamings) }
+    plan = draw_plan(edit rng, 16)
+    expect blames(renamed, plan) == blames(leaving_hosts_alone(race.current, renamings), plan)
+  }
+}
+
+test "if racks are only renamed, before or after a rival's moves, that changes no blame" (
+  seed: Int,
+) {
+  var rng = random.new(seed)
+  for _ in 0..races_per_seed {
+    race = draw_rack_race(edit rng, regroups: false)
+    plan = draw_plan(edit rng, 16)
+    expect blames(race.current, plan) == blames(leaving_hosts_alone(race.seen, race.changes), plan)
   }
 }
 
