@@ -29,13 +29,18 @@ pub type Subject = host(Text) | machine(Text)
 // kept.
 data Link { change: Frozen<Change>, previous: Version }
 
+// When a host came to each of its racks. The earlier versions may have been forgotten.
+data RackLog {
+  added: Version = 0,
+  changes: List<Version> = [],                   // those that gave it a new rack, in order
+  departures: Map<Text, List<Version>> = Map(),  // the same, by the rack that it left
+}
+
 pub type History {
   pub readonly version: Version,
   links: Deque<Link>,  // The last one is for `version`.
   latest: Map<Subject, Version>,
-
-  // The changes that gave each host a new rack, in order. A list goes when its last is forgotten.
-  rack_changes: Map<Text, List<Version>> = Map(),
+  rack_logs: Map<Text, RackLog> = Map(),  // A host's goes when its last entry is forgotten.
 }
   claim every _, version in @latest { version <= @version }
 
@@ -64,11 +69,19 @@ pub fn History.add(edit self, take change: Change) {
 
   @version += 1
   previous = @latest.put(change.subject(), @version) else 0
-  if change is :host(made) and made.changes_rack() {
-    @rack_changes.get_or_insert(made.name, []).push(@version)
-  }
-
+  if change is :host(made) { note_rack(edit @rack_logs, made, @version) }
   @links.push_back(Link { change: Frozen.of(change), previous })
+}
+
+fn note_rack(edit logs: Map<Text, RackLog>, change: HostChange, version: Version) {
+  match change.before {
+    none => logs[change.name] = RackLog { added: version }
+    some(before) => if change.changes_rack() {
+      edit log = logs.get_or_insert(change.name, RackLog {})
+      log.changes.push(version)
+      log.departures.get_or_insert(before.rack, []).push(version)
+    }
+  }
 }
 
 // Forgets the changes up to and including this version.
@@ -83,8 +96,10 @@ pub fn History.forget_through(edit self, version: Version) {
     link = @links.pop_front() else panic("a version is never in the future")
     subject = link.change.subject()
     if @latest[subject] == @oldest() { @latest.swap_remove(subject) }
-    if subject is :host(name) and @rack_changes.get(name)?.last() == @oldest() {
-      @rack_changes.swap_remove(name)
+    if subject is :host(name)
+        and @rack_logs.get(name) is some(log)
+        and (log.changes.last() else log.added) == @oldest() {
+      @rack_logs.swap_remove(name)
     }
   }
 }
@@ -115,16 +130,44 @@ pub fn History.changes_to(self, subject: Subject, since: Version) -> List<Entry>
 // Of the changes after `since`, up to and including `through`, the last that gave a host a new
 // rack.
 pub fn History.last_rack_change(self, host: Str, since: Version, through: Version) -> Entry? {
-  versions = try @rack_changes.get(host)
+  log = try @rack_logs.get(host)
+  version = try last_between(log.changes, since, through)
+  Entry { version, change: @link(version).change }
+}
+
+// Of the same changes, the last that took a host out of this rack.
+pub fn History.last_departure(
+  self,
+  host: Str,
+  rack: Str,
+  since: Version,
+  through: Version,
+) -> Version? {
+  log = try @rack_logs.get(host)
+  last_between(try log.departures.get(rack), since, through)
+}
+
+// When a host was moved or added to the rack that it had at `through`, or `since` if that's later.
+pub fn History.in_rack_from(self, host: Str, since: Version, through: Version) -> Version {
+  log = @rack_logs.get(host) else return since
+  last_between(log.changes, since, through) else max(log.added, since)
+}
+
+fn last_between(versions: [Version], since: Version, through: Version) -> Version? {
   version = try versions[..versions.partition_point(it => it <= through)].last()
-  if version > since { Entry { version, change: @link(version).change } } else { none }
+  if version > since { version } else { none }
+}
+
+// The first change after a version that gave a host a new rack.
+pub fn History.next_rack_change(self, host: Str, version: Version) -> Version? {
+  log = try @rack_logs.get(host)
+  log.changes.get(log.changes.partition_point(it => it <= version))
 }
 
 // The rack that a host had at a version, or its first if it was added later. That's none if it has
 // had no other since.
 pub fn History.former_rack(self, host: Str, version: Version) -> Str? {
-  versions = try @rack_changes.get(host)
-  next = try versions.get(versions.partition_point(it => it <= version))
+  next = try @next_rack_change(host, version)
   :host(HostChange { before: some(before), .. }) =
     @link(next).change else panic("only a known host changes its rack")
   before.rack

@@ -14,7 +14,7 @@ test "any version that's kept can be brought back, with its subjects' changes" (
       :forget(kept) => {
         history.forget_through(max(now.version - kept, 0))
         expect history.links.size <= kept and history.latest.size <= kept
-        expect history.rack_changes.size <= kept
+        expect history.rack_logs.size <= kept
         continue
       }
       :set_host(name, rack, size) => {
@@ -52,14 +52,22 @@ test "any version that's kept can be brought back, with its subjects' changes" (
     has_moved = racks.any(rack => rack != racks[0])
     expect history.former_rack("h1", version) == if has_moved { racks.first() } else { none }
 
-    var last: Entry? = none
+    var last: Entry? = none, left_r1: Version? = none, arrived = version
     for through in version + 1..=now.version {
-      if past[through - 1].hosts.get("h1") is some(before)
-          and before.rack != past[through].hosts["h1"].rack {
-        last = all[through - 1]
+      before = past[through - 1].hosts.get("h1")?.rack
+      if before != past[through].hosts.get("h1")?.rack {
+        arrived = through
+        if before == "r1" { left_r1 = through }
+        if before is not none {
+          if last is none { expect history.next_rack_change("h1", version) == through }
+          last = all[through - 1]
+        }
       }
 
       expect history.last_rack_change("h1", version, through) == last
+      expect history.last_departure("h1", "r1", version, through) == left_r1
+      expect history.in_rack_from("h1", version, through) == arrived
+        or not past[through].hosts.has("h1")
     }
   }
 }
