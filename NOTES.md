@@ -1,7 +1,7 @@
 # Notes
 
 ## Open questions about the spec
-None.
+- "A host that leaves and comes back is still blamed for its return" is read as keeping the blame that there was. So a host that returns to where the snapshot had it isn't blamed: if h2 joins h1's rack, and h1 then leaves and comes back, only h2's change is listed. Should h1's return be listed too?
 
 ## Rules that must always hold
 1. No host is ever committed beyond its memory or its processors.
@@ -17,6 +17,8 @@ None.
 11. A waiting machine takes no room, and a rejected group restarts nothing.
 12. Changing a host's rack never moves, evicts or alters a machine.
 13. A host's new rack survives crashes and checkpoints, and a snapshot that I took before it still shows the old one.
+14. A `#` or a hidden space never silently costs me a label, a rack or protection.
+15. Renaming a rack afterward never hides the change that spoiled my plan.
 
 ## Other rules that a user would notice
 The owner has settled these six readings of the spec:
@@ -38,9 +40,10 @@ The rest:
 - A shortage blames each machine that has arrived since the snapshot, still takes that resource and can't be evicted, and each cut in the host's capacity if it's smaller than it was. That may include the plan's own earlier parts. README.md says when those are listed.
 - For a host that was added after the snapshot, cuts count from its first capacity, and new racks from its first rack.
 - A taken name blames the change that last took it, and a missing machine the change that last freed its name. A restart is an arrival, but doesn't take a name. None is blamed if the snapshot already had the name taken, or lacked the machine. A changed machine blames all of its changes since the snapshot.
-- A shared rack blames the change that last brought the rival into the rack, which may be its host's new rack, and the one that last brought the part's own host there. Neither is blamed if the snapshot already had that same rival, or that host, in the rack.
-- A rack's name is never to blame. So hosts that shared a rack in the snapshot, and still do, count as having been in it all along. The part's host isn't blamed if the rival came in on a host that shared its old rack. And a rival that shared that rack in the snapshot blames nothing, unless the plan has tried to move it.
-- If the plan chose the rival's host too, in the same part or an accepted one, the racks that are blamed are those two hosts' new ones, unless they shared a rack in the snapshot. The same goes for a rejected move that would now have left the rival in the rack, if nothing else is to blame.
+- A shared rack is judged at the moment when the rival and the part's host last came together. It blames the change that had last brought the rival into that rack, which may be its host's new rack, and the one that had last brought the part's own host there. Neither is blamed if the snapshot already had that same rival, or that host, in the rack. A rival that has come back only counts as that if the part's host joined a host that the snapshot had there too: the rival's old host, or its present one.
+- Two hosts count as together all through a renaming. The first may go by way of other names, but the second's next new rack has to be the one that the first is then in.
+- Hosts that shared a rack in the snapshot, and still do, count as having been in it all along. The part's host isn't blamed if the rival came in on a host that shared its old rack. And a rival that shared that rack in the snapshot blames nothing, unless the plan has tried to move it.
+- If the plan chose the rival's host too, in the same part or an accepted one, the racks that are blamed are those two hosts' new ones when they last came together, unless they shared a rack in the snapshot. The same goes for a rejected move that would now have left the rival in the rack, if nothing else is to blame.
 - A machine that's replaced by its like, with the same name and host, isn't blamed for a shortage or a shared rack, even if the new one has another owner.
 - If another commit has removed a machine, a plan may place a new one under that name, and then move or remove it.
 - A shortage isn't traced through a machine that the part itself names, since the part decides where that one goes.

@@ -118,7 +118,11 @@ Each reason lists the changes since the snapshot that spoiled the part, and then
       follows from rejected part 1: move old to h2
 ```
 
-A host's new rack is listed as `v5 host h1 was set to rack=r2 memory=8 cpus=8`, and a change that left its rack alone has no `rack=`. A shared rack blames a new rack that brought the two machines together, be it that of the part's host or the rival's. Renaming a rack that both hosts were already in isn't blamed. NOTES.md has the exact cases.
+A host's new rack is listed as `v5 host h1 was set to rack=r2 memory=8 cpus=8`, and a change that left its rack alone has no `rack=`. A shared rack blames a new rack that brought the two machines together, be it that of the part's host or the rival's. NOTES.md has the exact cases.
+
+Racks are renamed host by host. So where one of two hosts leaves their rack and the other follows it, that's a renaming. It isn't blamed, and it never hides the change that brought the two machines together, even if the new name was once another rack's. A host that joins the other's rack, leaves and comes back is blamed for its return.
+
+The rule's limit is that it only sees those two hosts. If they really are moved to another rack, one after the other, that's taken for a renaming. And a renaming is blamed like any new rack if the second host goes by way of a third name, if it began before the snapshot, or if the two only came to share the rack afterward.
 
 | Reason | It follows from a part that would have |
 |-|-|

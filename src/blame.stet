@@ -5,6 +5,7 @@ import ./fleet { Clash, Fleet }
 import ./forgone { Forgone, PartIndex }
 import ./history { Entry, History, MachineChange }
 import ./model { Part, Placement, Version }
+import ./rack_past { Meetings, RackPast }
 import ./rules { Stage }
 
 // What brought an obstacle about. Both lists are empty if it would be there without them.
@@ -22,7 +23,7 @@ pub data Hindsight {
   forgone: read Forgone,
 }
 
-pub fn Hindsight.blame(self, part: Part, obstacle: Obstacle) -> Blame {
+pub fn Hindsight.blame(self, edit meetings: Meetings, part: Part, obstacle: Obstacle) -> Blame {
   claim every at in result.follows_from {
     any name: Text {
       obstacle.concerns(Stage { fleet: @fleet, spared: @spared }, part, name)
@@ -55,7 +56,7 @@ pub fn Hindsight.blame(self, part: Part, obstacle: Obstacle) -> Blame {
     :not_owner(name, _) => Blame { spoilers: @history.changes_to(:machine(name), @snapshot) }
     :no_host(_) => Blame {}  // Hosts are never removed.
     :no_room(shortage) => @shortage_blame(part, shortage)
-    :shared_rack(clash) => @clash_blame(part, clash)
+    :shared_rack(clash) => @clash_blame(edit meetings, part, clash)
   }
 }
 
@@ -84,26 +85,26 @@ fn machine_change(entry: Entry) -> read MachineChange {
 }
 
 // Blames what brought the rival and the part's host into one rack.
-fn Hindsight.clash_blame(self, part: Part, clash: Clash) -> Blame {
+fn Hindsight.clash_blame(self, edit meetings: Meetings, part: Part, clash: Clash) -> Blame {
   target = host_for(part, clash.machine)
   if part.proposals.has(clash.rival) {
-    return Blame { spoilers: @joining(target, host_for(part, clash.rival)) }
+    return Blame { spoilers: @racks().joining(edit meetings, host_for(part, clash.rival), target) }
   }
 
-  (arrival, origin) = @rack_arrival(clash.rival, target)
-  var spoilers = listed(arrival)
+  encounter = @encounter(edit meetings, clash.rival, target)
+  var spoilers = listed(encounter.rival_came)
   if @spared.has(clash.rival) {
     // The plan chose the rival's host, so it doesn't matter where the rival was before.
     spoilers.retain(entry => entry.change is :machine(_))
-    spoilers.append(@joining(target, @fleet.machines[clash.rival].host))
-  } else if not @shared_a_rack(target, origin) {
-    spoilers.append(listed(@new_rack(target)))
+    spoilers.append(@racks().joining(edit meetings, @fleet.machines[clash.rival].host, target))
+  } else {
+    spoilers.append(listed(encounter.target_came))
   }
 
   // A rejected move that wouldn't leave the rack now may have been meant to.
   effects = @forgone.effects_on(clash.rival)
   if spoilers.is_empty() and effects.left_rack is none and effects.moved_to is some(host) {
-    spoilers = @joining(target, host)
+    spoilers = @racks().joining(edit meetings, host, target)
   }
 
   spoilers.sort_by_int(entry => entry.version)
@@ -118,24 +119,78 @@ fn host_for(part: Part, machine: Str) -> Str {
   }
 }
 
-// Returns the change that last brought a rival into the target's rack, and the host that it came in
-// on. There's no such change if the snapshot had it in that rack, or in the target's old one.
-fn Hindsight.rack_arrival(self, name: Str, target: Str) -> (Entry?, Text) {
+fn Hindsight.racks(self) -> RackPast {
+  RackPast { fleet: @fleet, history: @history, snapshot: @snapshot }
+}
+
+// The changes that brought a rival and a part's host into the rack where they last came together.
+data Encounter { rival_came: Entry? = none, target_came: Entry? = none }
+
+// It's judged by the racks' names as they were then, so no later renaming alters it.
+fn Hindsight.encounter(self, edit meetings: Meetings, name: Str, target: Str) -> Encounter {
+  racks = @racks()
   rival = @fleet.machines[name]
-  changes = @history.changes_to(:machine(name), @snapshot)
-  seen: read Placement? = if changes.is_empty() { rival } else { machine_change(changes[0]).before }
-  if seen is some(placed)
-      and placed.machine == rival.machine
-      and (@shared_a_rack(placed.host, target) or @was_in_rack(placed.host, target, @snapshot)) {
-    return (none, placed.host)
+  var changes = @history.changes_to(:machine(name), @snapshot)
+  home = host_in_snapshot(rival, changes)
+  if home is some(seen) and racks.shared_a_rack(seen, target) { return Encounter {} }
+
+  // This drops the moves that the rival has made while it was with the target.
+  var host = copy rival.host
+  var met =
+    racks.meeting(edit meetings, host, target, @history.version) else panic("they share a rack")
+  while changes.last() is some(entry)
+      and entry.version > met
+      and machine_change(entry).before is some(before)
+      and racks.meeting(edit meetings, before.host, target, entry.version) is some(earlier) {
+    (host, met) = (before.host, earlier)
+    _ = changes.pop()
   }
 
+  // If the rival is back in the rack where the snapshot had it, only the target has come. Another
+  // rack may have taken that one's name, so it's known by a host that was still in it.
+  moment = max(met, changes.last()?.version else met)
+  if home is some(seen) {
+    for (resident, version) in [(rival.host[..], @history.version), (seen[..], moment)] {
+      if racks.shared_a_rack(resident, seen)
+          and racks.meeting(edit meetings, resident, target, version) is some(joined)
+          and racks.new_rack(resident, joined) is none {
+        return Encounter { target_came: racks.new_rack(target, joined) }
+      }
+    }
+  }
+
+  (rival_came, origin) = @rack_arrival(changes, host, target, moment)
+  if racks.shared_a_rack(origin, target) { return Encounter { rival_came } }
+  Encounter { rival_came, target_came: racks.new_rack(target, met) }
+}
+
+// Where the snapshot had a machine or its like, given its changes since.
+fn host_in_snapshot(now: Placement, changes: [Entry]) -> Text? {
+  first = changes.first() else return now.host
+  seen = try machine_change(first).before
+  if seen.machine == now.machine { seen.host } else { none }
+}
+
+// A rival's changes up to `moment` left it on `last_host`. Returns the change that last brought it
+// into the rack that the target then had, and the host that it came in on.
+fn Hindsight.rack_arrival(
+  self,
+  changes: [Entry],
+  last_host: Str,
+  target: Str,
+  moment: Version,
+) -> (Entry?, Text) {
+  racks = @racks()
+  rack = racks.rack_at(target, moment)
+
   // This follows the rival back from host to host, for as long as it was in the rack.
-  var host = copy rival.host, until = @history.version
+  var host = Text(last_host), until = moment
   for entry in reverse changes {
     if @host_arrival(host, target, entry.version, until) is some(found) { return (found, host) }
     some(before) = machine_change(entry).before else return (entry, host)
-    if not @was_in_rack(before.host, target, entry.version) { return (entry, host) }
+    was_in_rack =
+      racks.rack_at(before.host, entry.version) == rack or racks.stays_with(before.host, target)
+    if not was_in_rack { return (entry, host) }
     (host, until) = (before.host, entry.version)
   }
 
@@ -144,38 +199,11 @@ fn Hindsight.rack_arrival(self, name: Str, target: Str) -> (Entry?, Text) {
 
 // For a host that was in the target's rack at `until`, the change after `since` that put it there.
 fn Hindsight.host_arrival(self, host: Str, target: Str, since: Version, until: Version) -> Entry? {
-  if @stays_with(host, target) { none } else { @history.last_rack_change(host, since, until) }
-}
-
-// Whether a host counts as having been, at that version, in the rack that the target is in now.
-fn Hindsight.was_in_rack(self, host: Str, target: Str, version: Version) -> Bool {
-  @rack_at(host, version) == @fleet.hosts[target].rack or @stays_with(host, target)
-}
-
-// Whether two hosts shared a rack in the snapshot and still do, whatever it's called.
-fn Hindsight.stays_with(self, host: Str, other: Str) -> Bool {
-  @fleet.hosts[host].rack == @fleet.hosts[other].rack and @shared_a_rack(host, other)
-}
-
-// The changes that brought two hosts into the rack that they share, if the snapshot had them apart.
-fn Hindsight.joining(self, host: Str, other: Str) -> List<Entry> {
-  if @shared_a_rack(host, other) { return [] }
-  (listed(@new_rack(host)) + listed(@new_rack(other))).sorted_by(entry => entry.version)
-}
-
-// The change that last gave a host its rack, unless the snapshot had it there.
-fn Hindsight.new_rack(self, host: Str) -> Entry? {
-  if @rack_at(host, @snapshot) == @fleet.hosts[host].rack { return none }
-  @history.last_rack_change(host, @snapshot, @history.version)
-}
-
-// Whether the snapshot had two hosts in one rack.
-fn Hindsight.shared_a_rack(self, host: Str, other: Str) -> Bool {
-  @rack_at(host, @snapshot) == @rack_at(other, @snapshot)
-}
-
-fn Hindsight.rack_at(self, host: Str, version: Version) -> Str {
-  @history.former_rack(host, version) else @fleet.hosts[host].rack
+  if @racks().stays_with(host, target) {
+    none
+  } else {
+    @history.last_rack_change(host, since, until)
+  }
 }
 
 // Blames the blockers that have arrived, the changes that shrank the host, and the rejected parts

@@ -171,8 +171,9 @@ fn draw_good_plan(edit rng: random.Rng, seen: Ledger) -> List<Part> {
 
 test "a plan that fits its snapshot is never told that nothing is to blame" (seed: Int) {
   var rng = random.new(seed)
+  is_about_racks = each(false, true)
   for _ in 0..races_per_seed {
-    var race = draw_race(edit rng)
+    var race = if is_about_racks { draw_rack_race(edit rng) } else { draw_race(edit rng) }
     plan = draw_good_plan(edit rng, race.seen)
     text = report.commit("me", plan, race.current.commit("me", plan))
     expect not text.contains(nothing_to_blame)
@@ -369,47 +370,121 @@ fn Model.were_together(self, host: Str, other: Str) -> Bool {
   @first(host).rack == @first(other).rack
 }
 
-// The last new rack of each of two hosts that the snapshot had apart, if that isn't its first.
-fn Model.new_racks(self, host: Str, other: Str) -> List<Entry> {
-  if @were_together(host, other) { return [] }
-  [host, other].filter(name => @first(name).rack != @rack_of(name)).filter_map(name => {
-    copy @changes.last_where(entry => {
+// A host's rack before the changes and after each, which is none until it's added.
+fn Model.racks_of(self, host: Str) -> List<Text?> {
+  var racks: List<Text?> = [@seen.hosts.get(host)?.rack]
+  for at, entry in @changes {
+    racks.push(
+      if entry.change is :host(made) and made.name == host { made.after.rack } else { racks[at] }
+    )
+  }
+
+  racks
+}
+
+// The same, with its first rack for the time before it was added.
+fn Model.assumed_racks(self, host: Str) -> List<Text> {
+  first = @first(host)
+  @racks_of(host).map(rack => copy (rack else first.rack))
+}
+
+// Whether two hosts count as together, before the changes and after each.
+fn Model.together(self, host: Str, other: Str) -> List<Bool> {
+  (ours, theirs) = (@assumed_racks(host), @assumed_racks(other))
+  all_along = ours.first() == theirs.first() and ours.last() == theirs.last()
+  var together = List.filled_by(ours.size, at => all_along or ours[at] == theirs[at])
+
+  // One leaves their rack, and the other follows it.
+  for (one, another) in [(host, other), (other, host)] {
+    (leader, follower) = (@racks_of(one), @racks_of(another))
+    var left: Int? = none
+    for at in 1..leader.size {
+      if leader[at] != leader[at - 1] and leader[at - 1] is some(rack) and follower[at] == rack {
+        left = at
+      } else if follower[at] != follower[at - 1] {
+        if left is some(start) and follower[at] == leader[at] {
+          for between in start..at { together[between] = true }
+        }
+
+        left = none
+      }
+    }
+  }
+
+  together
+}
+
+// Where the run of trues that includes `at` begins.
+fn run_start(holds: [Bool], at: Int) -> Int {
+  expect holds[at]
+  if holds[..at].find_last_where(held => not held) is some(gap) { gap + 1 } else { 0 }
+}
+
+// The new racks in which two hosts met, if they're together after that many changes.
+fn Model.meeting_racks(self, host: Str, other: Str, count: Int) -> List<Entry> {
+  met = run_start(@together(host, other), count)
+  [host, other].filter(name => @first(name).rack != @assumed_racks(name)[met]).filter_map(name => {
+    copy @changes[..met].last_where(entry => {
       entry.change is :host(made) and made.name == name and made.before?.rack != made.after.rack
     })
   })
 }
 
-// Whether a fleet had that same rival in the rack, or on a host that has kept the target company.
-fn Model.is_in_rack(self, then: Inventory, clash: Clash, target: Str) -> Bool {
-  then.machines.get(clash.rival) is some(was)
-    and was.machine == @now.machines[clash.rival].machine
-    and (then.hosts[was.host].rack == clash.seat.rack
-      or (@were_together(was.host, target) and @rack_of(was.host) == clash.seat.rack))
+fn Model.new_racks(self, host: Str, other: Str) -> List<Entry> {
+  @meeting_racks(host, other, @changes.size)
 }
 
-// Replays the changes, to find the last one that put the rival in the rack.
-fn Model.arrival_blame(self, clash: Clash, target: Str) -> List<Entry> {
-  if @seen.machines.get(clash.rival) is some(was)
-      and was.machine == @now.machines[clash.rival].machine
-      and (@were_together(was.host, target) or @first(was.host).rack == clash.seat.rack) {
-    return @new_racks(target, was.host).filter(entry => is_about(entry, target))
+// The host of that same rival, before the changes and after each.
+fn Model.hosts_of(self, rival: Str) -> List<Text?> {
+  var placements: List<Placement?> = [@seen.machines.get(rival)]
+  for at, entry in @changes {
+    placements.push(
+      if entry.change is :machine(made) and made.name == rival {
+        made.fate.placement()
+      } else {
+        placements[at]
+      }
+    )
   }
 
-  var then = copy @seen, blamed = List<Entry>()
-  for entry in @changes {
-    was_in_rack = @is_in_rack(then, clash, target)
-    match entry.change {
-      :host(made) => then.hosts[made.name] = made.after
-      :machine(made) => match made.fate {
-        :runs(placement) => then.machines[made.name] = placement
-        :removed | :evicted => _ = then.machines.swap_remove(made.name)
-      }
-    }
+  placements.map(placed => if placed?.machine == @now.machines[rival].machine {
+    copy placed?.host
+  } else {
+    none
+  })
+}
 
-    if not was_in_rack and @is_in_rack(then, clash, target) {
-      racks = @new_racks(target, then.machines[clash.rival].host)
-      blamed = racks.filter(change => is_about(change, target)) + [entry]
+// Replays the changes, to find when the rival last came to be with the target, and what had then
+// put each of them in that rack.
+fn Model.arrival_blame(self, clash: Clash, target: Str) -> List<Entry> {
+  hosts = @hosts_of(clash.rival)
+  if hosts[0] is some(home) and @were_together(home, target) { return [] }
+
+  is_near =
+    List.filled_by(hosts.size, at => hosts[at] is some(host) and @together(host, target)[at])
+  moment = run_start(is_near, @changes.size)
+  host = hosts[moment] else panic("the rival runs")
+  if hosts[0] is some(home) {
+    for (resident, count) in [(@now.machines[clash.rival].host, @changes.size), (home, moment)] {
+      if not (@were_together(resident, home) and @together(resident, target)[count]) { continue }
+      racks = @meeting_racks(target, resident, count)
+      if racks.all(entry => is_about(entry, target)) { return racks }
     }
+  }
+
+  rack = @assumed_racks(target)[moment]
+  var is_in_rack = List.filled_by(hosts.size, at => {
+    hosts[at] is some(then)
+      and (@assumed_racks(then)[at] == rack
+        or (@were_together(then, target) and @rack_of(then) == clash.seat.rack))
+  })
+
+  is_in_rack[moment] = true  // The rack has two names then, if a renaming is under way.
+  arrival = run_start(is_in_rack, moment)
+  origin = hosts[arrival] else panic("the rival runs")
+  var blamed = copy @changes[..arrival].last_items(1)
+  if not @were_together(origin, target) {
+    blamed.extend(@meeting_racks(target, host, moment).filter(entry => is_about(entry, target)))
   }
 
   blamed
@@ -579,8 +654,8 @@ fn Model.check_reason(self, rejection: Rejection, lines: [Text]) {
 }
 
 // Commits a drawn plan, checks every reason in its report, and returns those.
-fn check_race(edit rng: random.Rng) -> List<Rejection> {
-  race = draw_race(edit rng)
+fn check_race(edit rng: random.Rng, is_about_racks: Bool = false) -> List<Rejection> {
+  race = if is_about_racks { draw_rack_race(edit rng) } else { draw_race(edit rng) }
   plan = draw_plan(edit rng, 16)
   var ledger = copy race.current, checked = List<Rejection>()
   outcomes = ledger.commit("me", plan)
@@ -605,7 +680,12 @@ test "the reasons are right, and list the changes and parts that caused them, an
   for _ in 0..races_per_seed { _ = check_race(edit rng) }
 }
 
-// Without this, the test above could pass and never meet some kind of cause.
+test "the same holds where hosts often change racks, and racks their names" (seed: Int) {
+  var rng = random.new(seed)
+  for _ in 0..races_per_seed { _ = check_race(edit rng, is_about_racks: true) }
+}
+
+// Without this, the tests above could pass and never meet some kind of cause.
 test "the drawn races have every kind of reason, with every kind of cause that it can have" {
   var rng = random.new(1), met = Set<Text>()
   for _ in 0..300 {

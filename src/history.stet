@@ -150,7 +150,9 @@ pub fn History.last_departure(
 // When a host was moved or added to the rack that it had at `through`, or `since` if that's later.
 pub fn History.in_rack_from(self, host: Str, since: Version, through: Version) -> Version {
   log = @rack_logs.get(host) else return since
-  last_between(log.changes, since, through) else max(log.added, since)
+  last_between(log.changes, since, through)
+    else last_between([log.added], since, through)
+    else since
 }
 
 fn last_between(versions: [Version], since: Version, through: Version) -> Version? {

@@ -67,7 +67,6 @@ test "any version that's kept can be brought back, with its subjects' changes" (
       expect history.last_rack_change("h1", version, through) == last
       expect history.last_departure("h1", "r1", version, through) == left_r1
       expect history.in_rack_from("h1", version, through) == arrived
-        or not past[through].hosts.has("h1")
     }
   }
 }

@@ -7,6 +7,7 @@ import ./fleet { Fleet, committed, incoming, staying }
 import ./forgone { Forgone }
 import ./history { Change, Entry, History, HostChange, MachineChange }
 import ./model { Batch, Eviction, Fate, Host, Inventory, Part, Resource, Version, Waiting }
+import ./rack_past { Meetings }
 import ./rules {
   Course, Stage, fits, is_applied, is_fair_step, is_named, is_stale, is_kept, is_unchanged,
   keeps_its_word, loses_nothing, respects_owners, spares_bystanders,
@@ -175,7 +176,7 @@ pub fn Ledger.commit(edit self, scheduler: Str, plan: [Part]) -> List<Outcome> {
   snapshot = @snapshots.get(scheduler) else fail NoSnapshot { scheduler }
   changed = changed_machines(@history, snapshot, plan)
   var transaction = Transaction { scheduler, snapshot, start: @history.version, changed }
-  var outcomes = List<Outcome>()
+  var outcomes = List<Outcome>(), meetings = Meetings.new()
   spec first_changed = transaction.changed
   spec var course = Course { stages: [transaction.stage(@fleet)] }
   for at, part in plan {
@@ -208,7 +209,7 @@ pub fn Ledger.commit(edit self, scheduler: Str, plan: [Part]) -> List<Outcome> {
         == is_stale(old self, scheduler, part, transaction.spared)
     }
 
-    outcome = @commit_part(edit transaction, part)
+    outcome = @commit_part(edit transaction, edit meetings, part)
     prove is_fair_step(old self, scheduler, part, outcome, before, transaction.stage(@fleet))
     spec course = Course { stages: course.stages + [transaction.stage(@fleet)] }
     match outcome {
@@ -240,7 +241,12 @@ spec fn points_back(course: Course, plan: [Part], outcomes: [Outcome]) -> Bool {
     }
 }
 
-fn Ledger.commit_part(edit self, edit transaction: Transaction, part: Part) -> Outcome {
+fn Ledger.commit_part(
+  edit self,
+  edit transaction: Transaction,
+  edit meetings: Meetings,
+  part: Part,
+) -> Outcome {
   // A part is accepted exactly if it fits now, whatever has happened to its hosts, unless another
   // commit has changed a machine that it moves or removes.
   claim (result is :accepted(_))
@@ -275,10 +281,10 @@ fn Ledger.commit_part(edit self, edit transaction: Transaction, part: Part) -> O
   }
 
   stale = @stale_proposals(transaction, part)
-  if not stale.is_empty() { return @rejected(transaction, part, stale) }
+  if not stale.is_empty() { return @rejected(transaction, edit meetings, part, stale) }
 
   match admission.decide(@fleet, transaction.scheduler, part, transaction.spared) {
-    :rejected(obstacles) => @rejected(transaction, part, obstacles)
+    :rejected(obstacles) => @rejected(transaction, edit meetings, part, obstacles)
     :accepted(batch) => {
       start = @history.version
       @apply_batch(transaction.scheduler, batch) catch _ {
@@ -303,7 +309,13 @@ fn Ledger.commit_part(edit self, edit transaction: Transaction, part: Part) -> O
   }
 }
 
-fn Ledger.rejected(self, transaction: Transaction, part: Part, obstacles: [Obstacle]) -> Outcome {
+fn Ledger.rejected(
+  self,
+  transaction: Transaction,
+  edit meetings: Meetings,
+  part: Part,
+  obstacles: [Obstacle],
+) -> Outcome {
   hindsight = Hindsight {
     fleet: @fleet,
     history: @history,
@@ -314,7 +326,7 @@ fn Ledger.rejected(self, transaction: Transaction, part: Part, obstacles: [Obsta
 
   :rejected(obstacles.map(obstacle => Rejection {
     obstacle,
-    blame: hindsight.blame(part, obstacle),
+    blame: hindsight.blame(edit meetings, part, obstacle),
   }))
 }
 

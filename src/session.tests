@@ -427,3 +427,50 @@ test "a rejected move explains a shared rack only if it would leave the rack as 
     == [shortage, "follows from rejected part 1: move db to h2"]
   expect rack_blame([full, "host h2 rack=r1"], plan) == [shortage, racked(7, "h2", "r1")]
 }
+
+test "a renaming may take the first host two tries, and the rival may move while it's under way" {
+  between = each("host h2 rack=east", "move db to h4")
+  last = if between.starts_with("host") { "east" } else { "r9" }
+  changes: List<Text> = [
+    "host h1 rack=r2",
+    "host h2 rack=r9",
+    between,
+    "host h1 rack={last}",
+    "host h4 rack={last}",
+  ]
+  expect rack_blame(changes.map(change => change[..]), placing("a", "h2", "db"))
+    == [racked(6, "h1", "r2")]
+}
+
+test "it's no renaming if the second host goes by way of another rack" {
+  changes = ["host h1 rack=r2", "host h2 rack=r9", "host h1 rack=r8", "host h1 rack=r9"]
+  expect rack_blame(changes, placing("a", "h2", "db"))
+    == [racked(7, "h2", "r9"), racked(9, "h1", "r9")]
+}
+
+test "nor if the second host came to the rack after the first had left it" {
+  host = each("h2", "new")
+  changes: List<Text> = [
+    "host h1 rack=r8",
+    "host h1 rack=r9",
+    "host {host} rack=r8",
+    "host {host} rack=r9",
+  ]
+  expect rack_blame(changes.map(change => change[..]), placing("a", host, "db"))
+    == [racked(7, "h1", "r9"), racked(9, host, "r9")]
+}
+
+test "nor if the second host is only added to the rack that the first has come back to" {
+  changes = ["host h1 rack=r9", "host h1 rack=r8", "host h1 rack=r9", "host new rack=r9"]
+  expect rack_blame(changes, placing("a", "new", "db")) == [racked(8, "h1", "r9")]
+}
+
+test "a rival isn't blamed for coming back to its rack, but is if that rack only has the name" {
+  plan = placing("a", "h2", "db")
+  expect rack_blame(["move db to h2", "host h2 rack=r1", "move db to h3"], plan)
+    == [racked(7, "h2", "r1")]
+  renumbered = [
+    "host h1 rack=r0", "host h3 rack=r0", "host h2 rack=r1", "host h4 rack=r1", "move db to h4",
+  ]
+  expect rack_blame(renumbered, plan) == ["spoiled by v10 you moved db from h1 to h4"]
+}

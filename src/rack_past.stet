@@ -1,0 +1,104 @@
+// Which hosts have shared a rack since a snapshot, whatever the rack was called.
+//
+// Racks are renamed host by host. So if one of two hosts leaves their rack, and the other's next
+// new rack is the one that the first is then in, that's a renaming, and they count as together
+// throughout.
+import ./fleet { Fleet }
+import ./history { Entry, History }
+import ./model { Version }
+
+pub data RackPast { fleet: read Fleet, history: read History, snapshot: Version }
+
+// Two hosts met at one version, and were still together at another.
+data Span { met: Version, through: Version }
+
+// The spans that have been found for each pair of hosts, in order. With these, a commit goes back
+// through a pair's renamings once, and not for each rejection. They hold for just that commit.
+pub type Meetings { spans: Map<(Text, Text), List<Span>> }
+
+pub fn Meetings.new() -> Meetings { Meetings { spans: Map() } }
+
+// If two hosts were together at a version, returns when they last came together, which no renaming
+// does. That's the snapshot if they count as having been together all along.
+pub fn RackPast.meeting(
+  self,
+  edit found: Meetings,
+  host: Str,
+  other: Str,
+  version: Version,
+) -> Version? {
+  if @stays_with(host, other) { return @snapshot }
+  through = try @last_under_one_name(host, other, version)
+
+  edit spans = found.spans.get_or_insert((Text(host), Text(other)), [])
+  place = spans.partition_point(span => span.met <= through)
+  var at = through
+  while place == 0 or at > spans[place - 1].through {
+    met = max(@in_rack_from(host, at), @in_rack_from(other, at))
+    at = @before_renaming(host, other, met) else @before_renaming(other, host, met) else {
+      spans.insert(place, Span { met, through })
+      return met
+    }
+  }
+
+  edit span = spans[place - 1]
+  span.through = max(span.through, through)
+  span.met
+}
+
+// Returns `version` if the two were in one rack then, or the version before a renaming that was
+// under way. It's none if they were apart.
+fn RackPast.last_under_one_name(self, host: Str, other: Str, version: Version) -> Version? {
+  if @rack_at(host, version) == @rack_at(other, version) { return version }
+  for (leader, follower) in [(host, other), (other, host)] {
+    if @history.next_rack_change(follower, version) is some(next)
+        and @before_renaming(leader, follower, next) is some(before)
+        and before < version {
+      return before
+    }
+  }
+
+  none
+}
+
+// If the change at `version` is one by which the follower completed a renaming, returns the version
+// before the leader began it. One that began before the snapshot doesn't count, since the scheduler
+// saw two racks.
+fn RackPast.before_renaming(self, leader: Str, follower: Str, version: Version) -> Version? {
+  if version == @snapshot { return none }
+  (old_rack, new_rack) = (@rack_at(follower, version - 1), @rack_at(follower, version))
+  if new_rack == old_rack or new_rack != @rack_at(leader, version) { return none }
+
+  since = @in_rack_from(follower, version - 1)
+  (try @history.last_departure(leader, old_rack, since, version)) - 1
+}
+
+fn RackPast.in_rack_from(self, host: Str, version: Version) -> Version {
+  @history.in_rack_from(host, @snapshot, version)
+}
+
+// The changes that brought two hosts into the rack that they share, if the snapshot had them apart.
+pub fn RackPast.joining(self, edit found: Meetings, host: Str, other: Str) -> List<Entry> {
+  met = @meeting(edit found, host, other, @history.version) else panic("they share a rack")
+  [host, other].filter_map(name => @new_rack(name, met)).sorted_by(entry => entry.version)
+}
+
+// The change that gave a host the rack that it had at a version, unless the snapshot had it there.
+pub fn RackPast.new_rack(self, host: Str, version: Version) -> Entry? {
+  if @rack_at(host, @snapshot) == @rack_at(host, version) { return none }
+  @history.last_rack_change(host, @snapshot, version)
+}
+
+// Whether two hosts shared a rack in the snapshot and still do, whatever it's called.
+pub fn RackPast.stays_with(self, host: Str, other: Str) -> Bool {
+  @fleet.hosts[host].rack == @fleet.hosts[other].rack and @shared_a_rack(host, other)
+}
+
+// Whether the snapshot had two hosts in one rack.
+pub fn RackPast.shared_a_rack(self, host: Str, other: Str) -> Bool {
+  @rack_at(host, @snapshot) == @rack_at(other, @snapshot)
+}
+
+pub fn RackPast.rack_at(self, host: Str, version: Version) -> Str {
+  @history.former_rack(host, version) else @fleet.hosts[host].rack
+}
