@@ -19,6 +19,7 @@
 13. A host's new rack survives crashes and checkpoints, and a snapshot that I took before it still shows the old one.
 14. A `#` or a hidden space never silently costs me a label, a rack or protection.
 15. Renaming a rack afterward never hides the change that spoiled my plan.
+16. Shrinking the store, even through a crash, loses nothing accepted, and nothing that an open snapshot or a waiting machine's listing needs.
 
 ## Other rules that a user would notice
 The owner has settled these six readings of the spec:

@@ -140,6 +140,8 @@ Evictions that an earlier part might have made aren't traced. So a part that cou
 ## How it's stored
 The folder holds a checksummed write-ahead log, which a checkpoint replaces as it grows. A script's changes are one record, which is synced before anything is printed. Changes are kept back to the oldest open snapshot, so abort a snapshot that won't be used. Once a host has changed its rack, an earlier release may refuse the store.
 
+A run that stores something also shrinks the store, if it's over about twice what's needed, plus 1 MB. So the run that aborts, commits or replaces a forgotten snapshot gives its space back, and later runs no longer load those changes. A large rewrite is mentioned on standard error. If it fails or is cut short, the script stays stored, and the next run that stores something tries again.
+
 Each run loads the whole fleet. That takes up to about 0.8 s and 200 MB for 100,000 machines, and 10 s and 2 GB for a million, so at that size put many commits in one script. Waiting machines count toward that, but once they're loaded, a snapshot only takes time for its scheduler's own.
 
 A part that's short of room, or has to evict, takes time for each machine on that host. A rejection also looks through the changes to that host and those machines since the snapshot. So 100,000 rejections on hosts of 500 machines take about 10 s. Giving a host a new rack takes time for each of its machines.

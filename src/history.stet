@@ -107,6 +107,13 @@ pub fn History.forget_through(edit self, version: Version) {
 // The version of the subject's last change, or 0 if that's been forgotten.
 pub fn History.last_change(self, subject: Subject) -> Version { @latest.get(subject) else 0 }
 
+// Adds up a measure of each change that's kept.
+pub fn History.sum(self, measure: fn(Change) -> Int) -> Int {
+  var total = 0
+  for link in @links { total += measure(link.change) }
+  total
+}
+
 // Every change after a version that can still be brought back, oldest first.
 pub fn History.since(self, version: Version) -> List<Entry> {
   List.filled_by(@version - version, i => {

@@ -1,7 +1,9 @@
 // Keeps a ledger in a folder, as a write-ahead log that begins with a checkpoint.
 import bytes { Bytes }
 import io
+import tasks
 import server/wal
+import ./footprint
 import ./ledger { Checkpoint, Event, Ledger }
 
 const log_name = "ledger"
@@ -42,8 +44,11 @@ pub fn Store.change<R: Owned, E>(self, work: fn(edit Ledger) -> R fails E) -> R 
   claim wal.BlockingLog.append.calls.size <= 1 except [work]
 
   _lock = lock(@folder) catch e { fail StoreError.unchanged("{e}") }
-  var ledger = Ledger.new()
-  var log = wal.open_blocking(@folder, log_name, record => replay(edit ledger, record)) catch e {
+  var ledger = Ledger.new(), log_bytes = 0
+  var log = wal.open_blocking(@folder, log_name, record => {
+    log_bytes += record.size
+    replay(edit ledger, record)
+  }) catch e {
     fail StoreError.unchanged(e.operator_message())
   }
 
@@ -56,7 +61,8 @@ pub fn Store.change<R: Owned, E>(self, work: fn(edit Ledger) -> R fails E) -> R 
   events = ledger.take_unsaved()
   if events.is_empty() { return answer }
 
-  log.append(bytes.encode(Record.events(events))) catch e {
+  record = bytes.encode(Record.events(events))
+  log.append(record) catch e {
     reason = e.operator_message()
     fail if e.had_no_effect() {
       StoreError.unchanged(reason)
@@ -65,9 +71,61 @@ pub fn Store.change<R: Owned, E>(self, work: fn(edit Ledger) -> R fails E) -> R 
     }
   }
 
-  log.set_checkpoint_size(@checkpoint_bytes)
-  log.checkpoint_if_due(put => put(bytes.encode(Record.checkpoint(ledger.checkpoint()))))
+  @compact(log, log_bytes + record.size, ledger)
   answer
+}
+
+// Replaces the log with a checkpoint, if it has grown or the ledger has shrunk. The log only
+// notices the first. A failure leaves the old log in use, and the next change tries again.
+fn Store.compact(self, take log: wal.BlockingLog, log_bytes: Int, ledger: Ledger) {
+  if @checkpoint_if_due(log, ledger) { return }
+
+  // Growth alone makes a checkpoint due before this holds, so it adds none to ordinary commits.
+  excess = log_bytes - @checkpoint_bytes
+  if excess > 0 and excess > 2 * footprint.estimate(ledger) { @checkpoint_now(ledger) }
+}
+
+// Returns whether one was due. Either way, this closes the log.
+fn Store.checkpoint_if_due(self, take log: wal.BlockingLog, ledger: Ledger) -> Bool {
+  var was_due = false
+  log.set_checkpoint_size(@checkpoint_bytes)
+  log.checkpoint_if_due(put => {
+    was_due = true
+    put(checkpoint_record(ledger))
+  })
+
+  was_due
+}
+
+// A blocking log can't make a checkpoint that isn't due, so this opens the files with a writer.
+fn Store.checkpoint_now(self, ledger: Ledger) {
+  record = checkpoint_record(ledger)
+  var writer = wal.open_existing(@folder, log_name, _ => true) catch e {
+    Log.line(
+      "fleet: the script is stored, but the store couldn't be shrunk: {e.operator_message()}"
+    )
+    return
+  }
+
+  with wal.Wal = edit writer {
+    (_, is_done) = tasks.race(
+      () => wal.run_writer(
+        checkpoint => {
+          checkpoint.put(record)
+          true
+        },
+        saved => saved == record,
+      ),
+      () => wal.checkpoint_now(),
+    )
+    if not is_done {
+      Log.line("fleet: the script is stored, but the store couldn't be shrunk")
+    }
+  }
+}
+
+fn checkpoint_record(ledger: Ledger) -> List<u8> {
+  bytes.encode(Record.checkpoint(ledger.checkpoint()))
 }
 
 // The log has a lock of its own, but that turns other runs away where this makes them wait.

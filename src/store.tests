@@ -50,3 +50,13 @@ test "after any change, the store has all that's needed, and not much over twice
     expect store.change((edit ledger) => ledger.checkpoint()) == in_memory.checkpoint()
   }
 }
+
+// A low estimate would bring checkpoints that aren't needed, and a high one would put them off.
+test "a checkpoint's size is estimated closely, and not too low" (seed: Int) {
+  var rng = random.new(seed), ledger = Ledger.new()
+  for _ in 0..20 {
+    act(edit ledger, rng.below(1_000_000))
+    needed = needed_bytes(ledger)
+    expect needed * 9 / 10 <= footprint.estimate(ledger) <= needed * 5 / 4 + 32
+  }
+}
