@@ -30,12 +30,14 @@ pub fn RackPast.meeting(
   if @stays_with(host, other) { return @snapshot }
   through = try @last_under_one_name(host, other, version)
 
-  edit spans = found.spans.get_or_insert((Text(host), Text(other)), [])
+  pair: (Text, Text) = if host < other { (host, other) } else { (other, host) }
+  edit spans = found.spans.get_or_insert(pair, [])
   place = spans.partition_point(span => span.met <= through)
   var at = through
   while place == 0 or at > spans[place - 1].through {
-    met = max(@in_rack_from(host, at), @in_rack_from(other, at))
-    at = @before_renaming(host, other, met) else @before_renaming(other, host, met) else {
+    (ours, theirs) = (@in_rack_from(host, at), @in_rack_from(other, at))
+    (first, second, met) = if ours < theirs { (host, other, theirs) } else { (other, host, ours) }
+    at = @before_renaming(first, second, met) else {
       spans.insert(place, Span { met, through })
       return met
     }
