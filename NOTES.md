@@ -22,7 +22,8 @@
 16. Shrinking the store, even through a crash, loses nothing accepted, and nothing that an open snapshot or a waiting machine's listing needs.
 
 ## Other rules that a user would notice
-The owner has settled these six readings of the spec:
+The owner has settled these seven readings of the spec:
+- Rule 5's "only if that's needed" is meant for each part. A machine that one part evicts may fit again by the end of the commit, and goes on waiting.
 - Eviction settles a separation rule as well as making room. A part that may evict also evicts a lower-priority machine that it has to keep apart from, anywhere in the rack.
 - A group of mixed priorities evicts only machines below its lowest priority, so nobody is evicted for the sake of an equal or a lesser machine.
 - A group isn't a group after its commit. A later commit may move, remove or evict one of its machines. Mark them `protected` to rule out eviction.

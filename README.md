@@ -79,7 +79,7 @@ Each part of a plan is one of these:
 | `remove NAME` | The end of a machine, whether it's running or waiting. |
 | `group NAME [evict]` … `end` | Several of the above, which succeed together. It's judged by the state that it leaves, so it can swap machines between full hosts. |
 
-A part with `evict` may evict machines that are in its way, if they aren't `protected` and have a lower priority than all that it places, moves or restarts.
+A part with `evict` may evict machines that are in its way, if they aren't `protected` and have a lower priority than all that it places, moves or restarts. It evicts only what it needs to, but each part is judged by itself. So one part may evict a small machine, and the next a large one that would have made room for both. To evict less, put such placements in one group.
 
 | Exit code | Meaning |
 |-|-|
@@ -144,7 +144,9 @@ A run that stores something also shrinks the store, if it's over about twice wha
 
 Each run loads the whole fleet. That takes up to about 0.8 s and 200 MB for 100,000 machines, and 10 s and 2 GB for a million, so at that size put many commits in one script. Waiting machines count toward that, but once they're loaded, a snapshot only takes time for its scheduler's own.
 
-A part that's short of room, or has to evict, takes time for each machine on that host. A rejection also looks through the changes to that host and those machines since the snapshot. So 100,000 rejections on hosts of 500 machines take about 10 s. Giving a host a new rack takes time for each of its machines.
+A part that's short of room, or has to evict, takes time for each machine on that host. A rejection also looks through the changes to that host and those machines since the snapshot. So 100,000 rejections on hosts of 500 machines take 10 to 20 s and under 200 MB from a fresh snapshot. From an old one they cost far more, since each shortage lists every machine that has arrived, and the whole report is held in memory. If all 500 came after the snapshot, they take about 35 s and 5 GB, and print 2.5 GB. Short of both memory and processors, they take about 55 s and 10 GB, and print 5 GB. So commit a large plan from a recent snapshot.
+
+Giving a host a new rack takes time for each of its machines. To explain shared racks, a commit goes back through their renamings since the snapshot, once for each pair of hosts. That takes about a second for a million such steps.
 
 ## What's proved, and what's tested
 These rules are proved for every input, of the engine in memory. That the next run loads the same state from the disk is only tested.
@@ -175,10 +177,12 @@ Only tested:
 - That a rejection gives the right reasons, and that each lists exactly the changes and the earlier parts that the rules call for. The reports of generated plans are compared with a slow model.
 - Which reason a refused `host` line gives, and that a line makes one change, or none if it changes nothing.
 - That a commit's answers take memory in proportion to its report.
-- Reading scripts, running their statements in order, and the wording of reports.
-- That the saved events and checkpoints rebuild the same fleet, racks, waiting machines, snapshots and history, and that a store from before owners opens.
-- That 100,000 waiting machines don't slow another scheduler's snapshots, and that a host's 200,000 changes of rack don't slow rejections for a shared rack.
+- That renaming racks afterward changes no blame. Generated races are compared with and without their renamings.
+- Reading scripts, running their statements in order, and the wording of reports. A `#` and each hidden space are tried at every place in every kind of statement.
+- That a store shrinks to what's needed, and loses nothing if that's cut short.
+- That the saved events and checkpoints rebuild the same fleet, racks, waiting machines, snapshots and history, and that a store from before owners, or with hidden spaces in its names, opens.
+- That 100,000 waiting machines don't slow another scheduler's snapshots, and that a host's 200,000 changes of rack, or 100,000 renamings of two hosts' rack, don't slow rejections for a shared rack.
 - That a script is stored whole or not at all, and stays stored, and that the exit code says which. The tests kill the command, cut the power and fail the disk at its file operations, and race commands against each other.
 
 ## The code
-In src/, `fleet` holds the state and its two rules, with the waiting machines in `waitlist`, and `admission` decides one part. `ledger` runs commits and snapshots, with `history`, `blame` and `forgone`, which remembers what a commit's rejected parts would have done. `store` keeps the ledger on disk. `script`, `session`, `report` and `main` make up the command. `rules` has the terms that the claims use, and NOTES.md has the decisions that the spec left open.
+In src/, `fleet` holds the state and its two rules, with the waiting machines in `waitlist`, and `admission` decides one part. `ledger` runs commits and snapshots, with `history`, `blame` and `forgone`, which remembers what a commit's rejected parts would have done. `rack_past` tells `blame` when two hosts came together. `store` keeps the ledger on disk, and `footprint` estimates how much room that needs. `script`, `session`, `report` and `main` make up the command. `rules` has the terms that the claims use, and NOTES.md has the decisions that the spec left open.
