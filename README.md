@@ -118,24 +118,7 @@ Each reason lists the changes since the snapshot that spoiled the part, and then
       follows from rejected part 1: move old to h2
 ```
 
-A host's new rack is listed as `v5 host h1 was set to rack=r2 memory=8 cpus=8`, and a change that left its rack alone has no `rack=`. A shared rack blames a new rack that brought the two machines together, be it that of the part's host or the rival's. NOTES.md has the exact cases.
-
-Racks are renamed host by host. So where one of two hosts leaves their rack and the other follows it, that's a renaming. It isn't blamed, and it never hides the change that brought the two machines together, even if the new name was once another rack's. A host that joins the other's rack, leaves and comes back is blamed for its return.
-
-The rule's limit is that it only sees those two hosts. If they really are moved to another rack, one after the other, that's taken for a renaming. And a renaming is blamed like any new rack if the second host goes by way of a third name, if it began before the snapshot, or if the two only came to share the rack afterward.
-
-| Reason | It follows from a part that would have |
-|-|-|
-| A shortage | removed or moved off that host a machine that takes the resource and can't be evicted |
-| A shared rack | removed the rival or moved it out of that rack, unless the rival is in the part being judged |
-| A taken name | removed that machine |
-| A missing machine, or a changed one that has gone | placed it |
-
-`machine NAME belongs to OWNER` follows from no part, and is only spoiled by the machine's eviction in the same commit. A waiting machine hasn't gone.
-
-Racks are as they are at the commit, an unknown host counts as elsewhere, and why the earlier part was rejected doesn't matter. For each machine the latest such part is listed, or none if an accepted part has named the machine since. A shortage lists its changes and parts only if it would vanish without all of the blamed arrivals, the cuts in capacity and these machines together, counting each machine once.
-
-Evictions that an earlier part might have made aren't traced. So a part that counted on one may be told that nothing is to blame. So may a move of a machine that the plan failed to replace under the same name, if the old one's size, labels or priority are what's in the way.
+A host's new rack is listed as `v5 host h1 was set to rack=r2 memory=8 cpus=8`, and a change that left its rack alone has no `rack=`. NOTES.md says exactly what each reason lists, and what isn't traced.
 
 ## How it's stored
 The folder holds a checksummed write-ahead log, which a checkpoint replaces as it grows. A script's changes are one record, which is synced before anything is printed. Changes are kept back to the oldest open snapshot, so abort a snapshot that won't be used. Once a host has changed its rack, an earlier release may refuse the store.
