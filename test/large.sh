@@ -2,6 +2,7 @@
 # Takes 100,000 machines on 2,000 hosts through placement, rejection, eviction, restarts and
 # checkpoints.
 set -eu
+. "$(dirname "$0")/helpers.sh"
 
 # Prints a line for each host and each slot on it, with the host's number for %h and the slot's for %s.
 each_slot() {
@@ -13,11 +14,6 @@ each_slot() {
       print text
     }
   }'
-}
-
-expect_count() {
-  found=$(grep -c -- "$2" out || true)
-  [ "$found" = "$1" ] || { echo "expected $1 lines with '$2', but found $found"; exit 1; }
 }
 
 {

@@ -2,13 +2,9 @@
 # Commits a plan of 300,000 rejected parts that all concern one machine. Looking back through the
 # plan for each reason would take far too long.
 set -eu
+. "$(dirname "$0")/helpers.sh"
 
 repeat() { yes "$2" | head -n "$1"; }
-
-expect_count() {
-  found=$(grep -c -- "$2" out || true)
-  [ "$found" = "$1" ] || { echo "expected $1 lines with '$2', but found $found"; exit 1; }
-}
 
 {
   printf 'host h%s rack=r1 memory=%s cpus=8\n' 1 8 2 0

@@ -2,11 +2,7 @@
 # Gives one host 200,000 new racks, moves a host of 100,000 machines, and rejects 100,000 parts for
 # sharing a rack. Looking through a host's changes for each reason would take far too long.
 set -eu
-
-expect_count() {
-  found=$(grep -c -- "$2" out || true)
-  [ "$found" = "$1" ] || { echo "expected $1 lines with '$2', but found $found"; exit 1; }
-}
+. "$(dirname "$0")/helpers.sh"
 
 {
   printf 'host %s rack=%s memory=8 cpus=8\n' full a empty b
