@@ -1,86 +1,27 @@
 // These tests run the real command on a simulated machine.
 import server/scenarios {
-  CommandResult, DiskFault, check_all_or_nothing, check_concurrent, power_loss,
+  CommandResult, DiskFault, check_all_or_nothing, check_concurrent, power_loss, read_file_bytes,
+  remove_file, run_command, set_disk_fault, start_command, write_file,
 }
-import server/scenarios {
-  read_file_bytes, remove_file, run_command, set_disk_fault, start_command, write_file,
+import ./cases/helpers {
+  ann, bob, expect_last_report, expect_run, log_has, long, spares, with_scripts, with_store,
 }
 
-const setup = """
-  host h1 rack=r1 memory=8 cpus=4
-  host h2 rack=r2 memory=8 cpus=4
-  snapshot ann
-  commit ann
-    place low on h2 memory=8 cpus=1
-  end
-  snapshot ann
-  snapshot bob
-  """
-
-// The two plans compete for h1, and each would evict `low`.
-const ann = """
-  commit ann
-    group pair evict
-      place a1 on h1 memory=6 cpus=1 priority=1 apart=a
-      place a2 on h2 memory=2 cpus=1 priority=1 apart=a
-    end
-  end
-  """
-
-const bob = """
-  commit bob
-    group pair evict
-      place b1 on h1 memory=6 cpus=1 priority=1
-      place b2 on h2 memory=2 cpus=1 priority=1
-    end
-    place b3 on h1 memory=2 cpus=1
-  end
-  """
-
-// Once ann's plan has evicted `low`, this puts it back in place of her own machine.
-const comeback = """
-  snapshot ann
-  commit ann
-    group back
-      remove a2
-      move low to h2
-    end
-  end
-  """
-
-// A checkpoint is only due once the log has grown by the size of the last one.
-const spares: Text = List.filled_by(20, i => "host x{i} rack=r3 memory=1 cpus=1\n").join("")
-const long: Text = "{bob}\n{spares}"
+// A test's store is too small for the usual checkpoints, so it only gets them if they're early.
+pub type Checkpoints = usual | early
 
 fn main_with_early_checkpoints() -> u8 { run_command_line(checkpoint_bytes: 1) }
 
-// Runs a test's commands on a machine that has the scripts above, and no store yet.
-fn with_scripts(early_checkpoints: Bool, scene: fn()) {
-  scripts = [
-    ("setup", setup),
-    ("ann", ann),
-    ("bob", bob),
-    ("long", long),
-    ("look", "show"),
-    ("comeback", comeback),
-  ]
-  files = scripts.map(((name, text)) => (name, text.bytes))
-  if early_checkpoints {
-    scenarios.run(main_with_early_checkpoints, autostart: false, files: files, scene)
-  } else {
-    scenarios.run(main, autostart: false, files: files, scene)
+// Runs a test's commands on a machine that has these files.
+pub fn with_command(checkpoints: Checkpoints, files: [(Str, [u8])], scene: fn()) {
+  match checkpoints {
+    :usual => scenarios.run(main, autostart: false, files: files, scene)
+    :early => scenarios.run(main_with_early_checkpoints, autostart: false, files: files, scene)
   }
 }
 
-fn with_store(early_checkpoints: Bool, scene: fn()) {
-  with_scripts(early_checkpoints, () => {
-    expect run_command("run db setup").exit_code == 0
-    scene()
-  })
-}
-
 test "snapshots, placements and history outlast each run and a power cut" with scenarios {
-  with_store(each(false, true), () => {
+  with_store(each(Checkpoints.all), () => {
     seen = run_command("show db bob")
     expect run_command("run db ann").exit_code == 0
     power_loss()
@@ -101,7 +42,7 @@ test "snapshots, placements and history outlast each run and a power cut" with s
 }
 
 test "a script with a mistake stores nothing" with scenarios {
-  with_store(false, () => {
+  with_store(() => {
     before = run_command("show db")
     expect run_command("run db", input: "{ann}\nabort cy") == CommandResult {
       exit_code: 2,
@@ -118,7 +59,7 @@ test "a script with a mistake stores nothing" with scenarios {
 }
 
 test "what's missing is named" with scenarios {
-  with_store(false, () => {
+  with_store(() => {
     expect run_command("run db x")
       == CommandResult { exit_code: 2, stderr: "fleet: \"x\": no such file or folder\n" }
     expect run_command("show x")
@@ -129,7 +70,7 @@ test "what's missing is named" with scenarios {
 }
 
 test "a lost report has its own exit code, and the commit stands" with scenarios {
-  with_store(false, () => {
+  with_store(() => {
     process = start_command("run db ann")
     process.close_output()
     expect process.wait_for_exit(1m) == 4
@@ -138,7 +79,7 @@ test "a lost report has its own exit code, and the commit stands" with scenarios
 }
 
 test "a damaged log is refused, and left as it is" with scenarios {
-  with_store(false, () => {
+  with_store(() => {
     _ = run_command("run db ann")
     _ = run_command("run db bob")
     var log = read_file_bytes("db/ledger.0") else panic("the log is missing")
@@ -150,7 +91,7 @@ test "a damaged log is refused, and left as it is" with scenarios {
 }
 
 test "a store that has lost its spare file is still shown" with scenarios {
-  with_store(true, () => {
+  with_store(checkpoints: :early, () => {
     before = run_command("show db")
     remove_file("db/ledger.0")
     expect run_command("show db") == before
@@ -159,7 +100,7 @@ test "a store that has lost its spare file is still shown" with scenarios {
 
 test "whichever file is lost or empty, both commands find the same fleet or refuse it"
     with scenarios {
-  with_store(each(false, true), () => {
+  with_store(each(Checkpoints.all), () => {
     before = run_command("show db").stdout
     file = each("db/ledger.0", "db/ledger.1")
     has_fleet = log_has(file, "low")
@@ -179,45 +120,44 @@ table Concurrent | arguments: Str {
 test "two commands at once act as if one ran after the other" with scenarios {
   set_time_limit(120s)
   (first, second) = (each(Concurrent.all), each(Concurrent.all))
-  with_store(each(false, true), () => check_concurrent(first.arguments, second.arguments, reads: [
-    "show db",
-  ]))
+  with_store(
+    each(Checkpoints.all),
+    () => check_concurrent(first.arguments, second.arguments, reads: ["show db"]),
+  )
 }
 
 test "whatever fails, a commit is stored whole or not at all" with scenarios {
-  with_store(false, () => check_all_or_nothing("run db bob", reads: ["show db", "show db ann"]))
+  with_store(() => check_all_or_nothing("run db bob", reads: ["show db", "show db ann"]))
 }
 
 test "the same holds if the commit is followed by a checkpoint" with scenarios {
-  with_store(true, () => check_all_or_nothing("run db long", reads: ["show db", "show db ann"]))
+  with_store(checkpoints: :early, () => check_all_or_nothing("run db long", reads: [
+    "show db", "show db ann",
+  ]))
 }
 
 // Without this, the test above could pass and never make a checkpoint.
 test "that commit's checkpoint goes in the log's other file" with scenarios {
-  with_store(true, () => {
+  with_store(checkpoints: :early, () => {
     expect log_has("db/ledger.1", "low") and not log_has("db/ledger.0", "low")
     expect run_command("run db long").exit_code == 0
     expect log_has("db/ledger.0", "low")
   })
 }
 
-fn log_has(path: Str, name: Str) -> Bool {
-  read_file_bytes(path) is some(log) and log.contains(name)
-}
-
 test "whatever fails, the first script is stored whole or not at all" with scenarios {
-  with_scripts(false, () => check_all_or_nothing("run db setup", reads: ["run db look"]))
+  with_scripts(() => check_all_or_nothing("run db setup", reads: ["run db look"]))
 }
 
 test "whatever fails, a machine either goes on waiting or is restarted" with scenarios {
-  with_store(each(false, true), () => {
+  with_store(each(Checkpoints.all), () => {
     expect run_command("run db ann").stdout.contains("ann evicted low")
     check_all_or_nothing("run db comeback", reads: ["show db", "show db bob"])
   })
 }
 
 test "a restart and a plan that needs its room act as if one ran after the other" with scenarios {
-  with_store(false, () => {
+  with_store(() => {
     expect run_command("run db ann").stdout.contains("ann evicted low")
     write_file("grab", "commit bob\nplace b on h2 memory=6 cpus=1\nremove low\nend")
     check_concurrent("run db comeback", "run db grab", reads: ["show db"])
@@ -225,7 +165,7 @@ test "a restart and a plan that needs its room act as if one ran after the other
 }
 
 test "a checkpoint keeps a machine's eviction when no snapshot needs that history" with scenarios {
-  with_store(true, () => {
+  with_store(checkpoints: :early, () => {
     expect run_command("run db", input: "abort ann\n{long}").exit_code == 0
     expect log_has("db/ledger.0", "low")  // The checkpoint went there.
     power_loss()
@@ -239,7 +179,7 @@ test "a checkpoint keeps a machine's eviction when no snapshot needs that histor
 
 // A scheduler that's told that nothing was stored will plan those machines again.
 test "however the disk fails, the exit code is true of what's stored" with scenarios {
-  with_scripts(each(false, true), () => {
+  with_scripts(each(Checkpoints.all), () => {
     cuts_power = each(false, true)
     faults = List.filled_by(8, syncs => DiskFault.error_after(syncs)) + [DiskFault.full]
     var codes = Set<Int>()
@@ -264,19 +204,6 @@ test "however the disk fails, the exit code is true of what's stored" with scena
 
     // If a record's sync fails, and so does that of its removal, nobody knows whether it's there.
     expect codes == Set.of<Int>([0, 3, 4])
-  })
-}
-
-// Runs each script in turn on a new store. The last has to end with this report of a rejection.
-fn expect_last_report(scripts: [Str], expected: Str) {
-  with_scripts(false, () => {
-    for earlier in scripts[..scripts.size - 1] {
-      expect run_command("run db", input: earlier).exit_code == 0
-    }
-
-    last = run_command("run db", input: scripts[scripts.size - 1])
-    expect last.exit_code == 1
-    expect last.stdout.last_bytes(expected.size + 1) == "{expected}\n"
   })
 }
 
@@ -521,19 +448,12 @@ test "a store from before owners opens, and its machines are treated as they wer
         machine vault memory=2 cpus=1 priority=0 protected
     snapshot audit at v5
     """
-  with_scripts(each(false, true), () => {
+  with_scripts(each(Checkpoints.all), () => {
     for (name, contents) in old_store { write_file("db/{name}", contents) }
     expect run_command("run db", input: source)
       == CommandResult { exit_code: 1, stdout: "{expected}\n" }
     expect run_command("show db").stdout == "{shown}\n"
   })
-}
-
-// Runs a script, checks its whole report, and then cuts the power.
-fn expect_run(source: Str, exit_code: u8, expected: Str) {
-  result = run_command("run db", input: source)
-  expect result.exit_code == exit_code and result.stdout == "{expected}\n"
-  power_loss()
 }
 
 test "evicted machines wait from run to run, until their owner deals with them" with scenarios {
@@ -675,7 +595,7 @@ test "evicted machines wait from run to run, until their owner deals with them" 
           spoiled by v10 batch restarted aux on h2
     snapshot batch at v12
     """
-  with_scripts(each(false, true), () => {
+  with_scripts(each(Checkpoints.all), () => {
     expect_run(evict, 0, evict_report)
     expect_run(refuse, 1, refuse_report)
     expect_run(restart, 1, restart_report)
@@ -745,7 +665,7 @@ test "a restart can evict, and a commit can't remove another's machine that it h
         v8 batch evicted low from h1
     snapshot batch at v8
     """
-  with_scripts(each(false, true), () => {
+  with_scripts(each(Checkpoints.all), () => {
     expect_run(source, 1, expected)
     expect run_command("show db") == CommandResult { exit_code: 0, stdout: "{shown}\n" }
   })
@@ -818,7 +738,7 @@ test "an eviction is a change, and a waiting machine shows its latest" with scen
       waiting a memory=10 cpus=2 priority=0 owner=batch
         v10 web evicted a from h2
     """
-  with_scripts(each(false, true), () => { expect_run(source, 1, expected) })
+  with_scripts(each(Checkpoints.all), () => { expect_run(source, 1, expected) })
 }
 
 test "a foreign machine ranks as a missing one, and a plan can restart what it has evicted"
@@ -879,7 +799,7 @@ test "a foreign machine ranks as a missing one, and a plan can restart what it h
         machine old memory=10 cpus=2 priority=0 owner=batch
     snapshot batch at v8
     """
-  with_scripts(each(false, true), () => { expect_run(source, 1, expected) })
+  with_scripts(each(Checkpoints.all), () => { expect_run(source, 1, expected) })
 }
 
 test "a host's new rack lasts from run to run, and an earlier snapshot shows the old one"
@@ -930,7 +850,7 @@ test "a host's new rack lasts from run to run, and an earlier snapshot shows the
     host h2 rack=r3 memory=16 cpus=8
     host h1 rack=r1 memory=4 cpus=8
     """
-  with_scripts(each(false, true), () => {
+  with_scripts(each(Checkpoints.all), () => {
     expect_run(first, 0, first_report)
     expect_run(second, 0, "{seen}\n{shown}")
     expect run_command("run db", input: mistake) == CommandResult {
@@ -976,7 +896,7 @@ test "a plan may move and remove the machines of a host that has since changed i
       accepted place c on h1
         v8 web placed c on h1
     """
-  with_scripts(each(false, true), () => { expect_run(source, 0, expected) })
+  with_scripts(each(Checkpoints.all), () => { expect_run(source, 0, expected) })
 }
 
 test "a cut in capacity names a rack only if it gave the host a new one" with scenarios {
@@ -1001,7 +921,7 @@ test "a cut in capacity names a rack only if it gave the host a new one" with sc
       accepted place small on h1
         v5 web placed small on h1
     """
-  with_scripts(each(false, true), () => { expect_run(source, 1, expected) })
+  with_scripts(each(Checkpoints.all), () => { expect_run(source, 1, expected) })
 }
 
 test "a host's machines keep nobody out of the rack that it has left" with scenarios {
@@ -1034,7 +954,7 @@ test "a host's machines keep nobody out of the rack that it has left" with scena
       host h2 rack=r1 memory=4/16 cpus=2/8
         machine db2 memory=4 cpus=2 priority=0 apart=db owner=web
     """
-  with_scripts(each(false, true), () => { expect_run(source, 0, expected) })
+  with_scripts(each(Checkpoints.all), () => { expect_run(source, 0, expected) })
 }
 
 test "a checkpoint keeps a host's new rack, its machines' seats there, and a snapshot's old rack"
@@ -1046,7 +966,7 @@ test "a checkpoint keeps a host's new rack, its machines' seats there, and a sna
     end
     host h2 rack=r3 memory=9 cpus=4
     """
-  with_store(true, () => {
+  with_store(checkpoints: :early, () => {
     seen = run_command("show db ann")
     expect run_command("run db", input: "{source}\n{spares}").exit_code == 0
     expect log_has("db/ledger.0", "low")  // The checkpoint went there.
@@ -1061,7 +981,7 @@ test "a checkpoint keeps a host's new rack, its machines' seats there, and a sna
 }
 
 test "whatever fails, a host has its new rack and capacity or neither" with scenarios {
-  with_store(each(false, true), () => {
+  with_store(each(Checkpoints.all), () => {
     write_file("rerack", "host h2 rack=r1 memory=9 cpus=4\n{spares}")
     check_all_or_nothing("run db rerack", reads: ["show db", "show db ann"])
   })
@@ -1070,7 +990,7 @@ test "whatever fails, a host has its new rack and capacity or neither" with scen
 // Whichever comes second has to be refused.
 test "a new rack and a plan that needs the old one act as if one ran after the other"
     with scenarios {
-  with_store(false, () => {
+  with_store(() => {
     write_file("rerack", "host h2 rack=r1 memory=8 cpus=4")
     check_concurrent("run db rerack", "run db ann", reads: ["show db"])
   })
@@ -1078,7 +998,7 @@ test "a new rack and a plan that needs the old one act as if one ran after the o
 
 // Runs a script where there's no store yet, and checks that it doesn't even make one.
 fn expect_refusal(source: Str, message: Str) {
-  with_scripts(false, () => {
+  with_scripts(() => {
     expect run_command("run db", input: source)
       == CommandResult { exit_code: 2, stderr: "fleet: {message}. Nothing was stored\n" }
     expect run_command("show db").stderr == "fleet: there's no store in db\n"
@@ -1139,7 +1059,7 @@ test "a comment may hold such a space or a `#`, and a name needn't be ASCII" wit
       accepted place a on h9
         v2 web placed a on h9
     """
-  with_scripts(false, () => expect_run(source, 0, expected))
+  with_scripts(() => expect_run(source, 0, expected))
 }
 
 // The release that allowed hidden spaces wrote this log, in which every name but h2 and r2 has one.
@@ -1147,7 +1067,7 @@ test "a comment may hold such a space or a `#`, and a name needn't be ASCII" wit
 const old_names_store = embed "old_names_store/"
 
 fn with_old_names(scene: fn()) {
-  with_scripts(false, () => {
+  with_scripts(() => {
     for (name, contents) in old_names_store { write_file("db/{name}", contents) }
     scene()
   })
@@ -1315,7 +1235,7 @@ fn with_swollen_store(scene: fn()) {
     snapshot recent
     host h2 rack=r3 memory=2 cpus=4
     """
-  with_store(true, () => {
+  with_store(checkpoints: :early, () => {
     expect run_command("run db", input: source).exit_code == 0 and stored_bytes() > 15_000
     write_file("forget", "abort forgotten")
     scene()

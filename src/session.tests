@@ -1,12 +1,4 @@
-const hosts = """
-  host h1 rack=r1 memory=8 cpus=4
-  host h2 rack=r2 memory=8 cpus=4
-  """
-
-fn transcript(source: Str) -> Transcript {
-  var ledger = Ledger.new()
-  run(edit ledger, script.parse("{hosts}\n{source}"))
-}
+import ./cases/helpers { transcript }
 
 test "every kind of change and obstacle is reported" {
   source = """
