@@ -6,11 +6,10 @@ import ./ledger { Ledger, Outcome, Rejection }
 import ./model { Host, Inventory, Placement, Proposal, Resource, Resources }
 import ./report
 import ./samples {
-  HostName, RackName, barring_owner, carried_out, draw_plan, evictable, host, on, ownerless, part,
-  without,
+  HostName, RackName, barring_owner, carried_out, draw_plan, evictable, host, nothing_to_blame, on,
+  ownerless, part, without,
 }
 
-const nothing_to_blame = "no change since the snapshot is to blame"
 const races_per_seed = 30
 
 // The scheduler "me" has a snapshot of `seen`, which `changes` have since made into `current`. They

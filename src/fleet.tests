@@ -1,8 +1,5 @@
 import ./model { Fate, Machine }
-
-fn host(rack: Str, memory: Int, cpus: Int) -> Host {
-  Host { rack, capacity: Resources { memory, cpus } }
-}
+import ./samples { host }
 
 fn runs(host: Str, memory: Int, cpus: Int, apart: List<Text> = []) -> Fate {
   :runs(Placement { host, machine: Machine { size: Resources { memory, cpus }, apart } })

@@ -6,6 +6,7 @@ import server/scenarios {
 import ./cases/helpers {
   ann, bob, expect_last_report, expect_run, log_has, long, spares, with_scripts, with_store,
 }
+import ./samples { stored_bytes }
 
 // A test's store is too small for the usual checkpoints, so it only gets them if they're early.
 pub type Checkpoints = usual | early
@@ -1239,14 +1240,6 @@ fn with_swollen_store(scene: fn()) {
     expect run_command("run db", input: source).exit_code == 0 and stored_bytes() > 15_000
     write_file("forget", "abort forgotten")
     scene()
-  })
-}
-
-// The size of the log's files, without the zeros that it writes ahead of its end.
-fn stored_bytes() -> Int {
-  ["db/ledger.0", "db/ledger.1"].sum(path => {
-    log = read_file_bytes(path) else panic("the log is missing")
-    log.find_last_where(byte => byte != 0) else 0
   })
 }
 

@@ -1,8 +1,17 @@
-// Small worlds for generated tests, in which proposals often meet, and a slow check of the rules.
+// What the tests of several modules share. That's mostly small worlds in which proposals often
+// meet, and a slow check of the rules.
+import io
 import random
 import ./fleet { Fleet }
 import ./ledger { Event }
 import ./model { Host, Inventory, Machine, Part, Placement, Proposal, Resources }
+
+pub const nothing_to_blame = "no change since the snapshot is to blame"
+
+// The size of the files in "db", without the zeros that the log writes ahead of its end.
+pub fn stored_bytes() -> Int {
+  io.list_names("db").sum(name => io.read("db/{name}").find_last_where(byte => byte != 0) else 0)
+}
 
 pub type MachineName = a | b | c | d | e | f
 pub type Small = Int where 0 <= it <= 3

@@ -1,4 +1,5 @@
 import ./cases/helpers { transcript }
+import ./samples { nothing_to_blame }
 
 test "every kind of change and obstacle is reported" {
   source = """
@@ -149,8 +150,6 @@ fn last_blame(placed: Str, plan: Str, rival: Str = "") -> List<Text> {
   lines[last..].filter(line => line.starts_with("      ")).map(line => Text(line.trim()))
 }
 
-const nothing = "no change since the snapshot is to blame"
-
 test "each part is listed once, in plan order, and an unknown host is elsewhere" {
   placed = """
     place a on h1 memory=2 cpus=1
@@ -174,7 +173,8 @@ test "a machine that has arrived, and would have left, counts once" {
   (placed, rival) = ("place a on h1 memory=2 cpus=1", "place b on h1 memory=3 cpus=1")
   expect last_blame(placed, "remove b\nplace big on h1 memory=6 cpus=1", rival)
     == ["spoiled by v4 rival placed b on h1", "follows from rejected part 1: remove b"]
-  expect last_blame(placed, "remove b\nplace big on h1 memory=7 cpus=1", rival) == [nothing]
+  expect last_blame(placed, "remove b\nplace big on h1 memory=7 cpus=1", rival)
+    == [nothing_to_blame]
 }
 
 test "a machine that the part may evict, or names itself, isn't followed" {
@@ -183,7 +183,7 @@ test "a machine that the part may evict, or names itself, isn't followed" {
     "place big on h1 memory=9 cpus=1 priority=1 evict",
     "group g\nmove a to h1\nplace big on h1 memory=8 cpus=1\nend",
   )
-  expect last_blame(placed, "move a to h9\n{last}") == [nothing]
+  expect last_blame(placed, "move a to h9\n{last}") == [nothing_to_blame]
 }
 
 test "an eviction that an earlier part might have made isn't traced" {
@@ -192,7 +192,7 @@ test "an eviction that an earlier part might have made isn't traced" {
     place small on h1 memory=4 cpus=0
     """
   (placed, rival) = ("place low on h1 memory=8 cpus=0", "place x on h1 memory=0 cpus=4 protected")
-  expect last_blame(placed, plan, rival) == [nothing]
+  expect last_blame(placed, plan, rival) == [nothing_to_blame]
 }
 
 test "a missing machine follows from its placement, though another commit has used the name" {
@@ -226,11 +226,11 @@ test "a moved machine's own size isn't traced to its failed replacement" {
     place a on h1 memory=1 cpus=1
     move a to h2
     """
-  expect last_blame(placed, plan) == [nothing]
+  expect last_blame(placed, plan) == [nothing_to_blame]
 }
 
 test "a reason doesn't follow from a part of an earlier commit" {
-  expect last_blame("place a on h9 memory=1 cpus=1", "remove a") == [nothing]
+  expect last_blame("place a on h9 memory=1 cpus=1", "remove a") == [nothing_to_blame]
 }
 
 test "another's protected machine is refused as that, unless it has changed since the snapshot" {
@@ -326,8 +326,10 @@ test "evicted machines wait, oldest first, and each snapshot lists its scheduler
 }
 
 // The plan is from a snapshot at v5, in which h1 and h3 are in r1, h2 and h4 are in r2, and `db` is
-// on h1. Returns the lines under its reasons, without the capacities.
+// on h1. Each change is another scheduler's part, or a `host` line, which may leave out the usual
+// capacity. Returns the lines under the plan's reasons, which leave that out too.
 fn rack_blame(changes: [Str], plan: Str) -> List<Text> {
+  usual_capacity = " memory=8 cpus=4"
   var source = """
     host h3 rack=r1 memory=8 cpus=4
     host h4 rack=r2 memory=8 cpus=4
@@ -338,19 +340,18 @@ fn rack_blame(changes: [Str], plan: Str) -> List<Text> {
     snapshot me
     """
   for change in changes {
-    source.add(
-      if change.starts_with("host") {
-        "\n{change} memory=8 cpus=4"
-      } else {
-        "\nsnapshot you\ncommit you\n{change}\nend"
-      }
-    )
+    if change.starts_with("host") {
+      source.add("\n{change}")
+      if not change.contains("memory=") { source.add(usual_capacity) }
+    } else {
+      source.add("\nsnapshot you\ncommit you\n{change}\nend")
+    }
   }
 
   text = transcript("{source}\ncommit me\n{plan}\nend").text
   expect text.contains("would share rack")
   causes = text.lines().filter(line => line.starts_with("      "))
-  causes.map(line => Text(line.trim().trim_suffix(" memory=8 cpus=4")))
+  causes.map(line => Text(line.trim().trim_suffix(usual_capacity)))
 }
 
 fn placing(name: Str, host: Str, label: Str) -> Text {
@@ -371,7 +372,7 @@ test "a shared rack blames the last new rack of the rival's host, the part's, or
 
 test "a shared rack doesn't blame a later change of capacity" {
   plan = placing("a", "h2", "db")
-  expect rack_blame(["host h1 rack=r2 memory=9 cpus=4 #", "host h1 rack=r2"], plan)
+  expect rack_blame(["host h1 rack=r2 memory=9 cpus=4", "host h1 rack=r2"], plan)
     == ["{racked(6, "h1", "r2")} memory=9 cpus=4"]
 }
 
@@ -382,7 +383,7 @@ test "a rack that's renamed, or left and rejoined, isn't blamed" {
     ["host h3 rack=r9", "host h3 rack=r1"],
   )
   host = each("h1", "h3")
-  expect rack_blame(changes, placing("a", host, "db")) == [nothing]
+  expect rack_blame(changes, placing("a", host, "db")) == [nothing_to_blame]
   rival = placing("b", "h1", "web")
   expect rack_blame([rival, changes[0], changes[1]], placing("a", host, "web"))
     == ["spoiled by v6 you placed b on h1"]

@@ -1,14 +1,9 @@
 import random
 import system { FakeDisk }
 import ./model { Part }
-import ./samples { HostName, draw_plan, host, on, part }
+import ./samples { HostName, draw_plan, host, on, part, stored_bytes }
 
 with Fs, Disk, FileInfo, FileControl = FakeDisk.new()
-
-// The size of the store's files, without the zeros that the log writes ahead of its end.
-fn stored_bytes() -> Int {
-  io.list_names("db").sum(name => io.read("db/{name}").find_last_where(byte => byte != 0) else 0)
-}
 
 fn needed_bytes(ledger: Ledger) -> Int { bytes.encode(Record.checkpoint(ledger.checkpoint())).size }
 
