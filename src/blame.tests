@@ -679,7 +679,9 @@ test "the reasons are right, and list the changes and parts that caused them, an
   for _ in 0..races_per_seed { _ = check_race(edit rng) }
 }
 
-test "the same holds where hosts often change racks, and racks their names" (seed: Int) {
+test "the reasons and their causes are right where hosts often change racks, and racks their names" (
+  seed: Int,
+) {
   var rng = random.new(seed)
   for _ in 0..races_per_seed { _ = check_race(edit rng, is_about_racks: true) }
 }

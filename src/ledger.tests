@@ -445,7 +445,7 @@ test "competing schedulers get what still fits, and are told what spoiled the re
 }
 
 // Generated steps shrink well, but are mostly short. These keep the hosts busy.
-test "the same holds in a long contest, with long plans" (seed: Int) {
+test "competing schedulers get the right answers in a long contest, with long plans" (seed: Int) {
   var rng = random.new(seed), contest = Contest.new()
   for _ in 0..100 {
     contest.commit(Scheduler.all[rng.below(3)], draw_plan(edit rng, 1 + rng.below(12)))

@@ -59,7 +59,7 @@ test "a script with a mistake stores nothing" with scenarios {
   })
 }
 
-test "what's missing is named" with scenarios {
+test "a missing script, store or snapshot is named" with scenarios {
   with_store(() => {
     expect run_command("run db x")
       == CommandResult { exit_code: 2, stderr: "fleet: \"x\": no such file or folder\n" }
@@ -131,14 +131,15 @@ test "whatever fails, a commit is stored whole or not at all" with scenarios {
   with_store(() => check_all_or_nothing("run db bob", reads: ["show db", "show db ann"]))
 }
 
-test "the same holds if the commit is followed by a checkpoint" with scenarios {
+test "whatever fails, a commit that brings a checkpoint is stored whole or not at all"
+    with scenarios {
   with_store(checkpoints: :early, () => check_all_or_nothing("run db long", reads: [
     "show db", "show db ann",
   ]))
 }
 
 // Without this, the test above could pass and never make a checkpoint.
-test "that commit's checkpoint goes in the log's other file" with scenarios {
+test "a long script brings a checkpoint, which goes in the log's other file" with scenarios {
   with_store(checkpoints: :early, () => {
     expect log_has("db/ledger.1", "low") and not log_has("db/ledger.0", "low")
     expect run_command("run db long").exit_code == 0
@@ -1019,7 +1020,7 @@ test "a `#` inside a label refuses the script" with scenarios {
   expect_refusal(source, "line 4: {stray_hash}")
 }
 
-test "so does a `#` inside a rack, or right after a number" with scenarios {
+test "a `#` inside a rack, or right after a number, refuses the script" with scenarios {
   line = each("host h2 memory=8 cpus=8 rack=r#2", "host h2 rack=r2 memory=8 cpus=8# note")
   expect_refusal("host h1 rack=r1 memory=8 cpus=8\n{line}\n", "line 2: {stray_hash}")
 }
@@ -1039,13 +1040,13 @@ test "a no-break space after a label refuses the script" with scenarios {
   expect_refusal(source, "line 4: {hidden("U+00A0")}")
 }
 
-test "so does a zero-width space after a rack or a new host" with scenarios {
+test "a zero-width space after a rack or a new host refuses the script" with scenarios {
   words = each("h3 rack=r1\u{200b}", "h3\u{200b} rack=r1")
   source = "host h1 rack=r1 memory=8 cpus=8\nhost {words} memory=8 cpus=8\n"
   expect_refusal(source, "line 2: {hidden("U+200B")}")
 }
 
-test "a comment may hold such a space or a `#`, and a name needn't be ASCII" with scenarios {
+test "a comment may hold a hidden space or a `#`, and a name needn't be ASCII" with scenarios {
   source = """
     \u{feff}# see ticket#7,\u{a0}pasted
     host h9 rack=zürich memory=8 cpus=8 #new\u{200b}#2
@@ -1122,7 +1123,7 @@ test "what already has a hidden space in its name can still be called by it" wit
   })
 }
 
-test "those names excuse no other hidden space" with scenarios {
+test "a store's old names excuse no other hidden space" with scenarios {
   (source, code_point) = each(
     ("\nhost h\u{a0}2 rack=r1 memory=8 cpus=8", "U+00A0"),
     ("\nhost web\u{a0} rack=r1 memory=8 cpus=8", "U+00A0"),

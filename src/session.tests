@@ -150,7 +150,7 @@ fn last_blame(placed: Str, plan: Str, rival: Str = "") -> List<Text> {
   lines[last..].filter(line => line.starts_with("      ")).map(line => Text(line.trim()))
 }
 
-test "each part is listed once, in plan order, and an unknown host is elsewhere" {
+test "each part that a reason follows from is listed once, in plan order, and an unknown host is elsewhere" {
   placed = """
     place a on h1 memory=2 cpus=1
     place b on h1 memory=2 cpus=1
@@ -441,7 +441,7 @@ test "it's no renaming if the second host goes by way of another rack" {
     == [racked(7, "h2", "r9"), racked(9, "h1", "r9")]
 }
 
-test "nor if the second host came to the rack after the first had left it" {
+test "it's no renaming if the second host came to the rack after the first had left it" {
   host = each("h2", "new")
   changes: List<Text> = [
     "host h1 rack=r8",
@@ -453,7 +453,7 @@ test "nor if the second host came to the rack after the first had left it" {
     == [racked(7, "h1", "r9"), racked(9, host, "r9")]
 }
 
-test "nor if the second host is only added to the rack that the first has come back to" {
+test "it's no renaming if the second host is only added to the rack that the first has come back to" {
   changes = ["host h1 rack=r9", "host h1 rack=r8", "host h1 rack=r9", "host new rack=r9"]
   expect rack_blame(changes, placing("a", "new", "db")) == [racked(8, "h1", "r9")]
 }
