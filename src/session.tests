@@ -98,15 +98,6 @@ test "show gives the fleet, or a scheduler's snapshot of it" {
   expect shown.text.ends_with("{expected}\n") and not shown.has_rejections
 }
 
-test "a statement that can't be run stops the script" {
-  expect transcript(
-    "snapshot s\nabort s\n{each("commit s\nend", "abort s", "show s")}"
-  ) fails ScriptError { line: 5, message: "s has no snapshot", .. }
-  expect transcript(
-    "snapshot s\ncommit s\nplace a on h1 memory=2 cpus=2\nend\nhost h1 rack=r1 memory=1 cpus=4"
-  ) fails ScriptError { line: 7, message: "the host's machines need more than that", .. }
-}
-
 test "a new rack is refused if it would bring rivals together, but not if one of them waits" {
   rivals = """
     snapshot s

@@ -105,3 +105,7 @@ pub fn transcript(source: Str) -> Transcript {
   var ledger = Ledger.new()
   session.run(edit ledger, script.parse("{hosts}\n{source}"))
 }
+
+pub fn hidden_space_message(code_point: Str) -> Text {
+  "{code_point} is a special space or an invisible character, so delete it or type a plain space"
+}
