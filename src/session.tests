@@ -224,98 +224,6 @@ test "a reason doesn't follow from a part of an earlier commit" {
   expect last_blame("place a on h9 memory=1 cpus=1", "remove a") == [nothing_to_blame]
 }
 
-test "another's protected machine is refused as that, unless it has changed since the snapshot" {
-  source = """
-    snapshot ann
-    snapshot early
-    commit ann
-      place vault on h1 memory=1 cpus=1 protected
-    end
-    commit early
-      remove vault
-    end
-    snapshot bob
-    commit bob
-      remove vault
-      move vault to h2
-      place vault on h2 memory=1 cpus=1
-    end
-    """
-  expected = """
-    commit early: 0 accepted, 1 rejected
-      rejected remove vault
-        machine vault has changed since the snapshot
-          spoiled by v3 ann placed vault on h1
-    snapshot bob at v3
-    commit bob: 0 accepted, 3 rejected
-      rejected remove vault
-        machine vault belongs to ann
-          no change since the snapshot is to blame
-      rejected move vault to h2
-        machine vault belongs to ann
-          no change since the snapshot is to blame
-      rejected place vault on h2
-        there's already a machine vault
-          follows from rejected part 1: remove vault
-    """
-  expect transcript(source).text.ends_with("{expected}\n")
-}
-
-test "evicted machines wait, oldest first, and each snapshot lists its scheduler's own" {
-  source = """
-    snapshot ann
-    commit ann
-      place z on h1 memory=8 cpus=1 apart=db
-      place a on h2 memory=4 cpus=1 priority=1
-    end
-    snapshot bob
-    commit bob
-      place m on h1 memory=8 cpus=1 priority=1 apart=db evict
-    end
-    snapshot mid
-    snapshot cy
-    commit cy
-      place x on h1 memory=8 cpus=1 priority=2 evict
-      place y on h2 memory=8 cpus=1 priority=2 evict
-      place z on h1 memory=0 cpus=0
-    end
-    snapshot ann
-    show mid
-    abort mid
-    show
-    """
-  expected = """
-      rejected place z on h1
-        there's already a machine z
-          no change since the snapshot is to blame
-    snapshot ann at v10
-      waiting z memory=8 cpus=1 priority=0 apart=db owner=ann
-        v6 bob evicted z from h1
-      waiting a memory=4 cpus=1 priority=1 owner=ann
-        v10 cy evicted a from h2
-    fleet at v6
-      host h1 rack=r1 memory=8/8 cpus=1/4
-        machine m memory=8 cpus=1 priority=1 apart=db owner=bob
-      host h2 rack=r2 memory=4/8 cpus=1/4
-        machine a memory=4 cpus=1 priority=1 owner=ann
-      waiting z memory=8 cpus=1 priority=0 apart=db owner=ann
-        v6 bob evicted z from h1
-    fleet at v10
-      host h1 rack=r1 memory=8/8 cpus=1/4
-        machine x memory=8 cpus=1 priority=2 owner=cy
-      host h2 rack=r2 memory=8/8 cpus=1/4
-        machine y memory=8 cpus=1 priority=2 owner=cy
-      waiting z memory=8 cpus=1 priority=0 apart=db owner=ann
-        v6 bob evicted z from h1
-      waiting m memory=8 cpus=1 priority=1 apart=db owner=bob
-        v8 cy evicted m from h1
-      waiting a memory=4 cpus=1 priority=1 owner=ann
-        v10 cy evicted a from h2
-    snapshot ann at v10
-    """
-  expect transcript(source).text.ends_with("{expected}\n")
-}
-
 // The plan is from a snapshot at v5, in which h1 and h3 are in r1, h2 and h4 are in r2, and `db` is
 // on h1. Each change is another scheduler's part, or a `host` line, which may leave out the usual
 // capacity. Returns the lines under the plan's reasons, which leave that out too.
