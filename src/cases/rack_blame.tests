@@ -51,6 +51,8 @@ const rival_elsewhere = """
   snapshot web
   """
 
+const plan_on_h1 = "commit web\nplace b on h1 memory=1 cpus=1 apart=db\nend"
+
 test "a shared rack blames the last new rack of the rival's host, the part's, or both" {
   plan = placing("a", "h2", "db")
   expect rack_blame(["host h1 rack=r2"], plan) == [racked(6, "h1", "r2")]
@@ -193,14 +195,13 @@ test "renumbering racks doesn't hide a rival's move" with scenarios {
     host h2 rack=r3 memory=8 cpus=8
     host h1 rack=r2 memory=8 cpus=8
     """
-  plan = "commit web\nplace b on h1 memory=1 cpus=1 apart=db\nend"
   expected = """
     commit web: 0 accepted, 1 rejected
       rejected place b on h1
         b would share rack r2 with a, and both are apart=db
           spoiled by v4 batch moved a from h2 to h1
     """
-  expect_last_report([rival_elsewhere, changes, plan], expected)
+  expect_last_report([rival_elsewhere, changes, plan_on_h1], expected)
 }
 
 test "a host that leaves and comes back is blamed for its return, though the rack is then renamed"
@@ -212,12 +213,61 @@ test "a host that leaves and comes back is blamed for its return, though the rac
     host h1 rack=east memory=8 cpus=8
     host h2 rack=east memory=8 cpus=8
     """
-  plan = "commit web\nplace b on h1 memory=1 cpus=1 apart=db\nend"
   expected = """
     commit web: 0 accepted, 1 rejected
       rejected place b on h1
         b would share rack east with a, and both are apart=db
           spoiled by v6 host h2 was set to rack=r1 memory=8 cpus=8
     """
-  expect_last_report([rival_elsewhere, changes, plan], expected)
+  expect_last_report([rival_elsewhere, changes, plan_on_h1], expected)
+}
+
+test "a host that comes back to where the snapshot had it isn't blamed" with scenarios {
+  changes = """
+    host h2 rack=r1 memory=8 cpus=8
+    host h1 rack=r9 memory=8 cpus=8
+    host h1 rack=r1 memory=8 cpus=8
+    """
+  expected = """
+    commit web: 0 accepted, 1 rejected
+      rejected place b on h1
+        b would share rack r1 with a, and both are apart=db
+          spoiled by v4 host h2 was set to rack=r1 memory=8 cpus=8
+    """
+  expect_last_report([rival_elsewhere, changes, plan_on_h1], expected)
+}
+
+test "a renaming is blamed if the rival's host goes by way of a third name" with scenarios {
+  changes = """
+    host h2 rack=r1 memory=8 cpus=8
+    host h1 rack=east memory=8 cpus=8
+    host h2 rack=west memory=8 cpus=8
+    host h2 rack=east memory=8 cpus=8
+    """
+  expected = """
+    commit web: 0 accepted, 1 rejected
+      rejected place b on h1
+        b would share rack east with a, and both are apart=db
+          spoiled by v5 host h1 was set to rack=east memory=8 cpus=8
+          spoiled by v7 host h2 was set to rack=east memory=8 cpus=8
+    """
+  expect_last_report([rival_elsewhere, changes, plan_on_h1], expected)
+}
+
+test "renumbering racks doesn't hide a rival's later move" with scenarios {
+  changes = """
+    host h2 rack=r3 memory=8 cpus=8
+    host h1 rack=r2 memory=8 cpus=8
+    snapshot batch
+    commit batch
+      move a to h1
+    end
+    """
+  expected = """
+    commit web: 0 accepted, 1 rejected
+      rejected place b on h1
+        b would share rack r2 with a, and both are apart=db
+          spoiled by v6 batch moved a from h2 to h1
+    """
+  expect_last_report([rival_elsewhere, changes, plan_on_h1], expected)
 }
