@@ -142,3 +142,18 @@ test "a store's old names excuse no other hidden space" with scenarios {
     expect run_command("show db") == before
   })
 }
+
+test "a line's other mistake is reported if its name is an old one, and else its hidden space is"
+    with scenarios {
+  (line, message) = each(
+    ("snapshot web\u{a0} now", "expected `host NAME`"),
+    ("move c onto h\u{a0}1", "expected `host NAME`"),
+    ("snapshot web\u{a0}# note", "`#` only starts a comment"),
+    ("host h\u{a0}1 rack=r1", "`memory=` is missing"),
+  )
+  with_old_names(() => {
+    expect run_command("run db", input: line).stderr.starts_with("fleet: line 1: {message}")
+    expect run_command("run db", input: line.replace("\u{a0}", "\u{2003}")).stderr
+      == "fleet: line 1: {hidden_space_message("U+2003")}. Nothing was stored\n"
+  })
+}
