@@ -88,7 +88,10 @@ fn machine_change(entry: Entry) -> read MachineChange {
 fn Hindsight.clash_blame(self, edit meetings: Meetings, part: Part, clash: Clash) -> Blame {
   target = host_for(part, clash.machine)
   if part.proposals.has(clash.rival) {
-    return Blame { spoilers: @racks().joining(edit meetings, host_for(part, clash.rival), target) }
+    return Blame {
+      spoilers: @racks()
+        .new_racks_when_last_met(edit meetings, host_for(part, clash.rival), target),
+    }
   }
 
   encounter = @encounter(edit meetings, clash.rival, target)
@@ -96,7 +99,9 @@ fn Hindsight.clash_blame(self, edit meetings: Meetings, part: Part, clash: Clash
   if @spared.has(clash.rival) {
     // The plan chose the rival's host, so it doesn't matter where the rival was before.
     spoilers.retain(entry => entry.change is :machine(_))
-    spoilers.append(@racks().joining(edit meetings, @fleet.machines[clash.rival].host, target))
+    spoilers.append(
+      @racks().new_racks_when_last_met(edit meetings, @fleet.machines[clash.rival].host, target)
+    )
   } else {
     spoilers.append(listed(encounter.target_came))
   }
@@ -104,7 +109,7 @@ fn Hindsight.clash_blame(self, edit meetings: Meetings, part: Part, clash: Clash
   // A rejected move that wouldn't leave the rack now may have been meant to.
   effects = @forgone.effects_on(clash.rival)
   if spoilers.is_empty() and effects.left_rack is none and effects.moved_to is some(host) {
-    spoilers = @racks().joining(edit meetings, host, target)
+    spoilers = @racks().new_racks_when_last_met(edit meetings, host, target)
   }
 
   spoilers.sort_by_int(entry => entry.version)
@@ -132,16 +137,16 @@ fn Hindsight.encounter(self, edit meetings: Meetings, name: Str, target: Str) ->
   rival = @fleet.machines[name]
   var changes = @history.changes_to(:machine(name), @snapshot)
   home = host_in_snapshot(rival, changes)
-  if home is some(seen) and racks.shared_a_rack(seen, target) { return Encounter {} }
+  if home is some(seen) and racks.same_rack_in_snapshot(seen, target) { return Encounter {} }
 
   // This drops the moves that the rival has made while it was with the target.
   var host = copy rival.host
   var met =
-    racks.meeting(edit meetings, host, target, @history.version) else panic("they share a rack")
+    racks.last_met(edit meetings, host, target, @history.version) else panic("they share a rack")
   while changes.last() is some(entry)
       and entry.version > met
       and machine_change(entry).before is some(before)
-      and racks.meeting(edit meetings, before.host, target, entry.version) is some(earlier) {
+      and racks.last_met(edit meetings, before.host, target, entry.version) is some(earlier) {
     (host, met) = (before.host, earlier)
     _ = changes.pop()
   }
@@ -151,17 +156,17 @@ fn Hindsight.encounter(self, edit meetings: Meetings, name: Str, target: Str) ->
   moment = max(met, changes.last()?.version else met)
   if home is some(seen) {
     for (resident, version) in [(rival.host[..], @history.version), (seen[..], moment)] {
-      if racks.shared_a_rack(resident, seen)
-          and racks.meeting(edit meetings, resident, target, version) is some(joined)
-          and racks.new_rack(resident, joined) is none {
-        return Encounter { target_came: racks.new_rack(target, joined) }
+      if racks.same_rack_in_snapshot(resident, seen)
+          and racks.last_met(edit meetings, resident, target, version) is some(joined)
+          and racks.new_rack_as_of(resident, joined) is none {
+        return Encounter { target_came: racks.new_rack_as_of(target, joined) }
       }
     }
   }
 
   (rival_came, origin) = @rack_arrival(changes, host, target, moment)
-  if racks.shared_a_rack(origin, target) { return Encounter { rival_came } }
-  Encounter { rival_came, target_came: racks.new_rack(target, met) }
+  if racks.same_rack_in_snapshot(origin, target) { return Encounter { rival_came } }
+  Encounter { rival_came, target_came: racks.new_rack_as_of(target, met) }
 }
 
 // Where the snapshot had a machine or its like, given its changes since.
@@ -188,8 +193,8 @@ fn Hindsight.rack_arrival(
   for entry in reverse changes {
     if @host_arrival(host, target, entry.version, until) is some(found) { return (found, host) }
     some(before) = machine_change(entry).before else return (entry, host)
-    was_in_rack =
-      racks.rack_at(before.host, entry.version) == rack or racks.stays_with(before.host, target)
+    was_in_rack = racks.rack_at(before.host, entry.version) == rack
+      or racks.same_rack_in_snapshot_and_now(before.host, target)
     if not was_in_rack { return (entry, host) }
     (host, until) = (before.host, entry.version)
   }
@@ -199,7 +204,7 @@ fn Hindsight.rack_arrival(
 
 // For a host that was in the target's rack at `until`, the change after `since` that put it there.
 fn Hindsight.host_arrival(self, host: Str, target: Str, since: Version, until: Version) -> Entry? {
-  if @racks().stays_with(host, target) {
+  if @racks().same_rack_in_snapshot_and_now(host, target) {
     none
   } else {
     @history.last_rack_change(host, since, until)

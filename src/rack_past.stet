@@ -1,8 +1,8 @@
 // Which hosts have shared a rack since a snapshot, whatever the rack was called.
 //
-// Racks are renamed host by host. So if one of two hosts leaves their rack, and the other's next
-// new rack is the one that the first is then in, that's a renaming, and they count as together
-// throughout.
+// Two hosts are *together* while they share a rack, and *meet* when they come to share one. Racks
+// are renamed host by host. So if one of the two leaves their rack, and the other's next new rack
+// is the one that the first is then in, that's a renaming, and they count as together throughout.
 import ./fleet { Fleet }
 import ./history { Entry, History }
 import ./model { Version }
@@ -18,17 +18,17 @@ pub type Meetings { spans: Map<(Text, Text), List<Span>> }
 
 pub fn Meetings.new() -> Meetings { Meetings { spans: Map() } }
 
-// If two hosts were together at a version, returns when they last came together, which no renaming
-// does. That's the snapshot if they count as having been together all along.
-pub fn RackPast.meeting(
+// If two hosts were together at `as_of`, returns when they had last met. That's the snapshot if
+// they count as having been together all along.
+pub fn RackPast.last_met(
   self,
   edit found: Meetings,
   host: Str,
   other: Str,
-  version: Version,
+  as_of: Version,
 ) -> Version? {
-  if @stays_with(host, other) { return @snapshot }
-  through = try @last_under_one_name(host, other, version)
+  if @same_rack_in_snapshot_and_now(host, other) { return @snapshot }
+  through = try @last_under_one_name(host, other, as_of)
 
   pair: (Text, Text) = if host < other { (host, other) } else { (other, host) }
   edit spans = found.spans.get_or_insert(pair, [])
@@ -80,24 +80,28 @@ fn RackPast.in_rack_from(self, host: Str, version: Version) -> Version {
 }
 
 // The changes that brought two hosts into the rack that they share, if the snapshot had them apart.
-pub fn RackPast.joining(self, edit found: Meetings, host: Str, other: Str) -> List<Entry> {
-  met = @meeting(edit found, host, other, @history.version) else panic("they share a rack")
-  [host, other].filter_map(name => @new_rack(name, met)).sorted_by(entry => entry.version)
+pub fn RackPast.new_racks_when_last_met(
+  self,
+  edit found: Meetings,
+  host: Str,
+  other: Str,
+) -> List<Entry> {
+  met = @last_met(edit found, host, other, @history.version) else panic("they share a rack")
+  [host, other].filter_map(name => @new_rack_as_of(name, met)).sorted_by(entry => entry.version)
 }
 
 // The change that gave a host the rack that it had at a version, unless the snapshot had it there.
-pub fn RackPast.new_rack(self, host: Str, version: Version) -> Entry? {
+pub fn RackPast.new_rack_as_of(self, host: Str, version: Version) -> Entry? {
   if @rack_at(host, @snapshot) == @rack_at(host, version) { return none }
   @history.last_rack_change(host, @snapshot, version)
 }
 
-// Whether two hosts shared a rack in the snapshot and still do, whatever it's called.
-pub fn RackPast.stays_with(self, host: Str, other: Str) -> Bool {
-  @fleet.hosts[host].rack == @fleet.hosts[other].rack and @shared_a_rack(host, other)
+// Two such hosts count as together all along, wherever they've been in between.
+pub fn RackPast.same_rack_in_snapshot_and_now(self, host: Str, other: Str) -> Bool {
+  @fleet.hosts[host].rack == @fleet.hosts[other].rack and @same_rack_in_snapshot(host, other)
 }
 
-// Whether the snapshot had two hosts in one rack.
-pub fn RackPast.shared_a_rack(self, host: Str, other: Str) -> Bool {
+pub fn RackPast.same_rack_in_snapshot(self, host: Str, other: Str) -> Bool {
   @rack_at(host, @snapshot) == @rack_at(other, @snapshot)
 }
 
