@@ -5,7 +5,7 @@ import ./fleet { Clash, Fleet }
 import ./forgone { Forgone, PartIndex }
 import ./history { Entry, History, MachineChange }
 import ./model { Part, Placement, Version }
-import ./rack_past { Meetings, RackPast }
+import ./rack_past { RackPast }
 import ./rules { Stage }
 
 // What brought an obstacle about. Both lists are empty if it would be there without them.
@@ -21,9 +21,10 @@ pub data Hindsight {
   snapshot: Version,
   spared: read Set<Text>,
   forgone: read Forgone,
+  racks: RackPast,
 }
 
-pub fn Hindsight.blame(self, edit meetings: Meetings, part: Part, obstacle: Obstacle) -> Blame {
+pub fn Hindsight.blame(edit self, part: Part, obstacle: Obstacle) -> Blame {
   claim every at in result.follows_from {
     any name: Text {
       obstacle.concerns(Stage { fleet: @fleet, spared: @spared }, part, name)
@@ -56,7 +57,7 @@ pub fn Hindsight.blame(self, edit meetings: Meetings, part: Part, obstacle: Obst
     :not_owner(name, _) => Blame { spoilers: @history.changes_to(:machine(name), @snapshot) }
     :no_host(_) => Blame {}  // Hosts are never removed.
     :no_room(shortage) => @shortage_blame(part, shortage)
-    :shared_rack(clash) => @clash_blame(edit meetings, part, clash)
+    :shared_rack(clash) => @clash_blame(part, clash)
   }
 }
 
@@ -85,23 +86,18 @@ fn machine_change(entry: Entry) -> read MachineChange {
 }
 
 // Blames what brought the rival and the part's host into one rack.
-fn Hindsight.clash_blame(self, edit meetings: Meetings, part: Part, clash: Clash) -> Blame {
+fn Hindsight.clash_blame(edit self, part: Part, clash: Clash) -> Blame {
   target = host_for(part, clash.machine)
   if part.proposals.has(clash.rival) {
-    return Blame {
-      spoilers: @racks()
-        .new_racks_when_last_met(edit meetings, host_for(part, clash.rival), target),
-    }
+    return Blame { spoilers: @racks.new_racks_when_last_met(host_for(part, clash.rival), target) }
   }
 
-  encounter = @encounter(edit meetings, clash.rival, target)
+  encounter = @encounter(clash.rival, target)
   var spoilers = listed(encounter.rival_came)
   if @spared.has(clash.rival) {
     // The plan chose the rival's host, so it doesn't matter where the rival was before.
     spoilers.retain(entry => entry.change is :machine(_))
-    spoilers.append(
-      @racks().new_racks_when_last_met(edit meetings, @fleet.machines[clash.rival].host, target)
-    )
+    spoilers.append(@racks.new_racks_when_last_met(@fleet.machines[clash.rival].host, target))
   } else {
     spoilers.append(listed(encounter.target_came))
   }
@@ -109,7 +105,7 @@ fn Hindsight.clash_blame(self, edit meetings: Meetings, part: Part, clash: Clash
   // A rejected move that wouldn't leave the rack now may have been meant to.
   effects = @forgone.effects_on(clash.rival)
   if spoilers.is_empty() and effects.left_rack is none and effects.moved_to is some(host) {
-    spoilers = @racks().new_racks_when_last_met(edit meetings, host, target)
+    spoilers = @racks.new_racks_when_last_met(host, target)
   }
 
   spoilers.sort_by_int(entry => entry.version)
@@ -124,29 +120,23 @@ fn host_for(part: Part, machine: Str) -> Str {
   }
 }
 
-fn Hindsight.racks(self) -> RackPast {
-  RackPast { fleet: @fleet, history: @history, snapshot: @snapshot }
-}
-
 // The changes that brought a rival and a part's host into the rack where they last came together.
 data Encounter { rival_came: Entry? = none, target_came: Entry? = none }
 
 // It's judged by the racks' names as they were then, so no later renaming alters it.
-fn Hindsight.encounter(self, edit meetings: Meetings, name: Str, target: Str) -> Encounter {
-  racks = @racks()
+fn Hindsight.encounter(edit self, name: Str, target: Str) -> Encounter {
   rival = @fleet.machines[name]
   var changes = @history.changes_to(:machine(name), @snapshot)
   home = host_in_snapshot(rival, changes)
-  if home is some(seen) and racks.same_rack_in_snapshot(seen, target) { return Encounter {} }
+  if home is some(seen) and @racks.same_rack_in_snapshot(seen, target) { return Encounter {} }
 
   // This drops the moves that the rival has made while it was with the target.
   var host = copy rival.host
-  var met =
-    racks.last_met(edit meetings, host, target, @history.version) else panic("they share a rack")
+  var met = @racks.last_met(host, target, @history.version) else panic("they share a rack")
   while changes.last() is some(entry)
       and entry.version > met
       and machine_change(entry).before is some(before)
-      and racks.last_met(edit meetings, before.host, target, entry.version) is some(earlier) {
+      and @racks.last_met(before.host, target, entry.version) is some(earlier) {
     (host, met) = (before.host, earlier)
     _ = changes.pop()
   }
@@ -156,17 +146,17 @@ fn Hindsight.encounter(self, edit meetings: Meetings, name: Str, target: Str) ->
   moment = max(met, changes.last()?.version else met)
   if home is some(seen) {
     for (resident, version) in [(rival.host[..], @history.version), (seen[..], moment)] {
-      if racks.same_rack_in_snapshot(resident, seen)
-          and racks.last_met(edit meetings, resident, target, version) is some(joined)
-          and racks.new_rack_as_of(resident, joined) is none {
-        return Encounter { target_came: racks.new_rack_as_of(target, joined) }
+      if @racks.same_rack_in_snapshot(resident, seen)
+          and @racks.last_met(resident, target, version) is some(joined)
+          and @racks.new_rack_as_of(resident, joined) is none {
+        return Encounter { target_came: @racks.new_rack_as_of(target, joined) }
       }
     }
   }
 
   (rival_came, origin) = @rack_arrival(changes, host, target, moment)
-  if racks.same_rack_in_snapshot(origin, target) { return Encounter { rival_came } }
-  Encounter { rival_came, target_came: racks.new_rack_as_of(target, met) }
+  if @racks.same_rack_in_snapshot(origin, target) { return Encounter { rival_came } }
+  Encounter { rival_came, target_came: @racks.new_rack_as_of(target, met) }
 }
 
 // Where the snapshot had a machine or its like, given its changes since.
@@ -185,16 +175,15 @@ fn Hindsight.rack_arrival(
   target: Str,
   moment: Version,
 ) -> (Entry?, Text) {
-  racks = @racks()
-  rack = racks.rack_at(target, moment)
+  rack = @racks.rack_at(target, moment)
 
   // This follows the rival back from host to host, for as long as it was in the rack.
   var host = Text(last_host), until = moment
   for entry in reverse changes {
     if @host_arrival(host, target, entry.version, until) is some(found) { return (found, host) }
     some(before) = machine_change(entry).before else return (entry, host)
-    was_in_rack = racks.rack_at(before.host, entry.version) == rack
-      or racks.same_rack_in_snapshot_and_now(before.host, target)
+    was_in_rack = @racks.rack_at(before.host, entry.version) == rack
+      or @racks.same_rack_in_snapshot_and_now(before.host, target)
     if not was_in_rack { return (entry, host) }
     (host, until) = (before.host, entry.version)
   }
@@ -204,7 +193,7 @@ fn Hindsight.rack_arrival(
 
 // For a host that was in the target's rack at `until`, the change after `since` that put it there.
 fn Hindsight.host_arrival(self, host: Str, target: Str, since: Version, until: Version) -> Entry? {
-  if @racks().same_rack_in_snapshot_and_now(host, target) {
+  if @racks.same_rack_in_snapshot_and_now(host, target) {
     none
   } else {
     @history.last_rack_change(host, since, until)

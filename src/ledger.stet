@@ -7,7 +7,7 @@ import ./fleet { Fleet, committed, incoming, staying }
 import ./forgone { Forgone }
 import ./history { Change, Entry, History, HostChange, MachineChange }
 import ./model { Batch, Eviction, Fate, Host, Inventory, Part, Resource, Version, Waiting }
-import ./rack_past { Meetings }
+import ./rack_past { Meetings, RackPast }
 import ./rules {
   Course, Stage, fits, is_applied, is_fair_step, is_named, is_stale, is_kept, is_unchanged,
   keeps_its_word, loses_nothing, respects_owners, spares_bystanders,
@@ -56,6 +56,7 @@ data Transaction {
   // The machines of its accepted parts. Evicting one would leave a group half placed.
   spared: Set<Text> = Set(),
   forgone: Forgone = Forgone.new(),
+  meetings: Meetings = Meetings.new(),  // This is a cache, which only blame uses.
 }
 
 pub fn Ledger.new() -> Ledger {
@@ -176,7 +177,7 @@ pub fn Ledger.commit(edit self, scheduler: Str, plan: [Part]) -> List<Outcome> {
   snapshot = @snapshots.get(scheduler) else fail NoSnapshot { scheduler }
   changed = changed_machines(@history, snapshot, plan)
   var transaction = Transaction { scheduler, snapshot, start: @history.version, changed }
-  var outcomes = List<Outcome>(), meetings = Meetings.new()
+  var outcomes = List<Outcome>()
   spec first_changed = transaction.changed
   spec var course = Course { stages: [transaction.stage(@fleet)] }
   for at, part in plan {
@@ -209,7 +210,7 @@ pub fn Ledger.commit(edit self, scheduler: Str, plan: [Part]) -> List<Outcome> {
         == is_stale(old self, scheduler, part, transaction.spared)
     }
 
-    outcome = @commit_part(edit transaction, edit meetings, part)
+    outcome = @commit_part(edit transaction, part)
     prove is_fair_step(old self, scheduler, part, outcome, before, transaction.stage(@fleet))
     spec course = Course { stages: course.stages + [transaction.stage(@fleet)] }
     match outcome {
@@ -241,12 +242,7 @@ spec fn points_back(course: Course, plan: [Part], outcomes: [Outcome]) -> Bool {
     }
 }
 
-fn Ledger.commit_part(
-  edit self,
-  edit transaction: Transaction,
-  edit meetings: Meetings,
-  part: Part,
-) -> Outcome {
+fn Ledger.commit_part(edit self, edit transaction: Transaction, part: Part) -> Outcome {
   // A part is accepted exactly if it fits now, whatever has happened to its hosts, unless another
   // commit has changed a machine that it moves or removes.
   claim (result is :accepted(_))
@@ -261,11 +257,16 @@ fn Ledger.commit_part(
       transaction.stage(@fleet),
     )
   } else {
-    identical(self, old self) and identical(transaction, old transaction)
+    identical(self, old self) and identical(transaction.spared, old transaction.spared)
   }
 
   claim identical(@snapshots, old @snapshots)
-  claim identical(transaction, Transaction { ..old transaction, spared: transaction.spared })
+  claim identical(transaction, Transaction {
+    ..old transaction,
+    spared: transaction.spared,
+    meetings: transaction.meetings,
+  })
+
   claim notes_changes(old self, self)
 
   // A reason follows only from parts that are remembered for a machine which it's about.
@@ -281,10 +282,10 @@ fn Ledger.commit_part(
   }
 
   stale = @stale_proposals(transaction, part)
-  if not stale.is_empty() { return @rejected(transaction, edit meetings, part, stale) }
+  if not stale.is_empty() { return @rejected(edit transaction, part, stale) }
 
   match admission.decide(@fleet, transaction.scheduler, part, transaction.spared) {
-    :rejected(obstacles) => @rejected(transaction, edit meetings, part, obstacles)
+    :rejected(obstacles) => @rejected(edit transaction, part, obstacles)
     :accepted(batch) => {
       start = @history.version
       @apply_batch(transaction.scheduler, batch) catch _ {
@@ -311,23 +312,25 @@ fn Ledger.commit_part(
 
 fn Ledger.rejected(
   self,
-  transaction: Transaction,
-  edit meetings: Meetings,
+  edit transaction: Transaction,
   part: Part,
   obstacles: [Obstacle],
 ) -> Outcome {
-  hindsight = Hindsight {
+  // RackPast adds to the meetings, so it owns them until the reasons are explained.
+  meetings = replace(edit transaction.meetings, Meetings.new())
+  var hindsight = Hindsight {
     fleet: @fleet,
     history: @history,
     snapshot: transaction.snapshot,
     spared: transaction.spared,
     forgone: transaction.forgone,
+    racks: RackPast { fleet: @fleet, history: @history, snapshot: transaction.snapshot, meetings },
   }
 
-  :rejected(obstacles.map(obstacle => Rejection {
-    obstacle,
-    blame: hindsight.blame(edit meetings, part, obstacle),
-  }))
+  rejections =
+    obstacles.map(obstacle => Rejection { obstacle, blame: hindsight.blame(part, obstacle) })
+  transaction.meetings = take hindsight.racks.meetings
+  :rejected(rejections)
 }
 
 // The machines that a plan moves or removes, and that have changed since the snapshot.

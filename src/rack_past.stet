@@ -7,45 +7,63 @@ import ./fleet { Fleet }
 import ./history { Entry, History }
 import ./model { Version }
 
-pub data RackPast { fleet: read Fleet, history: read History, snapshot: Version }
+pub data RackPast {
+  fleet: read Fleet,
+  history: read History,
+  snapshot: Version,
+  meetings: Meetings,
+}
+
+type Pair = (Text, Text)  // two hosts, in order of name
 
 // Two hosts met at one version, and were still together at another.
 data Span { met: Version, through: Version }
 
 // The spans that have been found for each pair of hosts, in order. With these, a commit goes back
 // through a pair's renamings once, and not for each rejection. They hold for just that commit.
-pub type Meetings { spans: Map<(Text, Text), List<Span>> }
+pub type Meetings { spans: Map<Pair, List<Span>> }
 
 pub fn Meetings.new() -> Meetings { Meetings { spans: Map() } }
 
+// The last known span that had begun by this version.
+fn Meetings.latest(self, pair: Pair, version: Version) -> Span? {
+  spans = try @spans.get(pair)
+  spans[..spans.partition_point(span => span.met <= version)].last()
+}
+
+// Adds a span, or extends the one that began at the same meeting.
+fn Meetings.note(edit self, take pair: Pair, span: Span) {
+  edit spans = @spans.get_or_insert(pair, [])
+  place = spans.partition_point(known => known.met < span.met)
+  if spans.get(place)?.met == span.met { spans[place] = span } else { spans.insert(place, span) }
+}
+
 // If two hosts were together at `as_of`, returns when they had last met. That's the snapshot if
 // they count as having been together all along.
-pub fn RackPast.last_met(
-  self,
-  edit found: Meetings,
-  host: Str,
-  other: Str,
-  as_of: Version,
-) -> Version? {
+pub fn RackPast.last_met(edit self, host: Str, other: Str, as_of: Version) -> Version? {
   if @same_rack_in_snapshot_and_now(host, other) { return @snapshot }
   through = try @last_under_one_name(host, other, as_of)
 
-  pair: (Text, Text) = if host < other { (host, other) } else { (other, host) }
-  edit spans = found.spans.get_or_insert(pair, [])
-  place = spans.partition_point(span => span.met <= through)
+  pair: Pair = if host < other { (host, other) } else { (other, host) }
+  known = @meetings.latest(pair, through)
+  span = @trace_back(host, other, through, known)
+  if span != known { @meetings.note(pair, span) }
+  span.met
+}
+
+// For two hosts that were in one rack at `through`, goes back through their renamings, until it
+// comes to their meeting or to the known span.
+fn RackPast.trace_back(self, host: Str, other: Str, through: Version, known: Span?) -> Span {
   var at = through
-  while place == 0 or at > spans[place - 1].through {
+  loop {
+    if known is some(span) and at <= span.through {
+      return Span { met: span.met, through: max(span.through, through) }
+    }
+
     (ours, theirs) = (@in_rack_from(host, at), @in_rack_from(other, at))
     (first, second, met) = if ours < theirs { (host, other, theirs) } else { (other, host, ours) }
-    at = @before_renaming(first, second, met) else {
-      spans.insert(place, Span { met, through })
-      return met
-    }
+    at = @before_renaming(first, second, met) else return Span { met, through }
   }
-
-  edit span = spans[place - 1]
-  span.through = max(span.through, through)
-  span.met
 }
 
 // Returns `version` if the two were in one rack then, or the version before a renaming that was
@@ -80,13 +98,8 @@ fn RackPast.in_rack_from(self, host: Str, version: Version) -> Version {
 }
 
 // The changes that brought two hosts into the rack that they share, if the snapshot had them apart.
-pub fn RackPast.new_racks_when_last_met(
-  self,
-  edit found: Meetings,
-  host: Str,
-  other: Str,
-) -> List<Entry> {
-  met = @last_met(edit found, host, other, @history.version) else panic("they share a rack")
+pub fn RackPast.new_racks_when_last_met(edit self, host: Str, other: Str) -> List<Entry> {
+  met = @last_met(host, other, @history.version) else panic("they share a rack")
   [host, other].filter_map(name => @new_rack_as_of(name, met)).sorted_by(entry => entry.version)
 }
 
