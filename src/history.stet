@@ -23,6 +23,12 @@ pub type Change = host(HostChange) | machine(MachineChange)
 // The change is shared, since any number of reasons may blame it.
 pub data Entry { version: Version, change: Frozen<Change> }
 
+// For an entry that's known to be about a machine.
+pub fn Entry.machine_change(self) -> read MachineChange {
+  :machine(change) = @change else panic("a machine has only machine changes")
+  change
+}
+
 pub type Subject = host(Text) | machine(Text)
 
 // `previous` is the version of the change before this one to the same subject, or 0 if none was
