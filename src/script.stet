@@ -1,4 +1,5 @@
 // Reads the scripts that schedulers send. README.md describes the language.
+import ./grammar { Form, Line, NameKind }
 import ./model { Amount, Host, Machine, Part, Placement, Proposal, Resources }
 
 pub type Action =
@@ -19,7 +20,6 @@ pub data ScriptError {
 // The names that a store already has. A script may use these even if they hold a hidden space,
 // which an earlier release allowed.
 pub type KnownNames = Set<(NameKind, Text)>
-pub type NameKind = host | machine | scheduler
 
 // What's wrong with the line that was read last.
 data Mistake { message: Text }
@@ -29,13 +29,13 @@ type Reader { lines: List<Str>, known: read KnownNames, number: Size = 0 }
 pub fn parse(source: [u8], known: KnownNames = Set()) -> List<Statement> {
   // `lines` drops the byte order mark, if the script begins with one.
   var reader = Reader { lines: decode(source).lines(), known }, statements = List<Statement>()
-  while reader.next() is some(words) {
-    line = reader.number
-    action = reader.action(words) catch Mistake(mistake) {
+  while reader.next() is some(line) {
+    number = reader.number
+    action = reader.action(line) catch Mistake(mistake) {
       fail ScriptError { line: reader.number, message: mistake.message }
     }
 
-    statements.push(Statement { line, action })
+    statements.push(Statement { line: number, action })
   }
 
   statements
@@ -51,30 +51,43 @@ fn decode(source: [u8]) -> Str {
   }
 }
 
-// Returns the words of the next line that has any, leaving out its comment.
-fn Reader.next(edit self) -> List<Text>? {
-  while @lines.get(@number) is some(line) {
+// Returns the next line that has any words, unless `checked_line` refuses one on the way.
+fn Reader.next(edit self) -> Line? {
+  while @lines.get(@number) is some(text) {
     @number += 1
-    (code, comment) = line.cut('#')
-    words = code.words().map(word => Text(word))
-    if not code.is_ascii() { @refuse_hidden_spaces(words) }
-    if comment is not none and code.bytes.last() is some(before) and before is not (' ' | '\t') {
-      fail ScriptError {
-        line: @number,
-        message: "`#` only starts a comment at the start of a line, or after a space or a tab",
-      }
-    }
-
-    if not words.is_empty() { return words }
+    if @checked_line(text) is some(line) { return line }
   }
 
   none
 }
 
 // The same inside a block, where it returns none at the block's `end`.
-fn Reader.next_in_block(edit self, opened_at: Int) -> List<Text>? {
-  words = @next() else fail ScriptError { line: opened_at, message: "this has no `end`" }
-  if words is ["end"] { none } else { words }
+fn Reader.next_in_block(edit self, opened_at: Int) -> Line? {
+  line = @next() else fail ScriptError { line: opened_at, message: "this has no `end`" }
+  if line.form is some(:end) { none } else { line }
+}
+
+// Returns the words before a line's comment, if there are any. It refuses what could be misread
+// there, which is first a hidden space, and then a `#` that's part of a word.
+fn Reader.checked_line(self, text: Str) -> Line? {
+  from text
+
+  (code, comment) = text.cut('#')
+  words = code.words().list()
+  line: Line? = if words.is_empty() { none } else { Line.of(words) }
+  if not code.is_ascii() and line is some(found) { @refuse_hidden_spaces(found) }
+  if comment is not none { @refuse_stray_hash(code) }
+  line
+}
+
+// `code` is all that comes before the line's first `#`.
+fn Reader.refuse_stray_hash(self, code: Str) {
+  if code.bytes.last() is some(before) and before is not (' ' | '\t') {
+    fail ScriptError {
+      line: @number,
+      message: "`#` only starts a comment at the start of a line, or after a space or a tab",
+    }
+  }
 }
 
 // Whether a character looks like a space, or like nothing, but doesn't separate words.
@@ -82,10 +95,10 @@ fn is_hidden_space(c: Char) -> Bool {
   (c > '\u{7f}' and c.is_space()) or c is '\u{200b}' | '\u{2060}' | '\u{feff}'
 }
 
-fn Reader.refuse_hidden_spaces(self, words: [Text]) {
-  for at, word in words {
+fn Reader.refuse_hidden_spaces(self, line: Line) {
+  for at, word in line.words {
     space = word.chars.first_where(is_hidden_space) else continue
-    kind = kind_named(words[0], at)
+    kind = line.kind_named(at)
     if kind is some(named) and @known.has((named, word)) { continue }
 
     code_point = "U+{Int(space).hex(4).upper_ascii()}"
@@ -97,24 +110,14 @@ fn Reader.refuse_hidden_spaces(self, words: [Text]) {
   }
 }
 
-// What a line's word calls by name, if that may exist already. A placed machine is always new.
-fn kind_named(keyword: Str, position: Int) -> NameKind? {
-  match (keyword, position) {
-    ("host", 1) | ("place" | "move", 3) => :host
-    ("move" | "remove", 1) => :machine
-    ("snapshot" | "commit" | "abort" | "show", 1) => :scheduler
-    else => none
-  }
-}
-
-fn Reader.action(edit self, words: [Text]) -> Action {
-  match words {
-    ["host", name, ..] => :set_host(parse_name(name), parse_host(words[2..]))
-    ["snapshot", scheduler] => :snapshot(parse_name(scheduler))
-    ["commit", scheduler] => :commit(parse_name(scheduler), @plan())
-    ["abort", scheduler] => :abort(parse_name(scheduler))
-    ["show", scheduler] => :show(parse_name(scheduler))
-    ["show"] => :show(none)
+fn Reader.action(edit self, line: Line) -> Action {
+  match line.form {
+    some(:host) => :set_host(name_of(line, :host), parse_host(line.options()))
+    some(:snapshot) => :snapshot(name_of(line, :scheduler))
+    some(:commit) => :commit(name_of(line, :scheduler), @plan())
+    some(:abort) => :abort(name_of(line, :scheduler))
+    some(:show_snapshot) => :show(name_of(line, :scheduler))
+    some(:show_fleet) => :show(none)
     else => fail Mistake {
       message: "expected `host NAME`, `snapshot NAME`, `commit NAME`, `abort NAME` or `show`",
     }
@@ -124,11 +127,11 @@ fn Reader.action(edit self, words: [Text]) -> Action {
 fn Reader.plan(edit self) -> List<Part> {
   opened_at = @number
   var plan = List<Part>()
-  while @next_in_block(opened_at) is some(words) {
-    if words is ["group", name, ..] {
-      plan.push(@group(parse_name(name), Options.of(words[2..])))
+  while @next_in_block(opened_at) is some(line) {
+    if line.form is some(:group) {
+      plan.push(@group(parse_name(line.word(:new_name)), Options.of(line.options())))
     } else {
-      (name, proposal, may_evict) = parse_proposal(words)
+      (name, proposal, may_evict) = parse_proposal(line)
       plan.push(Part { proposals: Map.of_pairs([(name, proposal)]), may_evict })
     }
   }
@@ -142,9 +145,12 @@ fn Reader.group(edit self, group: Str, take options: Options) -> Part {
 
   opened_at = @number
   var proposals = Map<Text, Proposal>()
-  while @next_in_block(opened_at) is some(words) {
-    if words is ["group", ..] { fail Mistake { message: "a group can't be inside another" } }
-    (name, proposal, asks_to_evict) = parse_proposal(words)
+  while @next_in_block(opened_at) is some(line) {
+    if line.words[0] == Form.group.keyword {
+      fail Mistake { message: "a group can't be inside another" }
+    }
+
+    (name, proposal, asks_to_evict) = parse_proposal(line)
     if asks_to_evict {
       fail Mistake { message: "`evict` goes on the group's own line" }
     }
@@ -158,31 +164,35 @@ fn Reader.group(edit self, group: Str, take options: Options) -> Part {
 }
 
 // Returns the machine's name, what's proposed for it, and whether the line says `evict`.
-fn parse_proposal(words: [Text]) -> (Text, Proposal, Bool) {
-  if words is ["remove", name] { return (parse_name(name), :remove, false) }
-
-  (["place", name, "on", host, ..] | ["move", name, "to", host, ..]) = words else fail Mistake {
-    message: "expected `place NAME on HOST`, `move NAME to HOST`, `remove NAME`, `group NAME` or `end`",
+fn parse_proposal(line: Line) -> (Text, Proposal, Bool) {
+  if line.form is some(:remove) { return (name_of(line, :machine), :remove, false) }
+  if line.form is not some(:place | :move) {
+    fail Mistake {
+      message: "expected `place NAME on HOST`, `move NAME to HOST`, `remove NAME`, `group NAME` or `end`",
+    }
   }
 
-  var options = Options.of(words[4..])
+  var options = Options.of(line.options())
   may_evict = options.flag("evict")
-  proposal: Proposal = if words[0] == "place" {
-    :place(Placement { host: parse_name(host), machine: options.machine() })
+  host = name_of(line, :host)
+  (name, proposal) = if line.form is some(:place) {
+    (line.word(:new_name), Proposal.place(Placement { host, machine: options.machine() }))
   } else {
-    :move(parse_name(host))
+    (line.word(:name(:machine)), Proposal.move(host))
   }
 
   options.finish()
   (parse_name(name), proposal, may_evict)
 }
 
-fn parse_host(words: [Text]) -> Host {
+fn parse_host(words: [Str]) -> Host {
   var options = Options.of(words)
   host = Host { rack: parse_name(options.required("rack")), capacity: options.resources() }
   options.finish()
   host
 }
+
+fn name_of(line: Line, kind: NameKind) -> Text { parse_name(line.word(:name(kind))) }
 
 // A name can't hold anything that would make a report ambiguous, or upset a terminal.
 fn parse_name(word: Str) -> Text {
@@ -196,7 +206,7 @@ fn parse_name(word: Str) -> Text {
 // The `key=value` words and the flags at the end of a line. Each is removed as it's used.
 type Options { unused: Map<Text, Text?> }
 
-fn Options.of(words: [Text]) -> Options {
+fn Options.of(words: [Str]) -> Options {
   var unused = Map<Text, Text?>()
   for word in words {
     (key, value) = word.cut('=')

@@ -47,6 +47,7 @@ test "a script that was cut short inside a commit is refused" {
 
 test "a group is flat, names a machine once, and evicts as a whole" {
   expect mistake_in_plan("group g\ngroup h") == "3: a group can't be inside another"
+  expect mistake_in_plan("group g\ngroup") == "3: a group can't be inside another"
   expect mistake_in_plan("group g\nremove a\nmove a to h\nend") == "4: a is in this group twice"
   expect mistake_in_plan("group g\nmove a to h evict\nend")
     == "3: `evict` goes on the group's own line"
