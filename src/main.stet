@@ -3,6 +3,7 @@ import cli
 import io
 import system
 import ./ledger { NoSnapshot }
+import ./old_names { Draft }
 import ./script { ScriptError }
 import ./session { Transcript }
 import ./store { Store, StoreError }
@@ -34,21 +35,12 @@ fn run_script(store: Store, file: cli.File?) -> Transcript {
     fail Stop { exit: :bad_input, message: "{e}" }
   }
 
-  run_source(store, source) catch ScriptError(e) {
+  {
+    draft = Draft.of(source, store)
+    store.change((edit ledger) => draft.run(edit ledger))
+  } catch ScriptError(e) {
     fail Stop { exit: :bad_input, message: "line {e.line}: {e.message}. Nothing was stored" }
   }
-}
-
-// A script is parsed before the store is opened, unless that depends on which names the store has.
-fn run_source(store: Store, source: [u8]) -> Transcript {
-  statements = script.parse(source) catch e {
-    if not (e.may_be_known_name and store.exists()) { fail e }
-    return store.change((edit ledger) => {
-      session.run(edit ledger, script.parse(source, session.known_names(ledger)))
-    })
-  }
-
-  store.change((edit ledger) => session.run(edit ledger, statements))
 }
 
 fn show(store: Store, scheduler: Str?) -> Transcript {

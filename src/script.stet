@@ -11,24 +11,22 @@ pub type Action =
 
 pub data Statement { line: Int, action: Action }
 
-pub data ScriptError {
-  line: Int,
-  message: Text,
-  may_be_known_name: Bool = false,  // It's about a word that `KnownNames` could allow.
-}
+pub data ScriptError { line: Int, message: Text }
 
-// The names that a store already has. A script may use these even if they hold a hidden space,
-// which an earlier release allowed.
-pub type KnownNames = Set<(NameKind, Text)>
+// The names that a script may call something by, even though they hold a hidden space.
+pub type AllowedNames = Set<(NameKind, Text)>
+
+// The script's first mistake is a name that `AllowedNames` could have had.
+pub data UnknownName { refusal: ScriptError }
 
 // What's wrong with the line that was read last.
 data Mistake { message: Text }
 
-type Reader { lines: List<Str>, known: read KnownNames, number: Size = 0 }
+type Reader { lines: List<Str>, allowed: read AllowedNames, number: Size = 0 }
 
-pub fn parse(source: [u8], known: KnownNames = Set()) -> List<Statement> {
+pub fn parse(source: [u8], allowed: AllowedNames = Set()) -> List<Statement> {
   // `lines` drops the byte order mark, if the script begins with one.
-  var reader = Reader { lines: decode(source).lines(), known }, statements = List<Statement>()
+  var reader = Reader { lines: decode(source).lines(), allowed }, statements = List<Statement>()
   while reader.next() is some(line) {
     number = reader.number
     action = reader.action(line) catch Mistake(mistake) {
@@ -98,15 +96,16 @@ fn is_hidden_space(c: Char) -> Bool {
 fn Reader.refuse_hidden_spaces(self, line: Line) {
   for at, word in line.words {
     space = word.chars.first_where(is_hidden_space) else continue
-    kind = line.kind_named(at)
-    if kind is some(named) and @known.has((named, word)) { continue }
+    kind = line.kind_named(at) else fail @hidden_space_error(space)
+    if not @allowed.has((kind, word)) { fail UnknownName { refusal: @hidden_space_error(space) } }
+  }
+}
 
-    code_point = "U+{Int(space).hex(4).upper_ascii()}"
-    fail ScriptError {
-      line: @number,
-      message: "{code_point} is a special space or an invisible character, so delete it or type a plain space",
-      may_be_known_name: kind is not none,
-    }
+fn Reader.hidden_space_error(self, space: Char) -> ScriptError {
+  code_point = "U+{Int(space).hex(4).upper_ascii()}"
+  ScriptError {
+    line: @number,
+    message: "{code_point} is a special space or an invisible character, so delete it or type a plain space",
   }
 }
 

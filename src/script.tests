@@ -1,8 +1,19 @@
 import ./samples { host, on, part }
 
+fn refusal(source: [u8]) -> ScriptError? {
+  _ = parse(source) catch e {
+    return match e {
+      ScriptError(error) => error
+      UnknownName(name) => name.refusal
+    }
+  }
+
+  none
+}
+
 fn mistake(source: [u8]) -> Text {
-  _ = parse(source) catch e { return "{e.line}: {e.message}" }
-  "none"
+  error = refusal(source) else return "none"
+  "{error.line}: {error.message}"
 }
 
 fn mistake_in_plan(lines: Str) -> Text { mistake("commit s\n{lines}\nend") }
@@ -82,7 +93,7 @@ test "a damaged script is read, or refused at one of its lines" (position: u16, 
   var source = copy every_statement.bytes
   index = Int(position) % source.size
   if new_byte is some(byte) { source[index] = byte } else { source.truncate(index) }
-  _ = parse(source) catch e { expect 1 <= e.line <= 15 }
+  if refusal(source) is some(error) { expect 1 <= error.line <= 15 }
 }
 
 test "wherever a `#` is put, it either comments out whole words or refuses its line" {

@@ -2,32 +2,9 @@
 import ./fleet { HostRefusal }
 import ./ledger { Ledger, NoSnapshot }
 import ./report
-import ./script { Action, KnownNames, ScriptError, Statement }
+import ./script { Action, ScriptError, Statement }
 
 pub data Transcript { text: Text = "", has_rejections: Bool = false }
-
-// A scheduler is known by its snapshot or its machines. A machine that has gone is known for as
-// long as a snapshot may show it, so that a plan which names it is told what became of it.
-pub fn known_names(ledger: Ledger) -> KnownNames {
-  var known = KnownNames()
-  for name, _ in ledger.fleet.hosts { known.add((:host, name)) }
-  for name, _ in ledger.snapshots { known.add((:scheduler, name)) }
-  for name, placed in ledger.fleet.machines {
-    known.add((:machine, name))
-    if placed.owner is some(owner) { known.add((:scheduler, owner)) }
-  }
-
-  for name, waiting in ledger.fleet.waiting.by_name {
-    known.add((:machine, name))
-    known.add((:scheduler, waiting.owner))
-  }
-
-  for entry in ledger.history.since(ledger.history.oldest()) {
-    if entry.change is :machine(change) { known.add((:machine, change.name)) }
-  }
-
-  known
-}
 
 // A rejected part is an ordinary answer. A statement that can't be run at all fails with a
 // ScriptError, and then the ledger holds only some of the script, so it mustn't be saved.

@@ -76,7 +76,6 @@ test "a new rack is refused if it would bring rivals together, but not if one of
   expect transcript("{rivals}\n{joining}") fails ScriptError {
     line: 8,
     message: "b would share rack r1 with a, and both are apart=db",
-    ..,
   }
 
   eviction = "snapshot s\ncommit s\nplace c on h1 memory=1 cpus=1 priority=1 evict\nend"

@@ -34,10 +34,10 @@ test "a script with a mistake stores nothing" with scenarios {
 test "a statement that can't be run stops the script" {
   expect transcript(
     "snapshot s\nabort s\n{each("commit s\nend", "abort s", "show s")}"
-  ) fails ScriptError { line: 5, message: "s has no snapshot", .. }
+  ) fails ScriptError { line: 5, message: "s has no snapshot" }
   expect transcript(
     "snapshot s\ncommit s\nplace a on h1 memory=2 cpus=2\nend\nhost h1 rack=r1 memory=1 cpus=4"
-  ) fails ScriptError { line: 7, message: "the host's machines need more than that", .. }
+  ) fails ScriptError { line: 7, message: "the host's machines need more than that" }
 }
 
 test "a `#` inside a label refuses the script" with scenarios {
