@@ -56,10 +56,10 @@ fn show(store: Store, scheduler: Str?) -> Transcript {
 }
 
 // Nothing is printed until it's on the disk, and the store is free again.
-fn perform(command: Command, checkpoint_bytes: Int) -> Exit {
+fn perform(command: Command, slack_bytes: Int) -> Exit {
   transcript = match command {
-    :run(folder, file) => run_script(Store { folder: folder.path(), checkpoint_bytes }, file)
-    :show(folder, scheduler) => show(Store { folder: folder.path(), checkpoint_bytes }, scheduler)
+    :run(folder, file) => run_script(Store { folder: folder.path(), slack_bytes }, file)
+    :show(folder, scheduler) => show(Store { folder: folder.path(), slack_bytes }, scheduler)
   }
 
   io.write_stdout(transcript.text) catch e {
@@ -79,9 +79,9 @@ fn stop_for(error: StoreError) -> Stop {
   }
 }
 
-fn run_command_line(checkpoint_bytes: Int) -> u8 {
+fn run_command_line(slack_bytes: Int) -> u8 {
   command = cli.read<Command>("fleet") catch e { return cli.report(e) }
-  exit = perform(command, checkpoint_bytes) catch e {
+  exit = perform(command, slack_bytes) catch e {
     stop = match e {
       Stop(stop) => stop
       StoreError(error) => stop_for(error)
@@ -93,4 +93,4 @@ fn run_command_line(checkpoint_bytes: Int) -> u8 {
   exit.code
 }
 
-fn main() -> u8 { run_command_line(checkpoint_bytes: 1 << 20) }
+fn main() -> u8 { run_command_line(slack_bytes: 1 << 20) }

@@ -6,7 +6,7 @@ import ./cases/helpers { with_store }
 // A test's store is too small for the usual checkpoints, so it only gets them if they're early.
 pub type Checkpoints = usual | early
 
-fn main_with_early_checkpoints() -> u8 { run_command_line(checkpoint_bytes: 1) }
+fn main_with_early_checkpoints() -> u8 { run_command_line(slack_bytes: 1) }
 
 // Runs a test's commands on a machine that has these files.
 pub fn with_command(checkpoints: Checkpoints, files: [(Str, [u8])], scene: fn()) {

@@ -15,7 +15,10 @@ Record is Bytes { is_saved = true }
 
 pub data Store {
   folder: Path,
-  checkpoint_bytes: Int,  // the least that the log grows between checkpoints
+
+  // The bytes that aren't worth a rewrite. The log grows by at least this much before a checkpoint
+  // is due, and is only shrunk if it's this much over twice what the ledger needs.
+  slack_bytes: Int,
 }
 
 // Each case holds the reason, for the user.
@@ -78,27 +81,32 @@ pub fn Store.change<R: Owned, E>(self, work: fn(edit Ledger) -> R fails E) -> R 
 // Replaces the log with a checkpoint, if it has grown or the ledger has shrunk. The log only
 // notices the first. A failure leaves the old log in use, and the next change tries again.
 fn Store.compact(self, take log: wal.BlockingLog, log_bytes: Int, ledger: Ledger) {
-  if @checkpoint_if_due(log, ledger) { return }
-
-  // Growth alone makes a checkpoint due before this holds, so it adds none to ordinary commits.
-  excess = log_bytes - @checkpoint_bytes
-  if excess > 0 and excess > 2 * footprint.estimate(ledger) { @checkpoint_now(ledger) }
+  has_grown = @checkpoint_if_grown(edit log, ledger)
+  if not has_grown and @is_oversized(log_bytes, ledger) { @shrink(log, ledger) }
 }
 
-// Returns whether one was due. Either way, this closes the log.
-fn Store.checkpoint_if_due(self, take log: wal.BlockingLog, ledger: Ledger) -> Bool {
-  var was_due = false
-  log.set_checkpoint_size(@checkpoint_bytes)
+// Tries a checkpoint, and returns true, if the log has grown by both the slack and the size of its
+// last checkpoint.
+fn Store.checkpoint_if_grown(self, edit log: wal.BlockingLog, ledger: Ledger) -> Bool {
+  var has_grown = false
+  log.set_checkpoint_size(@slack_bytes)
   log.checkpoint_if_due(put => {
-    was_due = true
+    has_grown = true
     put(checkpoint_record(ledger))
   })
 
-  was_due
+  has_grown
 }
 
-// A blocking log can't make a checkpoint that isn't due, so this opens the files with a writer.
-fn Store.checkpoint_now(self, ledger: Ledger) {
+// Growth alone makes a checkpoint due before this holds, so it adds none to ordinary commits.
+fn Store.is_oversized(self, log_bytes: Int, ledger: Ledger) -> Bool {
+  excess = log_bytes - @slack_bytes
+  excess > 0 and excess > 2 * footprint.estimate(ledger)
+}
+
+// A blocking log can't make a checkpoint that isn't due, so this reopens the files with a writer.
+fn Store.shrink(self, take log: wal.BlockingLog, ledger: Ledger) {
+  drop(log)  // Its lock would turn the writer away.
   record = checkpoint_record(ledger)
   var writer = wal.open_existing(@folder, log_name, _ => true) catch e {
     Log.line(

@@ -35,13 +35,13 @@ fn act(edit ledger: Ledger, seed: Int) {
 }
 
 test "after any change, the store has all that's needed, and not much over twice that" (seed: Int) {
-  store = Store { folder: "db", checkpoint_bytes: 1000 }
+  store = Store { folder: "db", slack_bytes: 1000 }
   var rng = random.new(seed), in_memory = Ledger.new()
   for _ in 0..20 {
     step = rng.below(1_000_000)
     act(edit in_memory, step)
     store.change((edit ledger) => act(edit ledger, step))
-    expect stored_bytes() <= needed_bytes(in_memory) * 5 / 2 + 2 * store.checkpoint_bytes
+    expect stored_bytes() <= needed_bytes(in_memory) * 5 / 2 + 2 * store.slack_bytes
     expect store.change((edit ledger) => ledger.checkpoint()) == in_memory.checkpoint()
   }
 }
