@@ -4,6 +4,7 @@ import io
 import system
 import ./ledger { NoSnapshot }
 import ./old_names { Draft }
+import ./report
 import ./script { ScriptError }
 import ./session { Transcript }
 import ./store { Store, StoreError }
@@ -49,7 +50,7 @@ fn show(store: Store, scheduler: Str?) -> Transcript {
   }
 
   text = store.change((edit ledger) => session.show(ledger, scheduler)) catch NoSnapshot(e) {
-    fail Stop { exit: :bad_input, message: "{e.scheduler} has no snapshot" }
+    fail Stop { exit: :bad_input, message: report.no_snapshot_text(e.scheduler) }
   }
 
   Transcript { text }

@@ -8,13 +8,17 @@ import ./model { Inventory, Machine, Part, Proposal, Version, Waiting }
 
 pub fn snapshot(scheduler: Str, version: Version) -> Text { "snapshot {scheduler} at v{version}\n" }
 
+pub fn no_snapshot_text(scheduler: Str) -> Text { "{scheduler} has no snapshot" }
+
 // Lists waiting machines, each with its eviction, oldest first.
 pub fn waiting(machines: Map<Text, Waiting>) -> Text {
   var out = ""
   for name in machines.keys().sorted_by(name => machines[name].eviction.version) {
     Waiting { machine, owner, eviction } = machines[name]
     out.add("  waiting {name} {machine_text(machine, owner)}\n")
-    out.add("    v{eviction.version} {eviction.scheduler} evicted {name} from {eviction.host}\n")
+    out.add("    ")
+    add_author(edit out, eviction.version, eviction.scheduler)
+    add_eviction(edit out, name, eviction.host)
   }
 
   out
@@ -28,7 +32,7 @@ pub fn commit(scheduler: Str, plan: [Part], outcomes: [Outcome]) -> Text {
     match outcome {
       :accepted(entries) => {
         out.add("  accepted {part_text(plan[at])}\n")
-        for entry in entries { out.add("    {entry_text(entry)}\n") }
+        for entry in entries { add_entry(edit out, "    ", entry) }
       }
       :rejected(rejections) => {
         out.add("  rejected {part_text(plan[at])}\n")
@@ -48,7 +52,7 @@ fn add_blame(edit out: Text, plan: [Part], blame: Blame) {
     out.add("      no change since the snapshot is to blame\n")
   }
 
-  for entry in blame.spoilers { out.add("      spoiled by {entry_text(entry)}\n") }
+  for entry in blame.spoilers { add_entry(edit out, "      spoiled by ", entry) }
   for at in blame.follows_from {
     out.add("      follows from rejected part {at + 1}: {part_text(plan[at])}\n")
   }
@@ -113,25 +117,39 @@ pub fn clash_text(clash: Clash) -> Text {
   "{clash.machine} would share rack {clash.seat.rack} with {clash.rival}, and both are apart={clash.seat.label}"
 }
 
-fn entry_text(entry: Entry) -> Text {
+// Adds a change's line. A report may have millions, so they're written straight into it.
+fn add_entry(edit out: Text, prefix: Str, entry: Entry) {
+  out.add(prefix)
   match entry.change {
     :host(change) => {
       capacity = change.after.capacity
-      rack: Text = if change.changes_rack() { "rack={change.after.rack} " } else { "" }
-      "v{entry.version} host {change.name} was set to {rack}memory={capacity.memory} cpus={capacity.cpus}"
+      out.add("v{entry.version} host {change.name} was set to ")
+      if change.changes_rack() { out.add("rack={change.after.rack} ") }
+      out.add("memory={capacity.memory} cpus={capacity.cpus}\n")
     }
-    :machine(change) => "v{entry.version} {change.scheduler} {machine_change_text(change)}"
+    :machine(change) => {
+      add_author(edit out, entry.version, change.scheduler)
+      add_machine_change(edit out, change)
+    }
   }
 }
 
-fn machine_change_text(change: MachineChange) -> Text {
+fn add_author(edit out: Text, version: Version, scheduler: Str) {
+  out.add("v{version} {scheduler} ")
+}
+
+fn add_machine_change(edit out: Text, change: MachineChange) {
+  name = change.name
+  was_waiting = change.waited is not none
   match (change.before, change.fate) {
-    (none, :runs(after)) if change.waited is not none => "restarted {change.name} on {after.host}"
-    (none, :removed) if change.waited is not none => "removed {change.name}"
-    (none, :runs(after)) => "placed {change.name} on {after.host}"
-    (some(before), :runs(after)) => "moved {change.name} from {before.host} to {after.host}"
-    (some(before), :removed) => "removed {change.name} from {before.host}"
-    (some(before), :evicted) => "evicted {change.name} from {before.host}"
+    (none, :runs(after)) if was_waiting => out.add("restarted {name} on {after.host}\n")
+    (none, :removed) if was_waiting => out.add("removed {name}\n")
+    (none, :runs(after)) => out.add("placed {name} on {after.host}\n")
+    (some(before), :runs(after)) => out.add("moved {name} from {before.host} to {after.host}\n")
+    (some(before), :removed) => out.add("removed {name} from {before.host}\n")
+    (some(before), :evicted) => add_eviction(edit out, name, before.host)
     (none, :removed | :evicted) => panic("only a machine that exists can leave")
   }
 }
+
+fn add_eviction(edit out: Text, name: Str, host: Str) { out.add("evicted {name} from {host}\n") }

@@ -13,7 +13,7 @@ pub fn run(edit ledger: Ledger, statements: [Statement]) -> Transcript {
   for Statement { line, action } in statements {
     perform(edit ledger, action, edit transcript) catch e {
       message: Text = match e {
-        NoSnapshot(missing) => "{missing.scheduler} has no snapshot"
+        NoSnapshot(missing) => report.no_snapshot_text(missing.scheduler)
         HostRefusal(:below_load) => "the host's machines need more than that"
         HostRefusal(:shared_rack(clash)) => report.clash_text(clash)
       }
