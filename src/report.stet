@@ -15,7 +15,8 @@ pub fn waiting(machines: Map<Text, Waiting>) -> Text {
   var out = ""
   for name in machines.keys().sorted_by(name => machines[name].eviction.version) {
     Waiting { machine, owner, eviction } = machines[name]
-    out.add("  waiting {name} {machine_text(machine, owner)}\n")
+    out.add("  waiting {name} ")
+    add_machine(edit out, machine, owner)
     out.add("    ")
     add_author(edit out, eviction.version, eviction.scheduler)
     add_eviction(edit out, name, eviction.host)
@@ -72,7 +73,8 @@ pub fn inventory(inventory: Inventory) -> Text {
     out.add("memory={memory}/{host.capacity.memory} cpus={cpus}/{host.capacity.cpus}\n")
     for machine in names {
       placed = machines[machine]
-      out.add("    machine {machine} {machine_text(placed.machine, placed.owner)}\n")
+      out.add("    machine {machine} ")
+      add_machine(edit out, placed.machine, placed.owner)
     }
   }
 
@@ -80,12 +82,12 @@ pub fn inventory(inventory: Inventory) -> Text {
   out
 }
 
-fn machine_text(machine: Machine, owner: Str?) -> Text {
-  var out = "memory={machine.size.memory} cpus={machine.size.cpus} priority={machine.priority}"
+fn add_machine(edit out: Text, machine: Machine, owner: Str?) {
+  out.add("memory={machine.size.memory} cpus={machine.size.cpus} priority={machine.priority}")
   if not machine.apart.is_empty() { out.add(" apart={machine.apart.join(",")}") }
   if machine.is_protected { out.add(" protected") }
   if owner is some(name) { out.add(" owner={name}") }
-  out
+  out.add("\n")
 }
 
 fn part_text(part: Part) -> Text {
