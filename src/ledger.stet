@@ -10,7 +10,7 @@ import ./model { Batch, Eviction, Fate, Host, Inventory, Part, Resource, Version
 import ./rack_past { Meetings, RackPast }
 import ./rules {
   Course, Stage, fits, is_applied, is_fair_step, is_named, is_stale, is_kept, is_unchanged,
-  keeps_its_word, loses_nothing, respects_owners, spares_bystanders,
+  keeps_its_word, loses_nothing, makes_sense, respects_owners, spares_bystanders,
 }
 
 // What became of one part of a plan.
@@ -212,6 +212,10 @@ pub fn Ledger.commit(edit self, scheduler: Str, plan: [Part]) -> List<Outcome> {
 
     outcome = @commit_part(edit transaction, part)
     prove is_fair_step(old self, scheduler, part, outcome, before, transaction.stage(@fleet))
+    if outcome is :accepted(_) {
+      proof part_respects_owners(scheduler, part, before, transaction.stage(@fleet))
+    }
+
     spec course = Course { stages: course.stages + [transaction.stage(@fleet)] }
     match outcome {
       :accepted(_) => transaction.forgone.note_accepted(part)

@@ -51,3 +51,9 @@ proof fn victims_cannot_return(before: Fleet, batch: Batch, after: Fleet) {
     if is_displaced(before, batch, placed) { not after.could_add(placed) }
   }
 }
+
+// Without this, a commit's proof needs a far longer search.
+proof fn part_respects_owners(scheduler: Str, part: Part, before: Stage, after: Stage) {
+  require makes_sense(before.fleet, scheduler, part) and is_applied(scheduler, part, before, after)
+  claim respects_owners(scheduler, before.fleet, after.fleet)
+}
