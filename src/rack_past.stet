@@ -121,7 +121,7 @@ pub fn RackPast.new_rack_as_of(self, host: Str, version: Version) -> Entry? {
 }
 
 // Two such hosts count as together all along, wherever they've been in between.
-pub fn RackPast.same_rack_in_snapshot_and_now(self, host: Str, other: Str) -> Bool {
+fn RackPast.same_rack_in_snapshot_and_now(self, host: Str, other: Str) -> Bool {
   @fleet.hosts[host].rack == @fleet.hosts[other].rack and @same_rack_in_snapshot(host, other)
 }
 
