@@ -1,15 +1,14 @@
 # fleet
 
-A durable placement store for several schedulers that share one fleet of hosts. Each scheduler plans from a private snapshot. When it commits, the store rechecks memory, processors and rack separation against the fleet as it is now, and evicts lower-priority machines where the plan permits. It stores the parts that still fit, and returns the others with the changes that spoiled them. An evicted machine waits for the scheduler that owns it.
+fleet keeps track of which virtual machines run on which hosts, when several schedulers share those hosts. Each scheduler plans from its own snapshot of the fleet, so its plan may be out of date when it arrives. fleet checks the plan's memory, processors and rack separation against the hosts as they are now, and evicts lower-priority machines where the plan permits. It stores the parts that still fit on the disk, and returns the others with the changes that spoiled them.
+
+## Running it
 
     stet build                          # writes tmp/main
     tmp/main run STORE [SCRIPT]         # runs a script, or standard input
     tmp/main show STORE [SCHEDULER]     # prints the fleet, or a scheduler's snapshot of it
 
-STORE is a folder, which the first `run` creates.
-
-## An example
-Two schedulers plan from the same snapshot, and `batch` commits first.
+STORE is a folder, which the first `run` creates. In this example, two schedulers plan from the same snapshot, and `batch` commits first.
 
 ```sh
 tmp/main run tmp/demo <<'END'
@@ -34,6 +33,8 @@ end
 END
 ```
 
+It prints this report, and exits with 1 because a part was rejected.
+
 ```text
 snapshot web at v2
 snapshot batch at v2
@@ -55,16 +56,16 @@ commit web: 2 accepted, 1 rejected
 
 The group no longer fits on h1, so it places nothing and leaves `crunch` alone. `cache` is accepted though h1 has changed, and `api` evicts `crunch`, which then waits for `batch`. Snapshots are stored too, so each statement could have come from its own run of the command. Runs on one store wait their turn.
 
+A first run also prints this line on standard error. If you see it later, check the folder's name.
+
+    journal: ledger wasn't in tmp/demo, so a new empty one was created there
+
 ## Scripts
-A line holds one statement, and indentation means nothing. `#` starts a comment at the start of a line, or after a space or a tab. Anywhere else outside a comment, as in `apart=db#1` or `cpus=8# note`, it's a mistake, and the script is refused.
-
-Pasted text may hold hidden spaces: Unicode's white space beyond ASCII, such as the no-break space U+00A0, and also U+200B, U+2060 and U+FEFF. Outside a comment they're mistakes too, and the message gives the code point. The script may begin with one U+FEFF. Other names beyond ASCII are legal, and **other look-alikes aren't caught**. So a Cyrillic `а`, or a zero-width joiner, makes a different name, rack or label.
-
-A store from an earlier release may have names with hidden spaces. A script can still call such a host, machine or scheduler by its name, but can't give one to anything new. Nor can it write such a rack or label, so to resize a host in such a rack, rename the rack on all of its hosts in one script.
+A line holds one statement, and indentation means nothing. `#` starts a comment at the start of a line, or after a space or a tab.
 
 | Statement | What it does |
 |-|-|
-| `host NAME rack=R memory=N cpus=N` | Adds a host, or changes its rack or capacity, as one change. Its machines stay on it, unchanged. It can't shrink below its load, or join a rack where a machine shares a label with one of its own. |
+| `host NAME rack=R memory=N cpus=N` | Adds a host, or changes its rack or capacity, as one change. A line that changes nothing isn't a change. The host's machines stay on it, unchanged. It can't shrink below its load, or join a rack where a machine shares a label with one of its own. |
 | `snapshot SCHEDULER` | Gives the scheduler a snapshot of the fleet, in place of any that it had, and lists its waiting machines. |
 | `show [SCHEDULER]` | Prints the fleet and the open snapshots, or what that scheduler's snapshot holds. |
 | `commit SCHEDULER` … `end` | Tries each part of the plan in order, and uses up the snapshot. |
@@ -79,7 +80,7 @@ Each part of a plan is one of these:
 | `remove NAME` | The end of a machine, whether it's running or waiting. |
 | `group NAME [evict]` … `end` | Several of the above, which succeed together. It's judged by the state that it leaves, so it can swap machines between full hosts. |
 
-A part with `evict` may evict machines that are in its way, if they aren't `protected` and have a lower priority than all that it places, moves or restarts. It evicts only what it needs to, but each part is judged by itself. So one part may evict a small machine, and the next a large one that would have made room for both. To evict less, put such placements in one group.
+A part with `evict` may evict machines that are in its way, if they aren't `protected` and have a lower priority than all that it places, moves or restarts. It evicts only what it needs to. If two schedulers move or remove the same machine, the first to commit wins.
 
 | Exit code | Meaning |
 |-|-|
@@ -94,7 +95,7 @@ Any other code, as after a kill or running out of memory, leaves the outcome unk
 ## Owners and waiting machines
 A machine belongs to the scheduler whose commit placed it, whoever moves it later, and `show` ends its line with `owner=SCHEDULER`. Only its owner may move or remove a machine that's protected or waiting. Anybody may move or remove the others.
 
-An evicted machine waits on no host. It keeps its name, size, priority, labels and owner, but takes no room and keeps nobody out of a rack. Each `snapshot` lists that scheduler's waiting machines, oldest eviction first, and `show` lists everybody's after the last host. After the example above:
+An evicted machine waits on no host. It keeps its name, size, priority, labels and owner, but takes no room and keeps nobody out of a rack. Each `snapshot` lists that scheduler's waiting machines, oldest eviction first, and `show` lists everybody's after the last host. After the example above, `snapshot batch` prints this:
 
 ```text
 snapshot batch at v7
@@ -103,8 +104,6 @@ snapshot batch at v7
 ```
 
 It never restarts by itself. `move crunch to HOST [evict]` restarts it, and is judged as a new placement would be. `remove crunch` gives it up, and frees its name.
-
-A store from before there were owners still opens. Its machines have none, so anybody may move or remove them, and eviction deletes them. Once this release has stored a machine there, the earlier one refuses that store.
 
 ## Why a part was rejected
 Each reason lists the changes since the snapshot that spoiled the part, and then the earlier rejected parts of the commit that it follows from, once each and in plan order. Parts count from 1, accepted ones included. A reason that lists nothing says `no change since the snapshot is to blame`.
@@ -120,19 +119,8 @@ Each reason lists the changes since the snapshot that spoiled the part, and then
 
 A host's new rack is listed as `v5 host h1 was set to rack=r2 memory=8 cpus=8`, and a change that left its rack alone has no `rack=`. NOTES.md says exactly what each reason lists, and what isn't traced.
 
-## How it's stored
-The folder holds a checksummed write-ahead log, which a checkpoint replaces as it grows. A script's changes are one record, which is synced before anything is printed. Changes are kept back to the oldest open snapshot, so abort a snapshot that won't be used. Once a host has changed its rack, an earlier release may refuse the store.
-
-A run that stores something also shrinks the store, if it's over about twice what's needed, plus 1 MB. So the run that aborts, commits or replaces a forgotten snapshot gives its space back, and later runs no longer load those changes. A large rewrite is mentioned on standard error. If it fails or is cut short, the script stays stored, and the next run that stores something tries again.
-
-Each run loads the whole fleet. That takes up to about 0.8 s and 200 MB for 100,000 machines, and 10 s and 2 GB for a million, so at that size put many commits in one script. Waiting machines count toward that, but once they're loaded, a snapshot only takes time for its scheduler's own.
-
-A part that's short of room, or has to evict, takes time for each machine on that host. A rejection also looks through the changes to that host and those machines since the snapshot. So 100,000 rejections on hosts of 500 machines take 10 to 20 s and under 200 MB from a fresh snapshot. From an old one they cost far more, since each shortage lists every machine that has arrived, and the whole report is held in memory. If all 500 came after the snapshot, they take about 35 s and 5 GB, and print 2.5 GB. Short of both memory and processors, they take about 55 s and 10 GB, and print 5 GB. So commit a large plan from a recent snapshot.
-
-Giving a host a new rack takes time for each of its machines. To explain shared racks, a commit goes back through their renamings since the snapshot, once for each pair of hosts. That takes about a second for a million such steps.
-
 ## What's proved, and what's tested
-These rules are proved for every input, of the engine in memory. That the next run loads the same state from the disk is only tested.
+These rules are proved of the engine in memory, for every input. That the next run loads the same state from the disk is only tested.
 - No host is committed beyond its memory or processors, and no two machines that share a label share a rack. These two rules are checked on every placement and every change to a host, including those loaded from the disk. It's proved that nothing gets past that check, and that an accepted part never fails it.
 - A host is added, resized or given a new rack exactly when its machines fit it, and share no label with another host's in that rack. That changes no other host and no machine, running or waiting. A refusal changes nothing.
 - A commit answers every part of its plan, and judges each on the fleet that the parts before it left. It uses up the snapshot, and without one it changes nothing.
@@ -151,11 +139,13 @@ These rules are proved for every input, of the engine in memory. That the next r
 - A plan never evicts what it has placed, moved or restarted. Each machine ends up where the last accepted part that names it said.
 - `follows from` points only to an earlier, rejected part of the same commit, and one that names a machine which the reason is about: the rival, the taken or missing machine, or one that stays on the host that's short of room. That the part would have helped is only tested, and so is every `spoiled by` line.
 
-Proved of the command: any changes that the engine hands over for saving are written to the log, as one record, before the report is printed. That it hands over all of the script's changes is only tested.
+It's also proved of the command that any changes that the engine hands over for saving are written to the log, as one record, before the report is printed. That it hands over all of the script's changes is only tested.
 
-The proofs take Stet's libraries on trust, and say nothing of a run that panics. Deciding whether a part fits is proved not to panic, if memory lasts. For the rest of a commit that's only tested, and a panic there would store nothing.
+The proofs take Stet's libraries on trust. That includes the log's writer, `wal.Writer`, which shrinking uses. It says which writes are safe on the disk, so `stet review` lists it as the opt-out `wal.Wal.implement`.
 
-Only tested:
+The proofs say nothing of a run that panics. Deciding whether a part fits is proved not to panic, if memory lasts. For the rest of a commit that's only tested, and a panic there would store nothing.
+
+These things are only tested:
 - Which victims are chosen when there's a choice, which changes an accepted part lists, the version of a waiting machine's eviction, and what a snapshot shows. Several schedulers commit generated plans from stale snapshots, beside a slow model.
 - That a rejection gives the right reasons, and that each lists exactly the changes and the earlier parts that the rules call for. The reports of generated plans are compared with a slow model.
 - Which reason a refused `host` line gives, and that a line makes one change, or none if it changes nothing.
@@ -167,5 +157,44 @@ Only tested:
 - That 100,000 waiting machines don't slow another scheduler's snapshots, and that a host's 200,000 changes of rack, or 100,000 renamings of two hosts' rack, don't slow rejections for a shared rack.
 - That a script is stored whole or not at all, and stays stored, and that the exit code says which. The tests kill the command, cut the power and fail the disk at its file operations, and race commands against each other.
 
+## Fine points
+**Each part is judged by itself.** So one part may evict a small machine, and the next a large one that would have made room for both. The small one goes on waiting. To evict less, put such placements in one group.
+
+**A stray `#` refuses the script.** That's one outside a comment that doesn't start one, as in `apart=db#1` or `cpus=8# note`.
+
+**A hidden space refuses the script** if it's outside a comment, and the message gives its code point. Hidden spaces come with pasted text. They are Unicode's white space beyond ASCII, such as the no-break space U+00A0, and also U+200B, U+2060 and U+FEFF. The script may begin with one U+FEFF.
+
+**Other look-alikes aren't caught,** since names beyond ASCII are legal. So a Cyrillic `а`, or a zero-width joiner, makes a different name, rack or label.
+
+### The store's files
+The folder holds a checksummed write-ahead log, in `ledger.0` and `ledger.1`, which a checkpoint replaces as it grows. A script's changes are one record, which is synced before the report is printed. Changes are kept back to the oldest open snapshot, so abort a snapshot that won't be used.
+
+A run that stores something also shrinks the store, if it's over about twice what's needed, plus 1 MB. So the run that aborts, commits or replaces a forgotten snapshot gives its space back, and later runs no longer load those changes. A large rewrite prints `journal:` lines on standard error. If a shrink fails or is cut short, the script stays stored, and the next run that stores something tries again. A failed shrink may leave a small file, `ledger.end`, which notes the log's length and does no harm.
+
+### Stores from earlier releases
+A store from before there were owners still opens. Its machines have no owner, even after a move, so anybody may move or remove them, and eviction deletes them.
+
+A store may also have names with hidden spaces. A script can call a host, a machine or a scheduler by such a name, if the store has it for that kind of thing when the script begins. The store has a scheduler that has a snapshot or owns a machine, and a machine that runs, waits or has gone since the oldest open snapshot. Nothing new gets such a name, not even a group, or a machine that replaces one that had it. Nor can a script write such a rack or label. So to resize a host in such a rack, rename the rack on all of its hosts in one script.
+
+An earlier release may refuse a store once it holds a machine with an owner, or a host has changed its rack.
+
+## Limits and costs
+Each run loads the whole fleet. That takes up to about 0.8 s and 200 MB for 100,000 machines, and 10 s and 2 GB for a million, so at that size put many commits in one script. Waiting machines count toward that, but once they're loaded, a snapshot only takes time for its scheduler's own.
+
+A part that's short of room, or has to evict, takes time for each machine on that host. A rejection also looks through the changes to that host and those machines since the snapshot. So 100,000 rejections on hosts of 500 machines take 10 to 20 s and under 200 MB from a fresh snapshot. From an old one they cost far more, since each shortage lists every machine that has arrived, and the whole report is held in memory. If all 500 came after the snapshot, they take about 35 s and 5 GB, and print 2.5 GB. Short of both memory and processors, they take about 55 s and 10 GB, and print 5 GB. So commit a large plan from a recent snapshot.
+
+Giving a host a new rack takes time for each of its machines. To explain shared racks, a commit goes back through their renamings since the snapshot, once for each pair of hosts. That takes about a second for a million such steps.
+
 ## The code
-In src/, `fleet` holds the state and its two rules, with the waiting machines in `waitlist`, and `admission` decides one part. `ledger` runs commits and snapshots, with `history`, `blame` and `forgone`, which remembers what a commit's rejected parts would have done. `rack_past` tells `blame` when two hosts came together. `store` keeps the ledger on disk, and `footprint` estimates how much room that needs. `script`, `session`, `report` and `main` make up the command. `rules` has the terms that the claims use, and NOTES.md has the decisions that the spec left open.
+| In src/ | What it does |
+|-|-|
+| `model`, `fleet`, `waitlist` | Hold the state, and keep its rules on capacity and racks. |
+| `admission` | Decides whether one part fits, and what it evicts. |
+| `ledger`, `history` | Run commits and snapshots. |
+| `blame`, `forgone`, `rack_past` | Explain a rejection. `forgone` remembers what rejected parts would have done, and `rack_past` traces when hosts and machines came to share a rack. |
+| `store`, `footprint` | Keep the ledger on the disk, and estimate how much room it needs. |
+| `grammar`, `script`, `old_names` | Read a script. `old_names` makes the exception for stored names with hidden spaces. |
+| `session`, `report`, `main` | Run its statements, word the answers, and make up the command. |
+| `rules` | Defines the terms that the claims use. |
+
+A module's own tests are beside it. src/cases/ has whole scripts and their answers, in a file for each subject, and the scripts in test/ run the built command at large sizes and in real races. To check everything, run `stet prove --thorough` and then `stet test --thorough --scripts`. NOTES.md has the rules that must always hold, and the finer ones that this page leaves out.
