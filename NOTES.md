@@ -21,6 +21,7 @@
 
 ### Scripts and hosts
 - A name is any word without `=`, `,`, `#`, a control character or a hidden space, and its case matters.
+- A name with a hidden space can be used if the store has it when the script begins, for that kind of thing. The store has a scheduler that has a snapshot or owns a machine, and a machine that runs, waits or has gone since the oldest open snapshot. `place` and `group` never give such a name, even to replace a machine that had it.
 - Memory and processors are whole numbers from 0 to 2^63 - 1, in any unit. A priority may be negative.
 - A group names each machine once, and can't hold another group. An empty group is accepted.
 - A scheduler is whoever uses its name. So to clear a retired scheduler's waiting or protected machines, commit under that name.

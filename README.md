@@ -145,17 +145,10 @@ The proofs take Stet's libraries on trust. That includes the log's writer, `wal.
 
 The proofs say nothing of a run that panics. Deciding whether a part fits is proved not to panic, if memory lasts. For the rest of a commit that's only tested, and a panic there would store nothing.
 
-These things are only tested:
-- Which victims are chosen when there's a choice, which changes an accepted part lists, the version of a waiting machine's eviction, and what a snapshot shows. Several schedulers commit generated plans from stale snapshots, beside a slow model.
-- That a rejection gives the right reasons, and that each lists exactly the changes and the earlier parts that the rules call for. The reports of generated plans are compared with a slow model.
-- Which reason a refused `host` line gives, and that a line makes one change, or none if it changes nothing.
-- That a commit's answers take memory in proportion to its report.
-- That renaming racks afterward changes no blame. Generated races are compared with and without their renamings.
-- Reading scripts, running their statements in order, and the wording of reports. A `#` and each hidden space are tried at every place in every kind of statement.
-- That a store shrinks to what's needed, and loses nothing if that's cut short.
-- That the saved events and checkpoints rebuild the same fleet, racks, waiting machines, snapshots and history, and that a store from before owners, or with hidden spaces in its names, opens.
-- That 100,000 waiting machines don't slow another scheduler's snapshots, and that a host's 200,000 changes of rack, or 100,000 renamings of two hosts' rack, don't slow rejections for a shared rack.
-- That a script is stored whole or not at all, and stays stored, and that the exit code says which. The tests kill the command, cut the power and fail the disk at its file operations, and race commands against each other.
+The rest is only tested:
+- Generated plans from stale snapshots are compared with slow models. That checks which victims are chosen, which changes are listed, what a snapshot shows, and each rejection's reasons and blame. Generated renamings of racks have to leave that blame as it was.
+- The command is killed, the power is cut and the disk fails at its file operations, and runs race each other. That checks that a script is stored whole or not at all, that the exit code says which, and that shrinking loses nothing.
+- Other tests cover reading and running scripts, the wording of reports and refusals, reloading a store or an earlier release's, how far a store shrinks, and time and memory at large sizes.
 
 ## Fine points
 **Each part is judged by itself.** So one part may evict a small machine, and the next a large one that would have made room for both. The small one goes on waiting. To evict less, put such placements in one group.
@@ -174,16 +167,21 @@ A run that stores something also shrinks the store, if it's over about twice wha
 ### Stores from earlier releases
 A store from before there were owners still opens. Its machines have no owner, even after a move, so anybody may move or remove them, and eviction deletes them.
 
-A store may also have names with hidden spaces. A script can call a host, a machine or a scheduler by such a name, if the store has it for that kind of thing when the script begins. The store has a scheduler that has a snapshot or owns a machine, and a machine that runs, waits or has gone since the oldest open snapshot. Nothing new gets such a name, not even a group, or a machine that replaces one that had it. Nor can a script write such a rack or label. So to resize a host in such a rack, rename the rack on all of its hosts in one script.
+A store may also have names with hidden spaces. A script can still call such a host, machine or scheduler by its name, but can't give one to anything new. Nor can it write such a rack or label, so to resize a host in such a rack, rename the rack on all of its hosts in one script.
 
 An earlier release may refuse a store once it holds a machine with an owner, or a host has changed its rack.
 
 ## Limits and costs
-Each run loads the whole fleet. That takes up to about 0.8 s and 200 MB for 100,000 machines, and 10 s and 2 GB for a million, so at that size put many commits in one script. Waiting machines count toward that, but once they're loaded, a snapshot only takes time for its scheduler's own.
+Each run loads the whole fleet, waiting machines included, so put many commits in one script if it's large. Commit a large plan from a recent snapshot, since each shortage lists every machine that has arrived, and the whole report is held in memory.
 
-A part that's short of room, or has to evict, takes time for each machine on that host. A rejection also looks through the changes to that host and those machines since the snapshot. So 100,000 rejections on hosts of 500 machines take 10 to 20 s and under 200 MB from a fresh snapshot. From an old one they cost far more, since each shortage lists every machine that has arrived, and the whole report is held in memory. If all 500 came after the snapshot, they take about 35 s and 5 GB, and print 2.5 GB. Short of both memory and processors, they take about 55 s and 10 GB, and print 5 GB. So commit a large plan from a recent snapshot.
+| Job | Approximate cost |
+|-|-|
+| Loading 100,000 machines | 0.8 s and 200 MB |
+| Loading a million machines | 10 s and 2 GB |
+| 100,000 rejections on hosts of 500 machines, from a fresh snapshot | 10 to 20 s, and under 200 MB |
+| The same, if all 500 came after the snapshot | 35 to 55 s and 5 to 10 GB, for a report of 2.5 to 5 GB |
 
-Giving a host a new rack takes time for each of its machines. To explain shared racks, a commit goes back through their renamings since the snapshot, once for each pair of hosts. That takes about a second for a million such steps.
+A shortage, an eviction and a new rack each take time for every machine on the host. To explain shared racks, a commit goes back through their renamings since the snapshot, once for each pair of hosts. That takes about a second for a million such steps.
 
 ## The code
 | In src/ | What it does |
